@@ -1,0 +1,26 @@
+// What the plan is made of. The ministry holds objectives, which hold programs, then projects and
+// then milestones.
+import json { Json }
+
+pub type NodeId = Int where it >= 0
+pub type Name = Text where 1 <= it.size <= 400 and not it.is_blank()
+
+// A weight only has meaning beside those of the node's siblings.
+pub type Weight = Decimal(4) where 0 <= it <= 1_000_000_000
+
+pub type Level = ministry | objective | program | project | milestone
+pub Level is Json
+
+pub table level_below(level: Level) -> Level? {
+  :ministry  => :objective
+  :objective => :program
+  :program   => :project
+  :project   => :milestone
+  :milestone => none
+}
+
+// A node as planners have set it at one revision.
+pub data Node { level: Level, name: Name, parent: NodeId?, weight: Weight }
+
+pub const root_id: NodeId = 0
+pub const root = Node { level: :ministry, name: "Ministry", parent: none, weight: 1 }

@@ -1,0 +1,14 @@
+// The routes by which planners edit the tree.
+import server/http { Created, Reply, Request, Response }
+import server/verbs { Verbs }
+import ./access { Planner }
+import ./planning { NewNode }
+import ./state { database }
+
+pub fn add_routes(edit router: http.Router<Text>) { router.write("POST /nodes", add) }
+
+fn add(planner: Planner, request: Request, new: NewNode) -> Response {
+  database.write(request, planner.caller, (state, _) => {
+    Created(planning.add(edit state, new)).respond()
+  })
+}
