@@ -19,4 +19,8 @@ pub table Role | rank: Int {
 
 pub Role is Json
 
+pub fn role_of(rank: Int) -> Role {
+  Role.all.first_where(role => role.rank == rank) else panic("only these ranks are given out")
+}
+
 pub type Planner = HasRole<Text, planner_rank>

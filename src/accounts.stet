@@ -1,16 +1,24 @@
-// Joining, and logging in and out.
-import server/http { Anyone, NoLimit, Request, Response, SignedIn }
+// Joining, logging in and out, and giving people their roles.
+import error
+import json { Json }
+import server/account { Password }
+import server/http { Anyone, NoLimit, Request, Response, SignedIn, Staff }
 import server/members
 import server/verbs { Verbs }
+import ./access { Planner, Role }
+import ./paging { PageSize }
 import ./state { database }
 
 pub fn add_routes(edit router: http.Router<Text>) {
   router.write("POST /logout", log_out)
+  router.read("GET /members", list)
+  router.write("PUT /members/:id/role", set_role)
 
   // These hash a password, so they get a longer time limit.
   router.with(members.slow, group => {
     group.write("POST /join", join)
     group.write("POST /login", log_in)
+    group.write("PUT /password", change_password)
   })
 }
 
@@ -25,4 +33,37 @@ fn log_in(_: Anyone<NoLimit>, request: Request) -> Response {
 
 fn log_out(caller: SignedIn<Text>, request: Request) -> Response {
   members.log_out(request, caller, database)
+}
+
+data NewPassword is Json { old_password: Password, password: Password }
+
+// This ends all of the caller's sessions, and the reply has a new token.
+fn change_password(caller: SignedIn<Text>, request: Request, new: NewPassword) -> Response {
+  members.new_password(request, caller, new.old_password, new.password, database, (_, member) => {
+    member.to_response()
+  })
+}
+
+data MemberView is Json { id: Text, name: Text, role: Role }
+data MemberPage is Json { members: List<MemberView>, next: Text? }
+data WantedMembers is http.Query { after: Text = "", limit: PageSize = paging.usual_size }
+
+fn view(member: members.Member) -> MemberView {
+  MemberView { id: member.id, name: member.name, role: access.role_of(member.role) }
+}
+
+// Planners need this list to choose a project's lead.
+fn list(_: Planner, wanted: WantedMembers) -> MemberPage {
+  page = database.members().list(wanted.after, wanted.limit)
+  MemberPage { members: page.items.map(view), next: page.next }
+}
+
+data NewRole is Json { role: Role }
+
+// The library refuses to change an admin's role, so the last admin can't be lost.
+fn set_role(admin: Staff<Text>, request: Request, id: Str, new: NewRole) -> Response {
+  database.write(request, admin, (_, tx) => {
+    members.set_role(edit tx, id, new.role.rank, members.as_staff(admin), database)
+    http.json_of(200, view(error.found(tx.members.get(id))))
+  })
 }
