@@ -12,11 +12,13 @@ import server/saved_state
 import ./access
 import ./accounts
 import ./plan_routes
+import ./read_routes
 import ./state { database }
 
 fn add_routes(edit router: http.Router<Text>) {
   accounts.add_routes(edit router)
   plan_routes.add_routes(edit router)
+  read_routes.add_routes(edit router)
   router.health("/healthz", () => true)
 }
 

@@ -1,4 +1,5 @@
 // Helpers for the tests that run the real server on a simulated network, disk and clock.
+import json
 import server/scenarios { Reply, TestClient, anonymous, as_user }
 import ./access { Role }
 import ./main
@@ -24,4 +25,10 @@ pub fn hire(admin: TestClient, name: Str, role: Role) -> TestClient {
   joined = join(name)
   expect set_role(admin, joined.text_at("id"), role).status() == 200
   as_user(name).with_login(joined)
+}
+
+// Adds a node, and returns its id.
+pub fn add(planner: TestClient, parent: Int, name: Str, weight: Int) -> Int {
+  body = json.object().put("parent", parent).put("name", name).put("weight", weight)
+  planner.post("/nodes", body.finish()).int_at("id")
 }

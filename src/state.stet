@@ -1,8 +1,10 @@
 // The stored data, and the rules that every change to it follows.
+import error
 import server/saved_state { Tx }
 import server/store
 import ./access
 import ./nodes { Node, NodeId }
+import ./scores { Tree }
 
 // Each edit makes the next revision. At revision 0 there's only the root.
 pub type Revision = Int where it >= 0
@@ -13,16 +15,45 @@ pub type State {
 
   // Each node, as of each revision that changed it.
   versions: store.Table<(NodeId, Revision), Node> = store.Table(),
+
+  // Each parent with each child that it has ever had, to find a subtree without reading the rest.
+  placements: store.Table<(NodeId, NodeId), ()> = store.Table(),
 }
 
 pub State is store.Tables
 
 pub const database = saved_state.Database<State>.new()
 
+// Refuses a request whose field names a revision that hasn't been made.
+pub fn State.check_revision(self, field: Str, revision: Revision) {
+  if revision > @latest {
+    latest = @latest
+    fail error.with_field(error.bad_request("the latest revision is {latest}"), field)
+  }
+}
+
 // Returns none if the node hadn't been added by then.
 pub fn State.node_at(self, id: NodeId, revision: Revision) -> Node? {
   if id == nodes.root_id { return nodes.root }
   @versions.all().under(id).through((id, revision)).reversed().limit(1).values().first()
+}
+
+// These are in the order that they were first added to the plan.
+pub fn State.children_at(self, parent: NodeId, revision: Revision) -> List<(NodeId, Node)> {
+  @placements.all().under(parent).keys().filter_map(((_, id)) => {
+    node = try @node_at(id, revision)
+    if node.parent == parent { (id, node) } else { none }
+  })
+}
+
+// Returns none if the node wasn't in the tree at that revision.
+pub fn State.tree_at(self, id: NodeId, revision: Revision) -> Tree? {
+  @grow(id, try @node_at(id, revision), revision)
+}
+
+fn State.grow(self, id: NodeId, node: Node, revision: Revision) -> Tree {
+  children = @children_at(id, revision).map(((child_id, child)) => @grow(child_id, child, revision))
+  Tree { id, weight: node.weight, children }
 }
 
 pub fn State.new_node_id(edit self) -> NodeId {
@@ -33,7 +64,11 @@ pub fn State.new_node_id(edit self) -> NodeId {
 // Saves a planner's edit as the next revision.
 pub fn State.save_plan(edit self, changed: [(NodeId, Node)]) -> Revision {
   @latest += 1
-  for (id, node) in changed { @versions.insert((id, @latest), node) }
+  for (id, node) in changed {
+    @versions.insert((id, @latest), node)
+    if node.parent is some(parent) { @placements.put((parent, id), ()) }
+  }
+
   @latest
 }
 
@@ -43,13 +78,13 @@ pub State is saved_state.Stored {
   // This runs after every change, whichever route made it. If a rule is broken, nothing is saved.
   fn rules(before: State, after: State, edit tx: Tx) {
     // A new table won't compile until it's listed here.
-    State { latest, last_node_id: _, versions } = after
+    State { latest, last_node_id: _, versions, placements } = after
 
     past_is_fixed = latest >= before.latest
       and versions.all_changes(before.versions, ((_, revision), was, _) => {
         was is none and revision > before.latest
       })
-
+      and placements.all_old_rows(before.placements, _ => false)
     tx.guard_rule("a past revision never changes", past_is_fixed)
 
     is_planner = tx.role >= access.planner_rank
