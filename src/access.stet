@@ -23,5 +23,7 @@ pub fn role_of(rank: Int) -> Role {
   Role.all.first_where(role => role.rank == rank) else panic("only these ranks are given out")
 }
 
+pub data Person { id: Text, name: Text }
+
 pub type Reader = HasRole<Text, executive_rank>
 pub type Planner = HasRole<Text, planner_rank>

@@ -1,8 +1,9 @@
 // The edits that planners make. Each is either refused, or saved as one revision.
 import error
 import json { Json }
+import ./edits { Addition, Revision, Stamp }
 import ./nodes { Name, Node, NodeId, Weight }
-import ./state { Revision, State }
+import ./state { State }
 
 // The ministry's quota, which keeps a read of the whole tree to a few seconds.
 const max_nodes = 100_000
@@ -10,12 +11,13 @@ const max_nodes = 100_000
 pub data NewNode is Json { parent: NodeId, name: Name, weight: Weight }
 pub data Added is Json { revision: Revision, id: NodeId }
 
-pub fn add(edit state: State, new: NewNode) -> Added {
+pub fn add(edit state: State, stamp: Stamp, new: NewNode) -> Added {
   parent = error.check_field("parent", state.node_at(new.parent, state.latest), "doesn't exist")
   level = error.check_field("parent", nodes.level_below(parent.level), "is a milestone")
   id = allot_id(edit state)
   node = Node { level, name: new.name, parent: new.parent, weight: new.weight }
-  Added { revision: state.save_plan([(id, node)]), id }
+  addition = Addition { node: id, level, name: new.name, parent: new.parent, weight: new.weight }
+  Added { revision: state.save_plan(stamp, :add(addition), [(id, node)]), id }
 }
 
 fn allot_id(edit state: State) -> NodeId {

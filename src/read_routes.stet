@@ -1,14 +1,19 @@
-// The routes that show the tree, as it is or as it was.
+// The routes that show the tree, as it is or as it was, and the edits that made it.
 import error
 import json { Json }
 import server/http { Request, Response }
 import server/verbs { Verbs }
 import ./access { Reader }
+import ./edits { EntryView, Revision }
 import ./nodes { Level, NodeId, Weight }
+import ./paging { PageSize }
 import ./scores { Percent, Tree }
-import ./state { database, Revision, State }
+import ./state { database, State }
 
-pub fn add_routes(edit router: http.Router<Text>) { router.read("GET /nodes/:id", show_node) }
+pub fn add_routes(edit router: http.Router<Text>) {
+  router.read("GET /nodes/:id", show_node)
+  router.read("GET /revisions", list_revisions)
+}
 
 // Returns the revision that a query's field names, or the latest if it's left out.
 fn chosen_revision(state: State, field: Str, asked: Revision?) -> Revision {
@@ -57,4 +62,17 @@ fn view(state: State, tree: Tree, revision: Revision, depth: Size) -> NodeView {
       tree.children.map(child => view(state, child, revision, depth - 1))
     },
   }
+}
+
+data WantedRevisions is http.Query { after: Revision = 0, limit: PageSize = paging.usual_size }
+data RevisionPage is Json { latest: Revision, revisions: List<EntryView>, next: Revision? }
+
+fn list_revisions(_: Reader, request: Request, wanted: WantedRevisions) -> RevisionPage {
+  database.read(request, state => {
+    rows = state.log.all().after(wanted.after).limit(wanted.limit)
+    revisions = rows.map(row => row.value().view(row.key()))
+    last = revisions.last()?.revision
+    next = if last == state.latest { none } else { last }
+    RevisionPage { latest: state.latest, revisions, next }
+  })
 }

@@ -24,3 +24,20 @@ test "the tree is shown at any revision, from any node and to any depth" {
     expect as_user("bo").with_login(office.join("bo")).get("/nodes/0").status() == 403
   })
 }
+
+test "the log says who made each edit, a page at a time" {
+  with_server(() => {
+    pia = hire(log_in("ada"), "pia", :planner)
+    for name in ["Health", "Schools", "Transport"] { _ = add(pia, 0, name, 2) }
+
+    first = pia.get("/revisions?limit=2")
+    expect first.int_at("latest") == 3 and first.int_at("revisions.size") == 2
+    expect first.text_at("revisions.1.author.name") == "pia"
+    expect first.json_at("revisions.1.edit")
+      == `{"type":"add","node":2,"level":"objective","name":"Schools","parent":0,"weight":2.0000}`
+
+    second = pia.get("/revisions?limit=2&after={first.int_at("next")}")
+    expect second.int_at("revisions.size") == 1 and second.int_at("revisions.0.revision") == 3
+    expect not second.contains("next")
+  })
+}

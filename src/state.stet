@@ -3,15 +3,14 @@ import error
 import server/saved_state { Tx }
 import server/store
 import ./access
+import ./edits { Edit, Entry, Revision, Stamp }
 import ./nodes { Node, NodeId }
 import ./scores { Tree }
-
-// Each edit makes the next revision. At revision 0 there's only the root.
-pub type Revision = Int where it >= 0
 
 pub type State {
   pub readonly latest: Revision = 0,
   pub readonly last_node_id: NodeId = 0,
+  pub readonly log: store.Table<Revision, Entry> = store.Table(),
 
   // Each node, as of each revision that changed it.
   versions: store.Table<(NodeId, Revision), Node> = store.Table(),
@@ -61,9 +60,19 @@ pub fn State.new_node_id(edit self) -> NodeId {
   @last_node_id
 }
 
-// Saves a planner's edit as the next revision.
-pub fn State.save_plan(edit self, changed: [(NodeId, Node)]) -> Revision {
+fn State.begin_revision(edit self, stamp: Stamp, take action: Edit) {
   @latest += 1
+  @log.insert(@latest, Entry { stamp, action })
+}
+
+// Saves a planner's edit as the next revision.
+pub fn State.save_plan(
+  edit self,
+  stamp: Stamp,
+  action: Edit,
+  changed: [(NodeId, Node)],
+) -> Revision {
+  @begin_revision(stamp, action)
   for (id, node) in changed {
     @versions.insert((id, @latest), node)
     if node.parent is some(parent) { @placements.put((parent, id), ()) }
@@ -78,9 +87,13 @@ pub State is saved_state.Stored {
   // This runs after every change, whichever route made it. If a rule is broken, nothing is saved.
   fn rules(before: State, after: State, edit tx: Tx) {
     // A new table won't compile until it's listed here.
-    State { latest, last_node_id: _, versions, placements } = after
+    State { latest, last_node_id: _, log, versions, placements } = after
 
     past_is_fixed = latest >= before.latest
+      and log.all_changes(
+        before.log,
+        (revision, was, _) => was is none and revision > before.latest,
+      )
       and versions.all_changes(before.versions, ((_, revision), was, _) => {
         was is none and revision > before.latest
       })

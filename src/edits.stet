@@ -1,0 +1,30 @@
+// What the log records about each revision.
+import json { Json }
+import server/saved_state { Tx }
+import ./access { Person }
+import ./nodes { Level, Name, NodeId, Weight }
+
+// Each edit makes the next revision. At revision 0 there's only the root.
+pub type Revision = Int where it >= 0
+
+// Who made an edit, and when it was saved.
+pub data Stamp { author: Person, at: Moment }
+
+pub type Edit = add(Addition)
+pub Edit is Json { tag = :member("type") }
+
+pub data Addition { node: NodeId, level: Level, name: Name, parent: NodeId, weight: Weight }
+
+pub data Entry { stamp: Stamp, action: Edit }
+
+pub data EntryView { revision: Revision, author: Person, at: Moment, action: Edit }
+pub EntryView is Json { action as "edit" }
+
+pub fn Entry.view(self, revision: Revision) -> EntryView {
+  EntryView { revision, author: @stamp.author, at: @stamp.at, action: @action }
+}
+
+pub fn stamp(tx: Tx) -> Stamp {
+  member = tx.members.get(tx.user_id) else panic("only members make edits")
+  Stamp { author: Person { id: member.id, name: member.name }, at: tx.now }
+}
