@@ -1,6 +1,8 @@
 // Who may do what. Each role includes those before it, and anyone who joins starts as an applicant,
 // who may see nothing.
+import error
 import json { Json }
+import server/members { Members }
 import server/verbs { HasRole }
 
 // The server library saves a role as its rank, so a rank can't be changed.
@@ -25,5 +27,15 @@ pub fn role_of(rank: Int) -> Role {
 
 pub data Person { id: Text, name: Text }
 
+// Finds the member whom a planner has named as a project's lead.
+pub fn lead_named(people: Members, name: Str) -> Person {
+  if people.by_name(name) is some(member) and member.role >= lead_rank {
+    return Person { id: member.id, name: member.name }
+  }
+
+  fail error.with_field(error.bad_request("isn't a member who can lead a project"), "lead")
+}
+
 pub type Reader = HasRole<Text, executive_rank>
+pub type Lead = HasRole<Text, lead_rank>
 pub type Planner = HasRole<Text, planner_rank>

@@ -3,6 +3,7 @@ import json { Json }
 import server/saved_state { Tx }
 import ./access { Person }
 import ./nodes { Level, Name, NodeId, Weight }
+import ./reports { Report }
 
 // Each edit makes the next revision. At revision 0 there's only the root.
 pub type Revision = Int where it >= 0
@@ -10,10 +11,17 @@ pub type Revision = Int where it >= 0
 // Who made an edit, and when it was saved.
 pub data Stamp { author: Person, at: Moment }
 
-pub type Edit = add(Addition)
+pub type Edit = add(Addition) | report(Report)
 pub Edit is Json { tag = :member("type") }
 
-pub data Addition { node: NodeId, level: Level, name: Name, parent: NodeId, weight: Weight }
+pub data Addition {
+  node: NodeId,
+  level: Level,
+  name: Name,
+  parent: NodeId,
+  weight: Weight,
+  lead: Person?,
+}
 
 pub data Entry { stamp: Stamp, action: Edit }
 

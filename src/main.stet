@@ -13,11 +13,13 @@ import ./access
 import ./accounts
 import ./plan_routes
 import ./read_routes
+import ./report_routes
 import ./state { database }
 
 fn add_routes(edit router: http.Router<Text>) {
   accounts.add_routes(edit router)
   plan_routes.add_routes(edit router)
+  report_routes.add_routes(edit router)
   read_routes.add_routes(edit router)
   router.health("/healthz", () => true)
 }

@@ -1,6 +1,7 @@
 // What the plan is made of. The ministry holds objectives, which hold programs, then projects and
 // then milestones.
 import json { Json }
+import ./access { Person }
 
 pub type NodeId = Int where it >= 0
 pub type Name = Text where 1 <= it.size <= 400 and not it.is_blank()
@@ -19,8 +20,8 @@ pub table level_below(level: Level) -> Level? {
   :milestone => none
 }
 
-// A node as planners have set it at one revision.
-pub data Node { level: Level, name: Name, parent: NodeId?, weight: Weight }
+// A node as planners have set it at one revision. Only a project has a lead.
+pub data Node { level: Level, name: Name, parent: NodeId?, weight: Weight, lead: Person? = none }
 
 pub const root_id: NodeId = 0
 pub const root = Node { level: :ministry, name: "Ministry", parent: none, weight: 1 }

@@ -27,8 +27,75 @@ pub fn hire(admin: TestClient, name: Str, role: Role) -> TestClient {
   as_user(name).with_login(joined)
 }
 
-// Adds a node, and returns its id.
+// Adds a node other than a project, and returns its id.
 pub fn add(planner: TestClient, parent: Int, name: Str, weight: Int) -> Int {
   body = json.object().put("parent", parent).put("name", name).put("weight", weight)
   planner.post("/nodes", body.finish()).int_at("id")
+}
+
+pub fn add_project(planner: TestClient, parent: Int, name: Str, weight: Int, lead: Str) -> Int {
+  body = json.object().put("parent", parent).put("name", name).put("weight", weight)
+  planner.post("/nodes", body.put("lead", lead).finish()).int_at("id")
+}
+
+// The ids of the sample tree that `set_up` makes, with each node's weight.
+pub const connect = 1      // objective, 1
+pub const roads = 2        //   program, 1
+pub const highway = 3      //     project, 3, led by Lena
+pub const north = 4        //       milestone, 1
+pub const south = 5        //       milestone, 1
+pub const bridge = 6       //     project, 1, led by Leo
+pub const deck = 7         //       milestone, 1
+pub const rail = 8         //   program, 1
+pub const metro = 9        //     project, 1, led by Leo
+pub const tunnel = 10      //       milestone, 1
+pub const first_plan = 10  // The revision at which all of it is there.
+
+pub data Office {
+  ada: TestClient,
+  pia: TestClient,
+  lena: TestClient,
+  leo: TestClient,
+  eve: TestClient,
+}
+
+pub fn set_up() -> Office {
+  ada = log_in("ada")
+  pia = hire(ada, "pia", :planner)
+  (lena, leo) = (hire(ada, "lena", :lead), hire(ada, "leo", :lead))
+  expect add(pia, 0, "Connect the regions", 1) == connect
+  expect add(pia, connect, "Roads", 1) == roads
+  expect add_project(pia, roads, "Highway", 3, "lena") == highway
+  expect add(pia, highway, "North section", 1) == north
+  expect add(pia, highway, "South section", 1) == south
+  expect add_project(pia, roads, "Bridge", 1, "leo") == bridge
+  expect add(pia, bridge, "Deck", 1) == deck
+  expect add(pia, connect, "Rail", 1) == rail
+  expect add_project(pia, rail, "Metro", 1, "leo") == metro
+  expect add(pia, metro, "Tunnel", 1) == tunnel
+  Office { ada, pia, lena, leo, eve: hire(ada, "eve", :executive) }
+}
+
+// A scene begins on 2027-03-01, so `day` is a day of the February before, or none for now.
+pub fn report(
+  lead: TestClient,
+  project: Int,
+  milestone: Int,
+  progress: Int,
+  day: Int? = none,
+) -> Reply {
+  var body = json.object().put("milestone", milestone).put("progress", progress)
+  if day is some(number) {
+    body = body.put("as_of", "2027-02-{number.zero_pad(2)}T00:00:00Z")
+  }
+
+  lead.post("/nodes/{project}/reports", body.finish())
+}
+
+pub type Points = Decimal(6)
+
+pub fn points_at(reply: Reply, path: Str) -> Points { json.decode<Points>(reply.json_at(path)) }
+
+pub fn score(reader: TestClient, id: Int) -> Points {
+  points_at(reader.get("/nodes/{id}?depth=0"), "node.score")
 }

@@ -10,6 +10,6 @@ pub fn add_routes(edit router: http.Router<Text>) { router.write("POST /nodes", 
 
 fn add(planner: Planner, request: Request, new: NewNode) -> Response {
   database.write(request, planner.caller, (state, tx) => {
-    Created(planning.add(edit state, edits.stamp(tx), new)).respond()
+    Created(planning.add(edit state, edits.stamp(tx), tx.members, new)).respond()
   })
 }

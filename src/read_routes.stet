@@ -3,7 +3,7 @@ import error
 import json { Json }
 import server/http { Request, Response }
 import server/verbs { Verbs }
-import ./access { Reader }
+import ./access { Person, Reader }
 import ./edits { EntryView, Revision }
 import ./nodes { Level, NodeId, Weight }
 import ./paging { PageSize }
@@ -30,7 +30,9 @@ data NodeView is Json {
   name: Text,
   parent: NodeId?,
   weight: Weight,
+  lead: Person?,
   score: Percent,
+  as_of: Moment?,             // The time that a milestone's progress is about.
   children: List<NodeView>?,  // This is left out below the depth that was asked for.
 }
 
@@ -55,7 +57,9 @@ fn view(state: State, tree: Tree, revision: Revision, depth: Size) -> NodeView {
     name: node.name,
     parent: node.parent,
     weight: node.weight,
+    lead: node.lead,
     score: tree.score(),
+    as_of: state.reading_at(tree.id, revision)?.as_of,
     children: if depth == 0 or node.level is :milestone {
       none
     } else {

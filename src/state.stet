@@ -5,7 +5,8 @@ import server/store
 import ./access
 import ./edits { Edit, Entry, Revision, Stamp }
 import ./nodes { Node, NodeId }
-import ./scores { Tree }
+import ./reports { Reading, Report }
+import ./scores { Percent, Tree }
 
 pub type State {
   pub readonly latest: Revision = 0,
@@ -17,6 +18,10 @@ pub type State {
 
   // Each parent with each child that it has ever had, to find a subtree without reading the rest.
   placements: store.Table<(NodeId, NodeId), ()> = store.Table(),
+
+  // Each milestone's progress, as of each revision that applied a report to it. It's kept apart
+  // from the plan, so a planner's edit and a lead's never conflict.
+  readings: store.Table<(NodeId, Revision), Reading> = store.Table(),
 }
 
 pub State is store.Tables
@@ -37,6 +42,15 @@ pub fn State.node_at(self, id: NodeId, revision: Revision) -> Node? {
   @versions.all().under(id).through((id, revision)).reversed().limit(1).values().first()
 }
 
+pub fn State.reading_at(self, id: NodeId, revision: Revision) -> Reading? {
+  @readings.all().under(id).through((id, revision)).reversed().limit(1).values().first()
+}
+
+// A milestone is at 0 until its first report.
+pub fn State.progress_at(self, id: NodeId, revision: Revision) -> Percent {
+  @reading_at(id, revision)?.progress else 0
+}
+
 // These are in the order that they were first added to the plan.
 pub fn State.children_at(self, parent: NodeId, revision: Revision) -> List<(NodeId, Node)> {
   @placements.all().under(parent).keys().filter_map(((_, id)) => {
@@ -51,6 +65,10 @@ pub fn State.tree_at(self, id: NodeId, revision: Revision) -> Tree? {
 }
 
 fn State.grow(self, id: NodeId, node: Node, revision: Revision) -> Tree {
+  if node.level is :milestone {
+    return Tree { id, weight: node.weight, progress: @progress_at(id, revision) }
+  }
+
   children = @children_at(id, revision).map(((child_id, child)) => @grow(child_id, child, revision))
   Tree { id, weight: node.weight, children }
 }
@@ -81,13 +99,22 @@ pub fn State.save_plan(
   @latest
 }
 
+// Saves a report as the next revision.
+pub fn State.save_report(edit self, stamp: Stamp, report: Report) {
+  @begin_revision(stamp, :report(report))
+  if report.status is :applied {
+    reading = Reading { progress: report.progress, as_of: report.as_of, report: report.id }
+    @readings.insert((report.milestone, @latest), reading)
+  }
+}
+
 pub State is saved_state.Stored {
   keeps_members = true
 
   // This runs after every change, whichever route made it. If a rule is broken, nothing is saved.
   fn rules(before: State, after: State, edit tx: Tx) {
     // A new table won't compile until it's listed here.
-    State { latest, last_node_id: _, log, versions, placements } = after
+    State { latest, last_node_id: _, log, versions, placements, readings } = after
 
     past_is_fixed = latest >= before.latest
       and log.all_changes(
@@ -95,6 +122,9 @@ pub State is saved_state.Stored {
         (revision, was, _) => was is none and revision > before.latest,
       )
       and versions.all_changes(before.versions, ((_, revision), was, _) => {
+        was is none and revision > before.latest
+      })
+      and readings.all_changes(before.readings, ((_, revision), was, _) => {
         was is none and revision > before.latest
       })
       and placements.all_old_rows(before.placements, _ => false)

@@ -1,0 +1,34 @@
+// What leads report, and which report decides a milestone's progress.
+import json { Json }
+import ./access { Person }
+import ./edits { Revision }
+import ./nodes { NodeId }
+import ./scores { Percent }
+
+// A report is superseded if its milestone already had one about a later time.
+pub type Status = applied | superseded
+
+// A report's id is the revision at which it came in.
+pub data Report {
+  id: Revision,
+  project: NodeId,
+  milestone: NodeId,
+  progress: Percent,
+  as_of: Moment,
+  lead: Person,
+  status: Status,
+}
+
+pub Report is Json
+
+// A milestone's progress, and the report that it came from.
+pub data Reading { progress: Percent, as_of: Moment, report: Revision }
+
+// Of two reports about the same moment, the one that came in second is a correction.
+pub fn status_against(current: Reading?, as_of: Moment, id: Revision) -> Status {
+  if current is some(held) and (held.as_of, held.report) > (as_of, id) {
+    :superseded
+  } else {
+    :applied
+  }
+}
