@@ -2,7 +2,7 @@
 import json { Json }
 import server/saved_state { Tx }
 import ./access { Person }
-import ./nodes { Level, Name, NodeId, Weight }
+import ./nodes { Level, Name, Node, NodeId, Weight }
 import ./reports { Report }
 
 // Each edit makes the next revision. At revision 0 there's only the root.
@@ -11,7 +11,7 @@ pub type Revision = Int where it >= 0
 // Who made an edit, and when it was saved.
 pub data Stamp { author: Person, at: Moment }
 
-pub type Edit = add(Addition) | report(Report)
+pub type Edit = add(Addition) | change(Change) | report(Report)
 pub Edit is Json { tag = :member("type") }
 
 pub data Addition {
@@ -21,6 +21,31 @@ pub data Addition {
   parent: NodeId,
   weight: Weight,
   lead: Person?,
+}
+
+// This has just the fields that changed. A new parent is a move.
+pub data Change {
+  node: NodeId,
+  parent: Shift<NodeId?>?,
+  weight: Shift<Weight>?,
+  name: Shift<Name>?,
+  lead: Shift<Person?>?,
+}
+
+pub data Shift<T> { from: T, to: T }
+
+pub fn change_between(id: NodeId, before: Node, after: Node) -> Change {
+  Change {
+    node: id,
+    parent: shift(before.parent, after.parent),
+    weight: shift(before.weight, after.weight),
+    name: shift(before.name, after.name),
+    lead: shift(before.lead, after.lead),
+  }
+}
+
+fn shift<T: Equal + Copy>(from: T, to: T) -> Shift<T>? {
+  if from == to { none } else { Shift { from, to } }
 }
 
 pub data Entry { stamp: Stamp, action: Edit }

@@ -99,3 +99,17 @@ pub fn points_at(reply: Reply, path: Str) -> Points { json.decode<Points>(reply.
 pub fn score(reader: TestClient, id: Int) -> Points {
   points_at(reader.get("/nodes/{id}?depth=0"), "node.score")
 }
+
+pub fn move(planner: TestClient, id: Int, parent: Int, based_on: Int = first_plan) -> Reply {
+  planner.patch(
+    "/nodes/{id}",
+    json.object().put("based_on", based_on).put("parent", parent).finish(),
+  )
+}
+
+pub fn reweight(planner: TestClient, id: Int, weight: Int, based_on: Int = first_plan) -> Reply {
+  planner.patch(
+    "/nodes/{id}",
+    json.object().put("based_on", based_on).put("weight", weight).finish(),
+  )
+}

@@ -3,13 +3,23 @@ import server/http { Created, Reply, Request, Response }
 import server/verbs { Verbs }
 import ./access { Planner }
 import ./edits
-import ./planning { NewNode }
+import ./nodes { NodeId }
+import ./planning { Changes, NewNode }
 import ./state { database }
 
-pub fn add_routes(edit router: http.Router<Text>) { router.write("POST /nodes", add) }
+pub fn add_routes(edit router: http.Router<Text>) {
+  router.write("POST /nodes", add)
+  router.write("PATCH /nodes/:id", change)
+}
 
 fn add(planner: Planner, request: Request, new: NewNode) -> Response {
   database.write(request, planner.caller, (state, tx) => {
     Created(planning.add(edit state, edits.stamp(tx), tx.members, new)).respond()
+  })
+}
+
+fn change(planner: Planner, request: Request, id: NodeId, asked: Changes) -> Response {
+  database.write(request, planner.caller, (state, tx) => {
+    http.json_of(200, planning.change(edit state, edits.stamp(tx), tx.members, id, asked))
   })
 }

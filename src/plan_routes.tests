@@ -1,5 +1,7 @@
+import tasks
 import server/scenarios { anonymous, kill, start }
-import ./office { log_in, set_up, with_server }
+import ./office { Office, log_in, move, report, reweight, score, set_up, with_server }
+import ./office { connect, first_plan, highway, metro, north, rail, roads }
 
 with scenarios
 
@@ -35,5 +37,68 @@ test "a project needs a lead who has that role, and nothing else takes one" {
       refused = pia.post("/nodes", body)
       expect refused.status() == 400 and refused.text_at("field") == "lead"
     }
+  })
+}
+
+test "a report, a move and a new weight from the same revision all take effect" {
+  with_server(() => {
+    Office { ada, pia, lena, eve, .. } = set_up()
+    expect report(lena, highway, north, 80).status() == 201
+    expect move(pia, highway, rail).status() == 200
+    expect reweight(ada, highway, 4).status() == 200
+    expect [roads, rail, connect].map(id => score(eve, id)) == [0, 32, 16]
+    expect eve.get("/revisions?after=11").json_at("revisions.0.edit")
+      == `{"type":"change","node":3,"parent":{"from":2,"to":8}}`
+    expect eve.get("/nodes/{roads}?revision=11").json_at("node.score") == "30.000000"
+  })
+}
+
+test "a change to a field that someone else has just changed is refused whole" {
+  with_server(() => {
+    Office { ada, pia, eve, .. } = set_up()
+    seen = reweight(ada, highway, 5).int_at("revision")
+    refused = pia.patch("/nodes/{highway}", `{"based_on":10,"weight":7,"parent":8}`)
+    expect refused.status() == 409 and refused.text_at("error") == "conflict"
+    expect eve.get("/nodes/{highway}").int_at("node.parent") == roads
+
+    expect reweight(pia, highway, 5).int_at("revision") == seen  // They agree, so nothing changes.
+    expect reweight(pia, highway, 7, based_on: seen).int_at("revision") == seen + 1
+  })
+}
+
+test "when two planners set one weight at once, only one succeeds" {
+  with_server(() => {
+    Office { ada, pia, eve, .. } = set_up()
+    planners = [ada, pia]
+    statuses = simulate(only: [], () => {
+      tasks.map_index(2, i => reweight(planners[i], highway, 5 + i).status())
+    })
+
+    winner = statuses.find(200) else panic("neither succeeded")
+    expect statuses[1 - winner] == 409
+    expect eve.get("/nodes/{highway}").json_at("node.weight") == "{5 + winner}.0000"
+  })
+}
+
+test "a change that makes no sense is refused" {
+  with_server(() => {
+    Office { pia, eve, .. } = set_up()
+    for (id, parent) in [
+      (highway, connect),
+      (roads, highway),
+      (roads, roads),
+      (north, metro),
+      (highway, 99),
+    ] {
+      expect move(pia, id, parent).text_at("field") == "parent"
+    }
+
+    expect reweight(pia, 0, 2).text_at("error") == "is_root"
+    expect reweight(pia, 99, 2).status() == 404
+    expect reweight(pia, highway, 2, based_on: first_plan + 1).text_at("field") == "based_on"
+    expect reweight(pia, highway, 2, based_on: 0).text_at("field") == "based_on"
+    expect pia.patch("/nodes/{roads}", `{"based_on":10,"lead":"lena"}`).text_at("field") == "lead"
+    expect pia.patch("/nodes/{north}", `{"based_on":10,"progress":100}`).status() == 400
+    expect eve.get("/nodes/0").int_at("revision") == first_plan
   })
 }

@@ -3,7 +3,8 @@ import error
 import json { Json }
 import server/members { Members }
 import ./access
-import ./edits { Addition, Revision, Stamp }
+import ./edits { Addition, Edit, Revision, Stamp }
+import ./merging { Wish }
 import ./nodes { Name, Node, NodeId, Weight }
 import ./state { State }
 
@@ -33,6 +34,61 @@ pub fn add(edit state: State, stamp: Stamp, people: Members, new: NewNode) -> Ad
   }
 
   Added { revision: state.save_plan(stamp, :add(addition), [(id, node)]), id }
+}
+
+// `based_on` is the revision that the planner was looking at.
+pub data Changes { based_on: Revision, parent: NodeId?, weight: Weight?, name: Name?, lead: Text? }
+pub Changes is Json { null_is_none = false }
+
+pub data Saved is Json { revision: Revision }
+
+// Moves, reweights, renames or reassigns a node. If it's already as asked, no revision is made.
+pub fn change(
+  edit state: State,
+  stamp: Stamp,
+  people: Members,
+  id: NodeId,
+  asked: Changes,
+) -> Saved {
+  current = editable_node(state, id)
+  if asked.parent is some(parent) { check_move(state, current, parent) }
+  if asked.lead is not none and current.level is not :project {
+    fail error.with_field(error.bad_request("is only for a project"), "lead")
+  }
+
+  lead = asked.lead.map(name => access.lead_named(people, name))
+  wish = Wish { parent: asked.parent, weight: asked.weight, name: asked.name, lead }
+  seen = node_as_seen(state, id, asked.based_on)
+  merged = merging.merge(seen, current, wish) catch conflict {
+    fail error.conflict("Its {conflict} has changed since `based_on`.", code: "conflict")
+  }
+
+  if merged == current { return Saved { revision: state.latest } }
+  action: Edit = :change(edits.change_between(id, current, merged))
+  Saved { revision: state.save_plan(stamp, action, [(id, merged)]) }
+}
+
+fn editable_node(state: State, id: NodeId) -> Node {
+  error.check(id != nodes.root_id, "The root can't be changed.", code: "is_root")
+  error.found(state.node_at(id, state.latest))
+}
+
+fn node_as_seen(state: State, id: NodeId, based_on: Revision) -> Node {
+  state.check_revision("based_on", based_on)
+  error.check_field("based_on", state.node_at(id, based_on), "is before the node was added")
+}
+
+// A node keeps its level, so a move can't make a cycle. A milestone stays in its project, where a
+// late report will look for it.
+fn check_move(state: State, node: Node, parent_id: NodeId) {
+  if node.level is :milestone and node.parent != parent_id {
+    fail error.with_field(error.bad_request("can't be changed for a milestone"), "parent")
+  }
+
+  parent = error.check_field("parent", state.node_at(parent_id, state.latest), "doesn't exist")
+  if nodes.level_below(parent.level) != node.level {
+    fail error.with_field(error.bad_request("isn't one level above the node"), "parent")
+  }
 }
 
 fn allot_id(edit state: State) -> NodeId {

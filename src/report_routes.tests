@@ -1,6 +1,6 @@
 import server/scenarios
-import ./office { Office, report, score, set_up, with_server }
-import ./office { bridge, connect, deck, first_plan, highway, north, roads }
+import ./office { Office, move, report, score, set_up, with_server }
+import ./office { bridge, connect, deck, first_plan, highway, north, rail, roads }
 
 with scenarios
 
@@ -45,5 +45,23 @@ test "a report can't be about the future, or outside 0 to 100" {
     for progress in [-1, 101] {
       expect report(lena, highway, north, progress).status() == 400
     }
+  })
+}
+
+test "a late report follows its project to a new program" {
+  with_server(() => {
+    Office { pia, lena, eve, .. } = set_up()
+    _ = move(pia, highway, rail)
+    expect report(lena, highway, north, 80, day: 1).text_at("status") == "applied"
+    expect score(eve, roads) == 0 and score(eve, rail) == 30
+  })
+}
+
+test "a project's reports pass to its new lead" {
+  with_server(() => {
+    Office { pia, lena, leo, .. } = set_up()
+    expect pia.patch("/nodes/{highway}", `{"based_on":10,"lead":"leo"}`).status() == 200
+    expect report(lena, highway, north, 10).status() == 403
+    expect report(leo, highway, north, 10).status() == 201
   })
 }

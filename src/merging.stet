@@ -1,0 +1,39 @@
+// Merges a planner's change with those that others have made since the planner last looked.
+import ./access { Person }
+import ./nodes { Name, Node, NodeId, Weight }
+
+// The fields that a planner wants to set.
+pub data Wish { parent: NodeId?, weight: Weight?, name: Name?, lead: Person? }
+
+// The field that someone else has set to something else.
+pub type Conflict = parent | weight | name | lead
+
+// `seen` is the node as the planner saw it. Changes to different fields don't conflict.
+pub fn merge(seen: Node, current: Node, wish: Wish) -> Node {
+  var merged = copy current
+  if wish.parent is some(parent) {
+    if not may_set(seen.parent, current.parent, some(parent)) { fail Conflict.parent }
+    merged.parent = parent
+  }
+
+  if wish.weight is some(weight) {
+    if not may_set(seen.weight, current.weight, weight) { fail Conflict.weight }
+    merged.weight = weight
+  }
+
+  if wish.name is some(name) {
+    if not may_set(seen.name, current.name, name) { fail Conflict.name }
+    merged.name = name
+  }
+
+  if wish.lead is some(lead) {
+    if not may_set(seen.lead, current.lead, some(lead)) { fail Conflict.lead }
+    merged.lead = lead
+  }
+
+  merged
+}
+
+fn may_set<T: Equal>(seen: T, current: T, wanted: T) -> Bool {
+  current == seen or current == wanted
+}
