@@ -11,7 +11,7 @@ pub type Revision = Int where it >= 0
 // Who made an edit, and when it was saved.
 pub data Stamp { author: Person, at: Moment }
 
-pub type Edit = add(Addition) | change(Change) | report(Report)
+pub type Edit = add(Addition) | change(Change) | divide(Division) | report(Report)
 pub Edit is Json { tag = :member("type") }
 
 pub data Addition {
@@ -47,6 +47,9 @@ pub fn change_between(id: NodeId, before: Node, after: Node) -> Change {
 fn shift<T: Equal + Copy>(from: T, to: T) -> Shift<T>? {
   if from == to { none } else { Shift { from, to } }
 }
+
+pub data Division { node: NodeId, parts: List<Part> }
+pub data Part { node: NodeId, name: Name, weight: Weight, lead: Person?, milestones: List<NodeId> }
 
 pub data Entry { stamp: Stamp, action: Edit }
 

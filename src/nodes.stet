@@ -20,8 +20,18 @@ pub table level_below(level: Level) -> Level? {
   :milestone => none
 }
 
-// A node as planners have set it at one revision. Only a project has a lead.
-pub data Node { level: Level, name: Name, parent: NodeId?, weight: Weight, lead: Person? = none }
+// A node as planners have set it at one revision. Only a project has a lead. A project that's been
+// divided has left the tree, so it has parts and no parent.
+pub data Node {
+  level: Level,
+  name: Name,
+  parent: NodeId?,
+  weight: Weight,
+  lead: Person? = none,
+  parts: List<NodeId> = [],
+}
+
+pub fn Node.is_divided(self) -> Bool { not @parts.is_empty() }
 
 pub const root_id: NodeId = 0
 pub const root = Node { level: :ministry, name: "Ministry", parent: none, weight: 1 }

@@ -113,3 +113,13 @@ pub fn reweight(planner: TestClient, id: Int, weight: Int, based_on: Int = first
     json.object().put("based_on", based_on).put("weight", weight).finish(),
   )
 }
+
+// The ids of the parts that `divide_highway` makes, with their weights.
+pub const north_part = 11  // 2, led by Lena
+pub const south_part = 12  // 1, led by Leo
+
+pub fn divide_highway(planner: TestClient) -> Reply {
+  first = `{"name":"Highway north","weight":2,"milestones":[4]}`
+  second = `{"name":"Highway south","weight":1,"milestones":[5],"lead":"leo"}`
+  planner.post("/nodes/{highway}/divide", "\{\"parts\":[{first},{second}]}")
+}

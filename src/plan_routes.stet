@@ -4,12 +4,13 @@ import server/verbs { Verbs }
 import ./access { Planner }
 import ./edits
 import ./nodes { NodeId }
-import ./planning { Changes, NewNode }
+import ./planning { Changes, NewDivision, NewNode }
 import ./state { database }
 
 pub fn add_routes(edit router: http.Router<Text>) {
   router.write("POST /nodes", add)
   router.write("PATCH /nodes/:id", change)
+  router.write("POST /nodes/:id/divide", divide)
 }
 
 fn add(planner: Planner, request: Request, new: NewNode) -> Response {
@@ -21,5 +22,11 @@ fn add(planner: Planner, request: Request, new: NewNode) -> Response {
 fn change(planner: Planner, request: Request, id: NodeId, asked: Changes) -> Response {
   database.write(request, planner.caller, (state, tx) => {
     http.json_of(200, planning.change(edit state, edits.stamp(tx), tx.members, id, asked))
+  })
+}
+
+fn divide(planner: Planner, request: Request, id: NodeId, new: NewDivision) -> Response {
+  database.write(request, planner.caller, (state, tx) => {
+    Created(planning.divide(edit state, edits.stamp(tx), tx.members, id, new)).respond()
   })
 }

@@ -1,7 +1,10 @@
+import json
 import tasks
 import server/scenarios { anonymous, kill, start }
-import ./office { Office, log_in, move, report, reweight, score, set_up, with_server }
-import ./office { connect, first_plan, highway, metro, north, rail, roads }
+import ./office {
+  Office, divide_highway, log_in, move, report, reweight, score, set_up, with_server,
+}
+import ./office { connect, first_plan, highway, metro, north, north_part, rail, roads, south_part }
 
 with scenarios
 
@@ -100,5 +103,54 @@ test "a change that makes no sense is refused" {
     expect pia.patch("/nodes/{roads}", `{"based_on":10,"lead":"lena"}`).text_at("field") == "lead"
     expect pia.patch("/nodes/{north}", `{"based_on":10,"progress":100}`).status() == 400
     expect eve.get("/nodes/0").int_at("revision") == first_plan
+  })
+}
+
+test "a division replaces a project where it now is, and its milestones keep their progress" {
+  with_server(() => {
+    Office { pia, lena, eve, .. } = set_up()
+    _ = report(lena, highway, north, 80)
+    _ = move(pia, highway, rail)
+    expect divide_highway(pia).json_at("parts") == "[{north_part},{south_part}]"
+    expect [north_part, south_part, rail].map(id => score(eve, id)) == [80, 0, 40]
+    expect eve.get("/nodes/{north_part}").text_at("node.lead.name") == "lena"
+    expect eve.get("/nodes/{south_part}").text_at("node.lead.name") == "leo"
+    expect eve.get("/nodes/{highway}").json_at("node.divided_into") == "[11,12]"
+
+    expect divide_highway(pia).text_at("error") == "divided"
+    expect reweight(pia, highway, 2).text_at("error") == "divided"
+    expect pia.post("/nodes", `{"parent":3,"name":"Signs","weight":1}`).text_at("error")
+      == "divided"
+  })
+}
+
+fn parts(shares: [(Int, List<Int>)]) -> Text {
+  listed = shares.map(((weight, milestones)) => {
+    json.object().put("name", "Part").put("weight", weight).put("milestones", milestones).finish()
+  })
+
+  "\{\"parts\":[{listed.join(",")}]}"
+}
+
+test "a division can't make or lose weight or milestones" {
+  with_server(() => {
+    Office { pia, eve, .. } = set_up()
+    for (body, refusal) in [
+      (parts([(3, [4, 5])]), "bad_request"),
+      (parts([(2, [4, 5]), (1, [])]), "bad_request"),
+      (parts([(2, [4]), (2, [5])]), "weights_differ"),
+      (parts([(2, [4]), (1, [4])]), "milestones_differ"),
+      (parts([(2, [4]), (1, [4, 5])]), "milestones_differ"),
+      (parts([(2, [4]), (1, [7])]), "milestones_differ"),
+    ] {
+      expect pia.post("/nodes/{highway}/divide", body).text_at("error") == refusal
+    }
+
+    program_parts = parts([(1, [3]), (0, [6])])
+    expect pia.post("/nodes/{roads}/divide", program_parts).text_at("error") == "not_a_project"
+    expect eve.get("/nodes/0").int_at("revision") == first_plan
+
+    _ = office.add(pia, highway, "Signs", 1)
+    expect divide_highway(pia).text_at("error") == "milestones_differ"
   })
 }

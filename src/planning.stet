@@ -3,7 +3,7 @@ import error
 import json { Json }
 import server/members { Members }
 import ./access
-import ./edits { Addition, Edit, Revision, Stamp }
+import ./edits { Addition, Division, Edit, Part, Revision, Stamp }
 import ./merging { Wish }
 import ./nodes { Name, Node, NodeId, Weight }
 import ./state { State }
@@ -16,6 +16,7 @@ pub data Added is Json { revision: Revision, id: NodeId }
 
 pub fn add(edit state: State, stamp: Stamp, people: Members, new: NewNode) -> Added {
   parent = error.check_field("parent", state.node_at(new.parent, state.latest), "doesn't exist")
+  check_undivided(parent)
   level = error.check_field("parent", nodes.level_below(parent.level), "is a milestone")
   if (new.lead is not none) != (level is :project) {
     fail error.with_field(error.bad_request("is needed for a project, and only for one"), "lead")
@@ -68,9 +69,73 @@ pub fn change(
   Saved { revision: state.save_plan(stamp, action, [(id, merged)]) }
 }
 
+// A part keeps the project's lead unless it names another.
+data NewPart { name: Name, weight: Weight, lead: Text?, milestones: List<NodeId> }
+pub data NewDivision is Json { parts: List<NewPart> }
+pub data Divided is Json { revision: Revision, parts: List<NodeId> }
+
+// Replaces a project by new ones, which share out its weight and its milestones. The milestones
+// keep their ids, and so their progress.
+pub fn divide(
+  edit state: State,
+  stamp: Stamp,
+  people: Members,
+  id: NodeId,
+  new: NewDivision,
+) -> Divided {
+  project = editable_node(state, id)
+  error.check(project.level is :project, "Only a project can be divided.", code: "not_a_project")
+  milestones = Map.of_pairs(state.children_at(id, state.latest))
+  check_parts(project.weight, milestones.keys(), new.parts)
+
+  var parts = List<Part>(), changed = List<(NodeId, Node)>()
+  for NewPart { name, weight, lead: lead_name, milestones: held } in new.parts {
+    lead = lead_name.map(given => access.lead_named(people, given)) else project.lead
+    part_id = allot_id(edit state)
+    parts.push(Part { node: part_id, name, weight, lead, milestones: held })
+    changed.push((part_id, Node { ..project, name, weight, lead }))
+    for milestone_id in held {
+      milestone = milestones.get(milestone_id) else panic("the parts were checked")
+      changed.push((milestone_id, Node { ..milestone, parent: part_id }))
+    }
+  }
+
+  part_ids = parts.map(part => part.node)
+  changed.push((id, Node { ..project, parent: none, parts: part_ids }))
+  revision = state.save_plan(stamp, :divide(Division { node: id, parts }), changed)
+  Divided { revision, parts: part_ids }
+}
+
+// The last two tests also refuse a division that was drawn up before someone else reweighted the
+// project or added a milestone to it.
+fn check_parts(weight: Weight, milestones: [NodeId], parts: [NewPart]) {
+  if parts.size < 2 or parts.any(part => part.milestones.is_empty()) {
+    fail error.with_field(error.bad_request("must be two or more, each with a milestone"), "parts")
+  }
+
+  if parts.sum(part => part.weight.units) != weight.units {
+    fail error.conflict("The parts' weights must add up to the project's.", code: "weights_differ")
+  }
+
+  if parts.flat_map(part => part.milestones).sorted() != milestones.sorted() {
+    fail error.conflict(
+      "Each of the project's milestones must go to one part.",
+      code: "milestones_differ",
+    )
+  }
+}
+
 fn editable_node(state: State, id: NodeId) -> Node {
   error.check(id != nodes.root_id, "The root can't be changed.", code: "is_root")
-  error.found(state.node_at(id, state.latest))
+  node = error.found(state.node_at(id, state.latest))
+  check_undivided(node)
+  node
+}
+
+fn check_undivided(node: Node) {
+  if node.is_divided() {
+    fail error.conflict("The project has been divided.", code: "divided")
+  }
 }
 
 fn node_as_seen(state: State, id: NodeId, based_on: Revision) -> Node {

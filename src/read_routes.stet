@@ -31,6 +31,7 @@ data NodeView is Json {
   parent: NodeId?,
   weight: Weight,
   lead: Person?,
+  divided_into: List<NodeId>?,
   score: Percent,
   as_of: Moment?,             // The time that a milestone's progress is about.
   children: List<NodeView>?,  // This is left out below the depth that was asked for.
@@ -58,6 +59,7 @@ fn view(state: State, tree: Tree, revision: Revision, depth: Size) -> NodeView {
     parent: node.parent,
     weight: node.weight,
     lead: node.lead,
+    divided_into: if node.is_divided() { node.parts } else { none },
     score: tree.score(),
     as_of: state.reading_at(tree.id, revision)?.as_of,
     children: if depth == 0 or node.level is :milestone {

@@ -59,7 +59,7 @@ pub fn State.children_at(self, parent: NodeId, revision: Revision) -> List<(Node
   })
 }
 
-// Returns none if the node wasn't in the tree at that revision.
+// Returns none if the node hadn't been added by then. A divided project has nothing below it.
 pub fn State.tree_at(self, id: NodeId, revision: Revision) -> Tree? {
   @grow(id, try @node_at(id, revision), revision)
 }
