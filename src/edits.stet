@@ -11,7 +11,8 @@ pub type Revision = Int where it >= 0
 // Who made an edit, and when it was saved.
 pub data Stamp { author: Person, at: Moment }
 
-pub type Edit = add(Addition) | change(Change) | divide(Division) | report(Report)
+// `settle` is a planner's decision on a report that was waiting.
+pub type Edit = add(Addition) | change(Change) | divide(Division) | report(Report) | settle(Report)
 pub Edit is Json { tag = :member("type") }
 
 pub data Addition {

@@ -123,3 +123,7 @@ pub fn divide_highway(planner: TestClient) -> Reply {
   second = `{"name":"Highway south","weight":1,"milestones":[5],"lead":"leo"}`
   planner.post("/nodes/{highway}/divide", "\{\"parts\":[{first},{second}]}")
 }
+
+pub fn decide(planner: TestClient, report_id: Int, decision: Str) -> Reply {
+  planner.post("/reports/{report_id}/settle", json.object().put("decision", decision).finish())
+}

@@ -75,10 +75,9 @@ data RevisionPage is Json { latest: Revision, revisions: List<EntryView>, next: 
 
 fn list_revisions(_: Reader, request: Request, wanted: WantedRevisions) -> RevisionPage {
   database.read(request, state => {
-    rows = state.log.all().after(wanted.after).limit(wanted.limit)
-    revisions = rows.map(row => row.value().view(row.key()))
-    last = revisions.last()?.revision
-    next = if last == state.latest { none } else { last }
+    rows = state.log.all().after(wanted.after).limit(wanted.limit + 1)
+    var revisions = rows.map(row => row.value().view(row.key()))
+    next = paging.cut(edit revisions, wanted.limit, entry => entry.revision)
     RevisionPage { latest: state.latest, revisions, next }
   })
 }

@@ -1,6 +1,8 @@
+import tasks
 import server/scenarios
-import ./office { Office, move, report, score, set_up, with_server }
-import ./office { bridge, connect, deck, first_plan, highway, north, rail, roads }
+import ./office { Office, decide, divide_highway, move, report, score, set_up, with_server }
+import ./office { bridge, connect, deck, first_plan, highway, north, north_part, rail, roads }
+import ./office { south, south_part }
 
 with scenarios
 
@@ -63,5 +65,74 @@ test "a project's reports pass to its new lead" {
     expect pia.patch("/nodes/{highway}", `{"based_on":10,"lead":"leo"}`).status() == 200
     expect report(lena, highway, north, 10).status() == 403
     expect report(leo, highway, north, 10).status() == 201
+  })
+}
+
+test "a report on a divided project waits until a planner accepts it" {
+  with_server(() => {
+    Office { pia, lena, leo, eve, .. } = set_up()
+    _ = divide_highway(pia)
+    late = report(lena, highway, south, 60, day: 1)
+    id = late.int_at("id")
+    expect late.status() == 202 and score(eve, 0) == 0
+    expect pia.get("/reports?status=waiting").int_at("reports.0.id") == id
+    for lead in [lena, leo] { expect decide(lead, id, "accept").status() == 403 }
+
+    // It follows the part that has its milestone, even if that has moved since.
+    _ = move(pia, south_part, rail, based_on: id)
+    expect decide(pia, id, "accept").text_at("status") == "applied"
+    expect score(eve, south_part) == 60 and score(eve, rail) == 30
+    expect lena.get("/reports/{id}").text_at("status") == "applied"
+    expect pia.get("/reports?status=waiting").int_at("reports.size") == 0
+    expect decide(pia, id, "reject").text_at("error") == "not_waiting"
+  })
+}
+
+test "a waiting report changes nothing if it's rejected, or a newer one has come" {
+  with_server(() => {
+    Office { pia, lena, eve, .. } = set_up()
+    _ = divide_highway(pia)
+    ids = [9, 4, 5].map(day => report(lena, highway, north, 90, day).int_at("id"))
+    expect report(lena, north_part, north, 20, day: 5).text_at("status") == "applied"
+    expect decide(pia, ids[0], "reject").text_at("status") == "rejected"
+    expect decide(pia, ids[1], "accept").text_at("status") == "superseded"
+    expect decide(pia, ids[2], "accept").text_at("status") == "superseded"
+    expect score(eve, north) == 20
+
+    expect report(lena, north_part, south, 20).status() == 400
+    expect decide(pia, 99, "accept").status() == 404
+    expect pia.get("/reports?status=superseded&limit=1").int_at("next") == ids[1]
+    expect pia.get("/reports?after={ids[1]}").int_at("reports.size") == 2
+  })
+}
+
+test "a report that races a division is either applied before it or waits" {
+  with_server(() => {
+    Office { pia, lena, eve, .. } = set_up()
+    replies = simulate(only: [], () => {
+      tasks.map_index(2, i => if i == 0 {
+        report(lena, highway, north, 70)
+      } else {
+        divide_highway(pia)
+      })
+    })
+
+    came_first = replies[0].int_at("id") < replies[1].int_at("revision")
+    expect replies[0].text_at("status") == if came_first { "applied" } else { "waiting" }
+    expect score(eve, north_part) == if came_first { 70 } else { 0 }
+  })
+}
+
+test "when two planners settle one report at once, only one decides" {
+  with_server(() => {
+    Office { ada, pia, lena, eve, .. } = set_up()
+    _ = divide_highway(pia)
+    id = report(lena, highway, north, 70).int_at("id")
+    statuses = simulate(only: [], () => {
+      tasks.map_index(2, i => decide([ada, pia][i], id, ["accept", "reject"][i]).status())
+    })
+
+    expect statuses.has(200) and statuses.has(409)
+    expect score(eve, north) == if statuses[0] == 200 { 70 } else { 0 }
   })
 }

@@ -2,7 +2,7 @@
 // follows them wherever planners have moved them.
 import error
 import json { Json }
-import ./edits { Stamp }
+import ./edits { Revision, Stamp }
 import ./nodes { NodeId }
 import ./reports { Report }
 import ./scores { Percent }
@@ -17,7 +17,8 @@ pub fn submit(edit state: State, stamp: Stamp, project_id: NodeId, new: NewRepor
     fail error.forbidden("Only the project's lead may report on it.", code: "not_the_lead")
   }
 
-  if state.node_at(new.milestone, state.latest)?.parent != project_id {
+  // A milestone only leaves a project when that's divided.
+  if not state.has_ever_held(project_id, new.milestone) {
     fail error.with_field(error.bad_request("isn't one of this project's"), "milestone")
   }
 
@@ -28,6 +29,7 @@ pub fn submit(edit state: State, stamp: Stamp, project_id: NodeId, new: NewRepor
   }
 
   id = state.latest + 1
+  current = state.reading_at(new.milestone, state.latest)
   report = Report {
     id,
     project: project_id,
@@ -35,7 +37,27 @@ pub fn submit(edit state: State, stamp: Stamp, project_id: NodeId, new: NewRepor
     progress: new.progress,
     as_of,
     lead: stamp.author,
-    status: reports.status_against(state.reading_at(new.milestone, state.latest), as_of, id),
+    status: reports.first_status(project, current, as_of, id),
+  }
+
+  state.save_report(stamp, report)
+  report
+}
+
+pub type Decision = accept | reject
+
+// An accepted report goes to its milestone, in whichever part now has that. It doesn't overwrite
+// what that part's lead has reported about a later time.
+pub fn settle(edit state: State, stamp: Stamp, id: Revision, decision: Decision) -> Report {
+  var report = error.found(state.reports.get(id))
+  if report.status is not :waiting {
+    fail error.conflict("The report is already {report.status}.", code: "not_waiting")
+  }
+
+  current = state.reading_at(report.milestone, state.latest)
+  report.status = match decision {
+    :accept => reports.status_against(current, report.as_of, report.id)
+    :reject => :rejected
   }
 
   state.save_report(stamp, report)

@@ -22,9 +22,19 @@ pub type State {
   // Each milestone's progress, as of each revision that applied a report to it. It's kept apart
   // from the plan, so a planner's edit and a lead's never conflict.
   readings: store.Table<(NodeId, Revision), Reading> = store.Table(),
+
+  // Each report by its id, with its status now.
+  pub readonly reports: store.Table<Revision, Report, store.InMemory, ReportIndexes> =
+    store.Table(),
 }
 
 pub State is store.Tables
+
+pub data ReportIndexes { status: store.Index<Text> }
+
+ReportIndexes is store.Indexes<Revision, Report> {
+  fn add_keys(edit self, _id: Revision, report: Report) { @status.add(report.status.name) }
+}
 
 pub const database = saved_state.Database<State>.new()
 
@@ -49,6 +59,10 @@ pub fn State.reading_at(self, id: NodeId, revision: Revision) -> Reading? {
 // A milestone is at 0 until its first report.
 pub fn State.progress_at(self, id: NodeId, revision: Revision) -> Percent {
   @reading_at(id, revision)?.progress else 0
+}
+
+pub fn State.has_ever_held(self, parent: NodeId, child: NodeId) -> Bool {
+  @placements.has((parent, child))
 }
 
 // These are in the order that they were first added to the plan.
@@ -99,9 +113,10 @@ pub fn State.save_plan(
   @latest
 }
 
-// Saves a report as the next revision.
+// Saves a new report, or the decision on one that was waiting, as the next revision.
 pub fn State.save_report(edit self, stamp: Stamp, report: Report) {
-  @begin_revision(stamp, :report(report))
+  @begin_revision(stamp, if @reports.has(report.id) { :settle(report) } else { :report(report) })
+  @reports.put(report.id, report)
   if report.status is :applied {
     reading = Reading { progress: report.progress, as_of: report.as_of, report: report.id }
     @readings.insert((report.milestone, @latest), reading)
@@ -114,7 +129,7 @@ pub State is saved_state.Stored {
   // This runs after every change, whichever route made it. If a rule is broken, nothing is saved.
   fn rules(before: State, after: State, edit tx: Tx) {
     // A new table won't compile until it's listed here.
-    State { latest, last_node_id: _, log, versions, placements, readings } = after
+    State { latest, last_node_id: _, log, versions, placements, readings, reports: _ } = after
 
     past_is_fixed = latest >= before.latest
       and log.all_changes(
