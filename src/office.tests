@@ -3,6 +3,7 @@ import json
 import server/scenarios { Reply, TestClient, anonymous, as_user }
 import ./access { Role }
 import ./main
+import ./scores { Points }
 
 pub fn with_server(scene: fn()) {
   scenarios.run(main.main, settings: ["ADMIN_NAME=ada", "ADMIN_PASSWORD=ada password"], scene)
@@ -91,8 +92,6 @@ pub fn report(
 
   lead.post("/nodes/{project}/reports", body.finish())
 }
-
-pub type Points = Decimal(6)
 
 pub fn points_at(reply: Reply, path: Str) -> Points { json.decode<Points>(reply.json_at(path)) }
 

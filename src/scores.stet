@@ -1,7 +1,9 @@
 // Rolls milestones' progress up into a score at every level.
 import ./nodes { NodeId, Weight }
 
-pub type Percent = Decimal(6) where 0 <= it <= 100
+// Percentage points, as in the difference between two scores.
+pub type Points = Decimal(6)
+pub type Percent = Points where 0 <= it <= 100
 
 // A node and all that's below it. Only a milestone has progress of its own, so any other node
 // without children scores 0.

@@ -1,0 +1,53 @@
+// Splits a score's change into work, weights and reorganization, by applying them in that order.
+import ./nodes { NodeId, Weight }
+import ./scores { Percent, Points, Tree }
+
+pub data Breakdown {
+  before: Percent,
+  after: Percent,
+  work: Points,
+  weights: Points,
+  reorganization: Points,
+}
+
+// `progress` and `weights` have the new values for those of `before`'s nodes whose values changed.
+//
+// Each part is the difference between two scores that have already been rounded, which is why the
+// parts add up exactly.
+pub fn between(
+  before: Tree,
+  progress: Map<NodeId, Percent>,
+  weights: Map<NodeId, Weight>,
+  after: Tree,
+) -> Breakdown {
+  worked = with_progress(before, progress)
+  reweighted = with_weights(worked, weights)
+
+  (start, end) = (before.score(), after.score())
+  (after_work, after_weights) = (worked.score(), reweighted.score())
+  Breakdown {
+    before: start,
+    after: end,
+    work: after_work - start,
+    weights: after_weights - after_work,
+    reorganization: end - after_weights,
+  }
+}
+
+fn with_progress(tree: Tree, progress: Map<NodeId, Percent>) -> Tree {
+  Tree {
+    id: tree.id,
+    weight: tree.weight,
+    progress: progress.get(tree.id) else tree.progress,
+    children: tree.children.map(child => with_progress(child, progress)),
+  }
+}
+
+fn with_weights(tree: Tree, weights: Map<NodeId, Weight>) -> Tree {
+  Tree {
+    id: tree.id,
+    weight: weights.get(tree.id) else tree.weight,
+    progress: tree.progress,
+    children: tree.children.map(child => with_weights(child, weights)),
+  }
+}
