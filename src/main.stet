@@ -11,6 +11,7 @@ import server/members
 import server/saved_state
 import ./access
 import ./accounts
+import ./explanation_routes
 import ./plan_routes
 import ./read_routes
 import ./report_routes
@@ -21,6 +22,7 @@ fn add_routes(edit router: http.Router<Text>) {
   plan_routes.add_routes(edit router)
   report_routes.add_routes(edit router)
   read_routes.add_routes(edit router)
+  explanation_routes.add_routes(edit router)
   router.health("/healthz", () => true)
 }
 

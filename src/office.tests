@@ -126,3 +126,8 @@ pub fn divide_highway(planner: TestClient) -> Reply {
 pub fn decide(planner: TestClient, report_id: Int, decision: Str) -> Reply {
   planner.post("/reports/{report_id}/settle", json.object().put("decision", decision).finish())
 }
+
+// An explanation's work, weights and reorganization.
+pub fn parts_of(explanation: Reply) -> List<Points> {
+  ["work", "weights", "reorganization"].map(part => points_at(explanation, "{part}.change"))
+}

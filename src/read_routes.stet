@@ -15,13 +15,6 @@ pub fn add_routes(edit router: http.Router<Text>) {
   router.read("GET /revisions", list_revisions)
 }
 
-// Returns the revision that a query's field names, or the latest if it's left out.
-fn chosen_revision(state: State, field: Str, asked: Revision?) -> Revision {
-  revision = asked else return state.latest
-  state.check_revision(field, revision)
-  revision
-}
-
 data WantedNode is http.Query { revision: Revision?, depth: Size? }
 
 data NodeView is Json {
@@ -41,7 +34,8 @@ data NodeReply is Json { revision: Revision, node: NodeView }
 
 fn show_node(_: Reader, request: Request, id: NodeId, wanted: WantedNode) -> Response {
   body = database.read(request, state => {
-    revision = chosen_revision(state, "revision", wanted.revision)
+    revision = wanted.revision else state.latest
+    state.check_revision("revision", revision)
     tree = error.found(state.tree_at(id, revision))
     node = view(state, tree, revision, wanted.depth else Level.all.size)
     json.encode_deep(NodeReply { revision, node }) catch _ { panic("the tree has five levels") }

@@ -14,6 +14,10 @@ pub fn Tree.score(self) -> Percent {
   weighted_mean(@children.map(child => Share { weight: child.weight, score: child.score() }))
 }
 
+pub fn Tree.descendants(self) -> List<NodeId> {
+  @children.flat_map(child => child.descendants() + [child.id])
+}
+
 data Share { weight: Weight, score: Percent }
 
 // This rounds down, so that nothing shows 100 while some work that counts is left.

@@ -1,0 +1,55 @@
+// Compares a node, and all that's below it, at two revisions.
+import ./breakdown { Breakdown }
+import ./edits { Revision }
+import ./nodes { NodeId, Weight }
+import ./scores { Percent, Tree }
+import ./state { State }
+
+pub data Comparison {
+  from: Revision,
+  to: Revision,
+  before: Tree,
+  after: Tree,
+
+  // The values at `to` of those nodes in `before` whose values differ, wherever they are by then.
+  progress: Map<NodeId, Percent>,
+  weights: Map<NodeId, Weight>,
+}
+
+// `from` may be the later revision. Returns none if the node exists at neither. If it exists at
+// just one, it's empty at the other, and so scores 0.
+pub fn compare(state: State, id: NodeId, from: Revision, to: Revision) -> Comparison? {
+  if state.node_at(id, max(from, to)) is none { return none }
+  before = state.tree_at(id, from) else Tree { id, weight: 0 }
+  after = state.tree_at(id, to) else Tree { id, weight: 0 }
+
+  // A node's own weight has no bearing on its score, but a milestone's own progress does.
+  below = before.descendants()
+  progress =
+    new_progress(state, if state.node_at(id, from) is none { [] } else { below + [id] }, from, to)
+  Comparison { from, to, before, after, progress, weights: new_weights(state, below, from, to) }
+}
+
+pub fn Comparison.breakdown(self) -> Breakdown {
+  breakdown.between(@before, @progress, @weights, @after)
+}
+
+fn new_progress(state: State, ids: [NodeId], from: Revision, to: Revision) -> Map<NodeId, Percent> {
+  var changed = Map<NodeId, Percent>()
+  for id in ids {
+    progress = state.progress_at(id, to)
+    if progress != state.progress_at(id, from) { changed[id] = progress }
+  }
+
+  changed
+}
+
+fn new_weights(state: State, ids: [NodeId], from: Revision, to: Revision) -> Map<NodeId, Weight> {
+  var changed = Map<NodeId, Weight>()
+  for id in ids {
+    node = state.node_at(id, to) else continue
+    if node.weight != state.node_at(id, from)?.weight { changed[id] = node.weight }
+  }
+
+  changed
+}

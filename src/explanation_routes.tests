@@ -1,0 +1,78 @@
+import server/scenarios { Reply, TestClient }
+import ./office { Office, decide, divide_highway, move, parts_of, points_at, report, reweight }
+import ./office { set_up, with_server }
+import ./office {
+  bridge, connect, deck, first_plan, highway, north, north_part, rail, roads, south,
+}
+
+with scenarios
+
+fn since(reader: TestClient, id: Int, from: Int) -> Reply {
+  reader.get("/nodes/{id}/explanation?from={from}")
+}
+
+test "work comes first and reorganization last, whatever order the edits came in" {
+  with_server(() => {
+    Office { pia, lena, eve, .. } = set_up()
+    _ = move(pia, bridge, rail)
+    _ = reweight(pia, highway, 1)
+    _ = report(lena, highway, north, 80)
+
+    // Roads goes to 30 by the report, to 20 by the weight, and to 40 by losing the bridge.
+    explained = since(eve, roads, first_plan)
+    expect parts_of(explained) == [30, -10, 20]
+    expect ["from.score", "to.score", "change"].map(path => points_at(explained, path))
+      == [0, 40, 40]
+    expect parts_of(since(eve, 0, first_plan)) == [15, -5, 10]
+    expect parts_of(since(eve, north, first_plan)) == [80, 0, 0]
+    expect parts_of(eve.get("/nodes/{roads}/explanation?from=13&to=10")) == [-40, 0, 0]
+    expect parts_of(eve.get("/nodes/{roads}/explanation?from=13&to=13")) == [0, 0, 0]
+  })
+}
+
+test "moving, reweighting and dividing a project are never work" {
+  with_server(() => {
+    Office { pia, lena, eve, .. } = set_up()
+    from = report(lena, highway, north, 80).int_at("id")
+    _ = divide_highway(pia)
+    expect parts_of(since(eve, roads, from)) == [0, 0, 10]
+    _ = reweight(pia, roads, 3)
+    _ = move(pia, north_part, rail, based_on: from + 1)
+    expect parts_of(since(eve, connect, from)) == [0, 7.5, -9.166667]
+    for id in 0..=12 { expect points_at(since(eve, id, from), "work.change") == 0 }
+  })
+}
+
+test "work on a divided project is work once a planner has accepted it" {
+  with_server(() => {
+    Office { pia, lena, eve, .. } = set_up()
+    _ = divide_highway(pia)
+    waiting = report(lena, highway, south, 80, day: 1).int_at("id")
+    expect parts_of(since(eve, roads, first_plan)) == [0, 0, 0]
+    _ = decide(pia, waiting, "accept")
+    expect parts_of(since(eve, roads, first_plan)) == [30, 0, -10]
+    expect parts_of(since(eve, highway, first_plan)) == [40, 0, -40]
+  })
+}
+
+test "work on a project that changed programs counts for the one that had it at the start" {
+  with_server(() => {
+    Office { pia, leo, eve, .. } = set_up()
+    _ = move(pia, bridge, rail)
+    _ = report(leo, bridge, deck, 100)
+    expect parts_of(since(eve, roads, first_plan)) == [25, 0, -25]
+    expect parts_of(since(eve, rail, first_plan)) == [0, 0, 50]
+    expect parts_of(since(eve, rail, first_plan + 1)) == [50, 0, 0]
+  })
+}
+
+test "an explanation needs a node and revisions that exist" {
+  with_server(() => {
+    eve = set_up().eve
+    expect since(eve, rail, 0).status() == 200
+    expect eve.get("/nodes/{rail}/explanation?from=0&to=7").status() == 404
+    expect since(eve, rail, first_plan + 1).text_at("field") == "from"
+    expect eve.get("/nodes/{rail}/explanation?from=0&to=11").text_at("field") == "to"
+    expect eve.get("/nodes/{rail}/explanation").status() == 400
+  })
+}
