@@ -4,20 +4,28 @@ import json { Json }
 import server/http { Request }
 import server/verbs { Verbs }
 import ./access { Reader }
+import ./causes
 import ./comparing
-import ./edits { Revision }
+import ./edits { EntryView, Revision }
 import ./nodes { NodeId }
+import ./paging { PageSize }
 import ./scores { Percent, Points }
-import ./state { database }
+import ./state { database, State }
 
 pub fn add_routes(edit router: http.Router<Text>) {
   router.read("GET /nodes/:id/explanation", explain)
 }
 
-data Wanted is http.Query { from: Revision, to: Revision? }
+// `after` and `limit` choose a page of the edits. The amounts are the same on every page.
+data Wanted is http.Query {
+  from: Revision,
+  to: Revision?,
+  after: Revision = 0,
+  limit: PageSize = paging.usual_size,
+}
 
 data End { revision: Revision, score: Percent }
-data Part { change: Points }
+data Part { change: Points, edit_count: Int, edits: List<EntryView> }
 
 data Explanation is Json {
   node: NodeId,
@@ -27,6 +35,7 @@ data Explanation is Json {
   work: Part,
   weights: Part,
   reorganization: Part,
+  next: Revision?,
 }
 
 fn explain(_: Reader, request: Request, id: NodeId, wanted: Wanted) -> Explanation {
@@ -34,15 +43,30 @@ fn explain(_: Reader, request: Request, id: NodeId, wanted: Wanted) -> Explanati
     to = wanted.to else state.latest
     state.check_revision("from", wanted.from)
     state.check_revision("to", to)
-    parts = error.found(comparing.compare(state, id, wanted.from, to)).breakdown()
+    compared = error.found(comparing.compare(state, id, wanted.from, to))
+    (parts, responsible) = (compared.breakdown(), causes.find(state, compared))
+
+    listed = responsible.work.union(responsible.weights).union(responsible.reorganization)
+    var page = listed.keys().filter(revision => revision > wanted.after).sorted()
+    next = paging.cut(edit page, wanted.limit, revision => revision)
     Explanation {
       node: id,
       from: End { revision: wanted.from, score: parts.before },
       to: End { revision: to, score: parts.after },
       change: parts.after - parts.before,
-      work: Part { change: parts.work },
-      weights: Part { change: parts.weights },
-      reorganization: Part { change: parts.reorganization },
+      work: part(state, parts.work, responsible.work, page),
+      weights: part(state, parts.weights, responsible.weights, page),
+      reorganization: part(state, parts.reorganization, responsible.reorganization, page),
+      next,
     }
   })
+}
+
+fn part(state: State, change: Points, responsible: Set<Revision>, page: [Revision]) -> Part {
+  listed = page.filter(revision => responsible.has(revision)).map(revision => {
+    entry = state.log.get(revision) else panic("every revision is in the log")
+    entry.view(revision)
+  })
+
+  Part { change, edit_count: responsible.size, edits: listed }
 }

@@ -1,6 +1,6 @@
 import server/scenarios { Reply, TestClient }
 import ./office { Office, decide, divide_highway, move, parts_of, points_at, report, reweight }
-import ./office { set_up, with_server }
+import ./office { edits_of, set_up, with_server }
 import ./office {
   bridge, connect, deck, first_plan, highway, north, north_part, rail, roads, south,
 }
@@ -21,6 +21,8 @@ test "work comes first and reorganization last, whatever order the edits came in
     // Roads goes to 30 by the report, to 20 by the weight, and to 40 by losing the bridge.
     explained = since(eve, roads, first_plan)
     expect parts_of(explained) == [30, -10, 20]
+    expect edits_of(explained) == [[13], [12], [11]]
+    expect explained.text_at("work.edits.0.author.name") == "lena"
     expect ["from.score", "to.score", "change"].map(path => points_at(explained, path))
       == [0, 40, 40]
     expect parts_of(since(eve, 0, first_plan)) == [15, -5, 10]
@@ -51,6 +53,7 @@ test "work on a divided project is work once a planner has accepted it" {
     expect parts_of(since(eve, roads, first_plan)) == [0, 0, 0]
     _ = decide(pia, waiting, "accept")
     expect parts_of(since(eve, roads, first_plan)) == [30, 0, -10]
+    expect edits_of(since(eve, roads, first_plan)) == [[13], [], [11]]
     expect parts_of(since(eve, highway, first_plan)) == [40, 0, -40]
   })
 }
@@ -62,6 +65,7 @@ test "work on a project that changed programs counts for the one that had it at 
     _ = report(leo, bridge, deck, 100)
     expect parts_of(since(eve, roads, first_plan)) == [25, 0, -25]
     expect parts_of(since(eve, rail, first_plan)) == [0, 0, 50]
+    expect edits_of(since(eve, rail, first_plan)) == [[], [], [11, 12]]
     expect parts_of(since(eve, rail, first_plan + 1)) == [50, 0, 0]
   })
 }
@@ -74,5 +78,39 @@ test "an explanation needs a node and revisions that exist" {
     expect since(eve, rail, first_plan + 1).text_at("field") == "from"
     expect eve.get("/nodes/{rail}/explanation?from=0&to=11").text_at("field") == "to"
     expect eve.get("/nodes/{rail}/explanation").status() == 400
+  })
+}
+
+test "edits that had no bearing on a score aren't listed" {
+  with_server(() => {
+    Office { pia, lena, leo, eve, .. } = set_up()
+    _ = report(lena, highway, north, 50, day: 9)      // 11
+    _ = report(lena, highway, north, 50, day: 10)     // The same again.
+    _ = report(lena, highway, north, 20, day: 2)      // Superseded.
+    _ = report(leo, office.metro, office.tunnel, 30)  // In another program.
+    _ = reweight(pia, roads, 2)                       // The program's own weight.
+    _ = pia.patch("/nodes/{highway}", `{"based_on":10,"name":"Motorway"}`)
+    _ = move(pia, bridge, rail)
+    _ = move(pia, bridge, roads, based_on: 17)  // And back again.
+    expect edits_of(since(eve, roads, first_plan)) == [[11], [], []]
+
+    _ = move(pia, highway, rail)  // 19
+    _ = divide_highway(pia)       // It had already left.
+    expect edits_of(since(eve, roads, first_plan)) == [[11], [], [19]]
+  })
+}
+
+test "the edits come a page at a time, and one that does two things is in both parts" {
+  with_server(() => {
+    Office { pia, lena, eve, .. } = set_up()
+    _ = report(lena, highway, north, 10)
+    _ = pia.patch("/nodes/{bridge}", `{"based_on":10,"parent":8,"weight":5}`)
+    _ = report(lena, highway, north, 20)
+
+    first = eve.get("/nodes/0/explanation?from=10&limit=2")
+    expect edits_of(first) == [[11], [12], [12]] and first.int_at("work.edit_count") == 2
+    second = eve.get("/nodes/0/explanation?from=10&to=13&limit=2&after={first.int_at("next")}")
+    expect edits_of(second) == [[13], [], []] and not second.contains("next")
+    expect parts_of(second) == parts_of(first)
   })
 }

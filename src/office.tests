@@ -127,6 +127,14 @@ pub fn decide(planner: TestClient, report_id: Int, decision: Str) -> Reply {
   planner.post("/reports/{report_id}/settle", json.object().put("decision", decision).finish())
 }
 
+// The revisions that an explanation lists under work, weights and reorganization.
+pub fn edits_of(explanation: Reply) -> List<List<Int>> {
+  body = json.parse(explanation.body)
+  ["work", "weights", "reorganization"].map(part => {
+    body.at(part).at("edits").items().map(entry => entry.at("revision").int())
+  })
+}
+
 // An explanation's work, weights and reorganization.
 pub fn parts_of(explanation: Reply) -> List<Points> {
   ["work", "weights", "reorganization"].map(part => points_at(explanation, "{part}.change"))
