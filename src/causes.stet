@@ -1,5 +1,5 @@
 // Finds the edits that are responsible for each part of a breakdown. One edit can be in two parts,
-// as when it both moves and reweights a project. Edits that left a value as it began are in none.
+// as when it both moves and reweights a project.
 import ./comparing { Comparison }
 import ./edits { Revision }
 import ./nodes { NodeId }
@@ -12,44 +12,49 @@ pub data Causes {
 }
 
 pub fn find(state: State, compared: Comparison) -> Causes {
-  Comparison { from, to, before, after, progress, weights } = compared
+  Comparison { from, to, before, after, .. } = compared
   span = Span { after: min(from, to), through: max(from, to) }
+  top = before.id
   var causes = Causes {}
-  for id, _ in progress { causes.work.extend(state.progress_changes(id, span)) }
-  for id, _ in weights {
-    causes.weights.extend(state.plan_changes(id, span, node => node?.weight))
+
+  // A milestone is its own source of progress.
+  own_reports = state.progress_changes(top, span)
+  if state.node_at(top, from) is none {
+    causes.reorganization.extend(own_reports)
+  } else {
+    causes.work.extend(own_reports)
   }
 
-  // Once a node has left, it no longer matters how it's rearranged inside.
-  (old_parents, new_parents) = (before.parents(), after.parents())
-  for id, parent in old_parents {
-    if new_parents.get(id) != parent and (parent == after.id or new_parents.has(parent)) {
-      causes.reorganization.extend(moves(state, id, parent, span))
-    }
-  }
-
-  for id, parent in new_parents {
-    if old_parents.get(id) != parent and state.node_at(id, from)?.parent != parent {
-      causes.reorganization.extend(moves(state, id, parent, span))
-    }
+  at_start = Set.of(before.descendants())
+  for id in at_start {
+    causes.work.extend(state.progress_changes(id, span))
+    if state.node_at(id, to) is not none { causes.weights.extend(weight_changes(state, id, span)) }
   }
 
   // A newcomer's work and weight can't be applied until it has arrived, so they come with it.
-  for id in after.descendants() + [after.id] {
-    if old_parents.has(id) or progress.has(id) { continue }
-    if state.progress_at(id, from) != state.progress_at(id, to) {
-      causes.reorganization.extend(state.progress_changes(id, span))
-    }
+  for id in after.descendants() {
+    if at_start.has(id) { continue }
+    causes.reorganization.extend(state.progress_changes(id, span))
+    causes.reorganization.extend(weight_changes(state, id, span))
+  }
 
-    if id != after.id and state.node_at(id, from)?.weight != state.node_at(id, to)?.weight {
-      causes.reorganization.extend(state.plan_changes(id, span, node => node?.weight))
+  // A node that's at neither end may still matter, such as a part that took some milestones away.
+  for id in state.ever_below(top) {
+    for revision in state.plan_changes(id, span, node => node?.parent) {
+      if is_below(state, id, top, revision - 1) or is_below(state, id, top, revision) {
+        causes.reorganization.add(revision)
+      }
     }
   }
 
   causes
 }
 
-// The edits that put a node under this parent, or took it away.
-fn moves(state: State, id: NodeId, parent: NodeId, span: Span) -> List<Revision> {
-  state.plan_changes(id, span, node => node?.parent == parent)
+fn weight_changes(state: State, id: NodeId, span: Span) -> List<Revision> {
+  state.plan_changes(id, span, node => node?.weight)
+}
+
+fn is_below(state: State, id: NodeId, top: NodeId, revision: Revision) -> Bool {
+  parent = state.node_at(id, revision)?.parent else return false
+  parent == top or is_below(state, parent, top, revision)
 }

@@ -90,13 +90,11 @@ test "edits that had no bearing on a score aren't listed" {
     _ = report(leo, office.metro, office.tunnel, 30)  // In another program.
     _ = reweight(pia, roads, 2)                       // The program's own weight.
     _ = pia.patch("/nodes/{highway}", `{"based_on":10,"name":"Motorway"}`)
-    _ = move(pia, bridge, rail)
-    _ = move(pia, bridge, roads, based_on: 17)  // And back again.
     expect edits_of(since(eve, roads, first_plan)) == [[11], [], []]
 
-    _ = move(pia, highway, rail)  // 19
+    _ = move(pia, highway, rail)  // 17
     _ = divide_highway(pia)       // It had already left.
-    expect edits_of(since(eve, roads, first_plan)) == [[11], [], [19]]
+    expect edits_of(since(eve, roads, first_plan)) == [[11], [], [17]]
   })
 }
 
@@ -112,5 +110,19 @@ test "the edits come a page at a time, and one that does two things is in both p
     second = eve.get("/nodes/0/explanation?from=10&to=13&limit=2&after={first.int_at("next")}")
     expect edits_of(second) == [[13], [], []] and not second.contains("next")
     expect parts_of(second) == parts_of(first)
+  })
+}
+
+test "the move that took a project away is listed, even after a division or another move" {
+  with_server(() => {
+    Office { pia, eve, .. } = set_up()
+    _ = divide_highway(pia)
+    _ = move(pia, north_part, rail, based_on: 11)
+    expect edits_of(since(eve, roads, first_plan)) == [[], [], [11, 12]]
+
+    ports = office.add(pia, office.add(pia, 0, "Trade", 1), "Ports", 1)
+    _ = move(pia, bridge, rail)
+    _ = move(pia, bridge, ports, based_on: 15)
+    expect edits_of(since(eve, connect, 14)) == [[], [], [15, 16]]
   })
 }

@@ -18,13 +18,6 @@ pub fn Tree.descendants(self) -> List<NodeId> {
   @children.flat_map(child => child.descendants() + [child.id])
 }
 
-// Each descendant's parent.
-pub fn Tree.parents(self) -> Map<NodeId, NodeId> { Map.of_pairs(@links()) }
-
-fn Tree.links(self) -> List<(NodeId, NodeId)> {
-  @children.flat_map(child => child.links() + [(child.id, @id)])
-}
-
 data Share { weight: Weight, score: Percent }
 
 // This rounds down, so that nothing shows 100 while some work that counts is left.

@@ -97,6 +97,20 @@ pub fn State.has_ever_held(self, parent: NodeId, child: NodeId) -> Bool {
   @placements.has((parent, child))
 }
 
+// Each node that has been below this one at any revision, and perhaps some others.
+pub fn State.ever_below(self, top: NodeId) -> Set<NodeId> {
+  var found = Set<NodeId>(), parents: List<NodeId> = [top]
+  while parents.pop() is some(parent) {
+    for (_, child) in @placements.all().under(parent).keys() {
+      if found.has(child) { continue }
+      found.add(child)
+      parents.push(child)
+    }
+  }
+
+  found
+}
+
 // These are in the order that they were first added to the plan.
 pub fn State.children_at(self, parent: NodeId, revision: Revision) -> List<(NodeId, Node)> {
   @placements.all().under(parent).keys().filter_map(((_, id)) => {
