@@ -175,7 +175,7 @@ pub State is saved_state.Stored {
   // This runs after every change, whichever route made it. If a rule is broken, nothing is saved.
   fn rules(before: State, after: State, edit tx: Tx) {
     // A new table won't compile until it's listed here.
-    State { latest, last_node_id: _, log, versions, placements, readings, reports: _ } = after
+    State { latest, last_node_id: _, log, versions, placements, readings, reports: filed } = after
 
     past_is_fixed = latest >= before.latest
       and log.all_changes(
@@ -194,5 +194,38 @@ pub State is saved_state.Stored {
     is_planner = tx.role >= access.planner_rank
     only_planners = versions.all_changes(before.versions, (_, _, _) => is_planner)
     tx.guard_rule("only planners change the plan", only_planners)
+
+    only_reports = readings.all_changes(before.readings, ((milestone, revision), _, reading) => {
+      log.get(revision)?.action is some(:report(report) | :settle(report))
+        and report.status is :applied
+        and report.milestone == milestone
+        and reading?.progress == report.progress
+    })
+
+    tx.guard_rule("only an applied report changes progress", only_reports)
+
+    moves_forward = readings.all_changes(before.readings, ((milestone, _), _, reading) => {
+      held = before.reading_at(milestone, before.latest) else return true
+      reading is some(new) and new.as_of >= held.as_of
+    })
+
+    tx.guard_rule("no report overwrites one about a later time", moves_forward)
+
+    reports_in_order = filed.all_changes(before.reports, (_, was, report) => match (was, report) {
+      (none, some(new)) => before.may_file(tx.user_id, new)
+      (some(held), some(settled)) => {
+        is_planner
+          and held.status is :waiting
+          and settled == Report { ..held, status: settled.status }
+      }
+      (_, none) => false
+    })
+
+    tx.guard_rule("leads file reports, and planners settle those that wait", reports_in_order)
   }
+}
+
+fn State.may_file(self, user_id: Str, report: Report) -> Bool {
+  project = @node_at(report.project, @latest) else return false
+  project.lead?.id == user_id and project.is_divided() == (report.status is :waiting)
 }
