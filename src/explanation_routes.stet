@@ -13,7 +13,11 @@ import ./scores { Percent, Points }
 import ./state { database, State }
 
 pub fn add_routes(edit router: http.Router<Text>) {
-  router.read("GET /nodes/:id/explanation", explain)
+  // A whole tree can take longer than the usual limit, even when the server is busy.
+  router.with(
+    http.Options { slow: :finish },
+    group => group.read("GET /nodes/:id/explanation", explain),
+  )
 }
 
 // `after` and `limit` choose a page of the edits. The amounts are the same on every page.

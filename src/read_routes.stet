@@ -11,7 +11,8 @@ import ./scores { Percent, Tree }
 import ./state { database, State }
 
 pub fn add_routes(edit router: http.Router<Text>) {
-  router.read("GET /nodes/:id", show_node)
+  // A whole tree can take longer than the usual limit, even when the server is busy.
+  router.with(http.Options { slow: :finish }, group => group.read("GET /nodes/:id", show_node))
   router.read("GET /revisions", list_revisions)
 }
 

@@ -1,0 +1,115 @@
+// Fills the built server to its quota with the longest names, from many clients at once. Then it
+// kills the server, and reads and explains the whole tree.
+import exec
+import json { Json }
+import settings
+import tasks
+import web
+
+type Points = Decimal(6)
+
+data Session is Json { token: Text }
+data NewNode is Json { parent: Int, name: Text, weight: Int, lead: Text? }
+data Added is Json { id: Int }
+data NewReport is Json { milestone: Int, progress: Int }
+data Filed is Json { id: Int }
+data NewPart { name: Text, weight: Int, milestones: List<Int> }
+data NewDivision is Json { parts: List<NewPart> }
+data Divided is Json { revision: Int }
+data Part { change: Points, edit_count: Int }
+data Explanation is Json { change: Points, work: Part, weights: Part, reorganization: Part }
+
+const max_nodes = 100_000
+const longest_name = "n".repeat(400)
+const clients = 64
+
+fn start() -> exec.Child {
+  program = settings.program("PROGRAM") else panic("PROGRAM isn't set")
+  options = exec.Start {
+    output: :pipe,
+    settings: [
+      exec.EnvVar { name: "ADMIN_NAME", value: "ada" },
+      exec.EnvVar { name: "ADMIN_PASSWORD", value: "ada password" },
+    ],
+    overrides: exec.any_environment(),
+  }
+
+  :started(server) = exec.start(program, options) else panic("the server didn't start")
+  if Exec.stream(server, :output)?.next() is none { panic("the server didn't start") }
+  server
+}
+
+// Adds `count` nodes, dealing them out among the parents, and returns their ids.
+fn add(api: web.Client, parents: [Int], count: Int, lead: Text? = none) -> List<Int> {
+  tasks.map_index(count, max_tasks: clients, i => {
+    new = NewNode {
+      parent: parents[i % parents.size],
+      name: longest_name,
+      weight: 1_000_000_000,
+      lead,
+    }
+
+    api.post_json<Added>("/nodes", json.encode(new)).id
+  })
+}
+
+fn explain(api: web.Client, from: Int) -> Explanation {
+  began = Clock.monotonic()
+  explained = api.get_json<Explanation>("/nodes/0/explanation?from={from}&limit=1000")
+  Console.print("explained from {from} in {Clock.monotonic() - began}")
+  explained
+}
+
+fn main() {
+  url = settings.url("URL") else panic("URL isn't set")
+  var api = web.Client { site: web.site(url), timeout: 60s }, server = start()
+  token = api.post_json<Session>("/login", `{"name":"ada","password":"ada password"}`).token
+  api.auth = web.bearer_from_secret(copy token, url)
+
+  // This leaves room for a division's two parts.
+  programs = add(api, add(api, [0], 10), 100)
+  projects = add(api, programs, 10_000, lead: "ada")
+  milestones = add(api, projects, max_nodes - 10_112)
+  planned = max_nodes - 2
+
+  // Every tenth milestone is under the first of the ten objectives.
+  reported = milestones.size.ceil_div(10)
+  _ = tasks.map_index(reported, max_tasks: clients, n => {
+    i = n * 10
+    report = NewReport { milestone: milestones[i], progress: 40 }
+    api.post_json<Filed>("/nodes/{projects[i % projects.size]}/reports", json.encode(report)).id
+  })
+
+  held = List.filled_by(9, i => milestones[i * projects.size])
+  parts = [held[..4], held[4..]].map(ids => NewPart {
+    name: "Part",
+    weight: 500_000_000,
+    milestones: copy ids,
+  })
+
+  _ = api.post_json<Divided>("/nodes/{projects[0]}/divide", json.encode(NewDivision { parts }))
+  extra = web.Request { method: "POST", body: :json(`{"parent":0,"name":"One more","weight":1}`) }
+  if api.send("/nodes", extra) is not :response(web.Response { status: 409, .. }) {
+    panic("the quota isn't kept")
+  }
+
+  _ = exec.stop(server, :kill, 0s)
+  server = start()
+
+  work = explain(api, planned)
+  if work.change != 4 or work.work != (Part { change: 4, edit_count: reported }) {
+    panic("some work is lost")
+  }
+
+  if work.reorganization != (Part { change: 0, edit_count: 1 }) { panic("the division is lost") }
+  if explain(api, 0).reorganization.edit_count != planned + reported + 1 {
+    panic("some edits aren't listed")
+  }
+
+  began = Clock.monotonic()
+  whole = api.request("/nodes/0", web.Request { max_body: 100 << 20 }).text()
+  Console.print("read {whole.size} bytes of tree in {Clock.monotonic() - began}")
+  if whole.count(`"level":"milestone"`) != milestones.size { panic("some milestones are lost") }
+
+  if exec.stop(server, :term, 10s) is not :exited(0) { panic("the server didn't stop cleanly") }
+}
