@@ -20,6 +20,13 @@ pub fn between(
   weights: Map<NodeId, Weight>,
   after: Tree,
 ) -> Breakdown {
+  claim result.before == before.score() and result.after == after.score()
+  claim result.work + result.weights + result.reorganization == result.after - result.before
+
+  // Whatever has happened to the weights and the shape, only progress makes work.
+  claim if progress.is_empty() { result.work == 0 }
+  claim if weights.is_empty() { result.weights == 0 }
+
   worked = with_progress(before, progress)
   reweighted = with_weights(worked, weights)
 
@@ -35,6 +42,8 @@ pub fn between(
 }
 
 fn with_progress(tree: Tree, progress: Map<NodeId, Percent>) -> Tree {
+  claim if progress.is_empty() { result == tree }
+
   Tree {
     id: tree.id,
     weight: tree.weight,
@@ -44,6 +53,8 @@ fn with_progress(tree: Tree, progress: Map<NodeId, Percent>) -> Tree {
 }
 
 fn with_weights(tree: Tree, weights: Map<NodeId, Weight>) -> Tree {
+  claim if weights.is_empty() { result == tree }
+
   Tree {
     id: tree.id,
     weight: weights.get(tree.id) else tree.weight,

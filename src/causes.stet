@@ -56,5 +56,7 @@ fn weight_changes(state: State, id: NodeId, span: Span) -> List<Revision> {
 
 fn is_below(state: State, id: NodeId, top: NodeId, revision: Revision) -> Bool {
   parent = state.node_at(id, revision)?.parent else return false
+
+  // allow(may-not-terminate): a parent is always one level above its child, and there are five.
   parent == top or is_below(state, parent, top, revision)
 }

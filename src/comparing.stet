@@ -19,14 +19,18 @@ pub data Comparison {
 // `from` may be the later revision. Returns none if the node exists at neither. If it exists at
 // just one, it's empty at the other, and so scores 0.
 pub fn compare(state: State, id: NodeId, from: Revision, to: Revision) -> Comparison? {
+  claim if result is some(compared) and state.has_same_progress(from, to) {
+    compared.progress.is_empty()
+  }
+
   if state.node_at(id, max(from, to)) is none { return none }
   before = state.tree_at(id, from) else Tree { id, weight: 0 }
   after = state.tree_at(id, to) else Tree { id, weight: 0 }
 
   // A node's own weight has no bearing on its score, but a milestone's own progress does.
   below = before.descendants()
-  progress =
-    new_progress(state, if state.node_at(id, from) is none { [] } else { below + [id] }, from, to)
+  existing = if state.node_at(id, from) is none { [] } else { below + [id] }
+  progress = new_progress(state, existing, from, to)
   Comparison { from, to, before, after, progress, weights: new_weights(state, below, from, to) }
 }
 
@@ -35,6 +39,8 @@ pub fn Comparison.breakdown(self) -> Breakdown {
 }
 
 fn new_progress(state: State, ids: [NodeId], from: Revision, to: Revision) -> Map<NodeId, Percent> {
+  claim if state.has_same_progress(from, to) { result.is_empty() }
+
   var changed = Map<NodeId, Percent>()
   for id in ids {
     progress = state.progress_at(id, to)

@@ -43,27 +43,38 @@ data Explanation is Json {
 }
 
 fn explain(_: Reader, request: Request, id: NodeId, wanted: Wanted) -> Explanation {
-  database.read(request, state => {
-    to = wanted.to else state.latest
-    state.check_revision("from", wanted.from)
-    state.check_revision("to", to)
-    compared = error.found(comparing.compare(state, id, wanted.from, to))
-    (parts, responsible) = (compared.breakdown(), causes.find(state, compared))
+  database.read(request, state => explanation(state, id, wanted))
+}
 
-    listed = responsible.work.union(responsible.weights).union(responsible.reorganization)
-    var page = listed.keys().filter(revision => revision > wanted.after).sorted()
-    next = paging.cut(edit page, wanted.limit, revision => revision)
-    Explanation {
-      node: id,
-      from: End { revision: wanted.from, score: parts.before },
-      to: End { revision: to, score: parts.after },
-      change: parts.after - parts.before,
-      work: part(state, parts.work, responsible.work, page),
-      weights: part(state, parts.weights, responsible.weights, page),
-      reorganization: part(state, parts.reorganization, responsible.reorganization, page),
-      next,
-    }
-  })
+fn explanation(state: State, id: NodeId, wanted: Wanted) -> Explanation {
+  claim if succeeds {
+    result.work.change + result.weights.change + result.reorganization.change == result.change
+      and result.change == result.to.score - result.from.score
+  }
+
+  claim if succeeds and state.has_same_progress(result.from.revision, result.to.revision) {
+    result.work.change == 0
+  }
+
+  to = wanted.to else state.latest
+  state.check_revision("from", wanted.from)
+  state.check_revision("to", to)
+  compared = error.found(comparing.compare(state, id, wanted.from, to))
+  (parts, responsible) = (compared.breakdown(), causes.find(state, compared))
+
+  listed = responsible.work.union(responsible.weights).union(responsible.reorganization)
+  var page = listed.keys().filter(revision => revision > wanted.after).sorted()
+  next = paging.cut(edit page, wanted.limit, revision => revision)
+  Explanation {
+    node: id,
+    from: End { revision: wanted.from, score: parts.before },
+    to: End { revision: to, score: parts.after },
+    change: parts.after - parts.before,
+    work: part(state, parts.work, responsible.work, page),
+    weights: part(state, parts.weights, responsible.weights, page),
+    reorganization: part(state, parts.reorganization, responsible.reorganization, page),
+    next,
+  }
 }
 
 fn part(state: State, change: Points, responsible: Set<Revision>, page: [Revision]) -> Part {

@@ -22,8 +22,22 @@ data Share { weight: Weight, score: Percent }
 
 // This rounds down, so that nothing shows 100 while some work that counts is left.
 fn weighted_mean(shares: [Share]) -> Percent {
+  spec all_weight = shares.sum(share => share.weight.units)
+  spec all_earned = shares.sum(share => share.weight.units * share.score.units)
+  claim result.units == if all_weight == 0 { 0 } else { all_earned / all_weight }
+  claim if result == 100 {
+    every share in shares { share.weight == 0 or share.score == 100 }
+  }
+
   var earned: i128 = 0, total: i128 = 0
-  for share in shares {
+  for at, share in shares {
+    invariant total == shares[..at].sum(each => each.weight.units)
+    invariant earned == shares[..at].sum(each => each.weight.units * each.score.units)
+    invariant 0 <= earned <= total * 100_000_000
+    invariant if earned == total * 100_000_000 {
+      every each in shares[..at] { each.weight == 0 or each.score == 100 }
+    }
+
     earned += i128(share.weight.units) * share.score.units
     total += share.weight.units
   }

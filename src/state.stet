@@ -61,6 +61,10 @@ pub fn State.progress_at(self, id: NodeId, revision: Revision) -> Percent {
   @reading_at(id, revision)?.progress else 0
 }
 
+pub spec fn State.has_same_progress(self, from: Revision, to: Revision) -> Bool {
+  every id: NodeId { @progress_at(id, from) == @progress_at(id, to) }
+}
+
 pub data Span { after: Revision, through: Revision }
 
 // The revisions that changed a milestone's progress.
@@ -129,6 +133,7 @@ fn State.grow(self, id: NodeId, node: Node, revision: Revision) -> Tree {
     return Tree { id, weight: node.weight, progress: @progress_at(id, revision) }
   }
 
+  // allow(may-not-terminate): a parent is always one level above its child, and there are five.
   children = @children_at(id, revision).map(((child_id, child)) => @grow(child_id, child, revision))
   Tree { id, weight: node.weight, children }
 }
