@@ -10,6 +10,33 @@ pub type Conflict = parent | weight | name | lead
 
 // `seen` is the node as the planner saw it. Changes to different fields don't conflict.
 pub fn merge(seen: Node, current: Node, wish: Wish) -> Node {
+  // What the planner asked for is done, and what they didn't mention keeps its current value.
+  claim if succeeds {
+    result == Node {
+      ..current,
+      parent: wish.parent else current.parent,
+      weight: wish.weight else current.weight,
+      name: wish.name else current.name,
+      lead: wish.lead else current.lead,
+    }
+  }
+
+  // A value is only replaced by someone who has seen it.
+  claim if succeeds {
+    (result.parent == current.parent or seen.parent == current.parent)
+      and (result.weight == current.weight or seen.weight == current.weight)
+      and (result.name == current.name or seen.name == current.name)
+      and (result.lead == current.lead or seen.lead == current.lead)
+  }
+
+  // It's only refused over a field that both have touched.
+  claim if fails {
+    (wish.parent is not none and seen.parent != current.parent)
+      or (wish.weight is not none and seen.weight != current.weight)
+      or (wish.name is not none and seen.name != current.name)
+      or (wish.lead is not none and seen.lead != current.lead)
+  }
+
   var merged = copy current
   if wish.parent is some(parent) {
     if not may_set(seen.parent, current.parent, some(parent)) { fail Conflict.parent }

@@ -11,6 +11,19 @@ import ./state { State }
 pub data NewReport is Json { milestone: NodeId, progress: Percent, as_of: Moment? }
 
 pub fn submit(edit state: State, stamp: Stamp, project_id: NodeId, new: NewReport) -> Report {
+  // Only a division holds a report up. Where the project is now makes no difference.
+  claim if succeeds {
+    (old state).node_at(project_id, old state.latest) is some(named)
+      and (result.status is :waiting) == not named.parts.is_empty()
+  }
+
+  claim if succeeds and result.status is not :waiting {
+    held = (old state).reading_at(new.milestone, old state.latest)
+    if held is none or held is some(reading) and reading.as_of < result.as_of {
+      result.status is :applied
+    }
+  }
+
   project = error.found(state.node_at(project_id, state.latest))
   error.check(project.level is :project, "Only a project takes reports.", code: "not_a_project")
   if project.lead?.id != stamp.author.id {

@@ -194,7 +194,8 @@ pub State is saved_state.Stored {
         was is none and revision > before.latest
       })
       and placements.all_old_rows(before.placements, _ => false)
-    tx.guard_rule("a past revision never changes", past_is_fixed)
+    kept_past_is_fixed = tx.keeps_rule("a past revision never changes", past_is_fixed)
+    proved require kept_past_is_fixed
 
     is_planner = tx.role >= access.planner_rank
     only_planners = versions.all_changes(before.versions, (_, _, _) => is_planner)
@@ -207,14 +208,16 @@ pub State is saved_state.Stored {
         and reading?.progress == report.progress
     })
 
-    tx.guard_rule("only an applied report changes progress", only_reports)
+    kept_only_reports = tx.keeps_rule("only an applied report changes progress", only_reports)
+    proved require kept_only_reports
 
     moves_forward = readings.all_changes(before.readings, ((milestone, _), _, reading) => {
       held = before.reading_at(milestone, before.latest) else return true
       reading is some(new) and new.as_of >= held.as_of
     })
 
-    tx.guard_rule("no report overwrites one about a later time", moves_forward)
+    kept_moves_forward = tx.keeps_rule("no report overwrites one about a later time", moves_forward)
+    proved require kept_moves_forward
 
     reports_in_order = filed.all_changes(before.reports, (_, was, report) => match (was, report) {
       (none, some(new)) => before.may_file(tx.user_id, new)
