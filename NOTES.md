@@ -23,3 +23,43 @@
 5. An edit that was acknowledged is never lost, and a past revision never changes.
 6. Only a project's lead reports on it, and only planners change the plan.
 7. No planner overwrites another's change without having seen it.
+
+## Other rules
+
+**Scores**
+- A score has six decimal places, and is rounded down at each level.
+- A node with no children, or whose children all weigh 0, scores 0 and still counts in its parent.
+- Nothing is deleted. To take a node out of the scores, give it a weight of 0.
+- A weight is from 0 to 1,000,000,000, with up to four decimal places. A name has up to 400 bytes.
+
+**Planning**
+- A project or a program can move to another parent one level above it, and keeps its weight. A
+  milestone can't move, and the root can't be changed.
+- A change gets 409 `conflict`, and none of it is saved, if a field that it sets now differs both
+  from its value at `based_on` and from the new one. A change that alters nothing makes no revision.
+- A division has two or more parts, each with a milestone. Their weights add up to the project's,
+  and each milestone goes to exactly one. They're new projects, in the program where it now is.
+- A divided project can't be changed. It shows `divided_into`, has no children and scores 0.
+
+**Reports**
+- A report gives a milestone's whole progress, which may go down, as of a time. That's now if it's
+  left out, and can't be in the future. A report's id is the revision at which it came in.
+- The report about the latest time decides, and on a tie the one that came in last. An older one is
+  kept as `superseded`. That goes for an accepted report too.
+- A late report takes effect at the revision that applies it. Earlier revisions aren't restated.
+- Only a project's current lead reports on it, even about a time before they took over. A divided
+  project keeps the lead that it had, and every report on it waits.
+
+**Explanations**
+- `from` may be later than `to`. The parts are still applied in order, starting from `from`.
+- A node that didn't exist at one of the two revisions scores 0 there.
+- Work lists the reports that changed the progress of a milestone that was in the node at `from`.
+  For one that waited, it lists the planner's decision. Weights lists the new weights of what was
+  below the node at `from`. Reorganization lists each addition, move and division into, out of or
+  inside the node, and the reports and weights of whatever arrived.
+- An edit is listed even if a later one undid it, and under two parts if it did two things.
+
+**People**
+- An admin's role can't be changed, and an account can't be deleted. To shut someone out, make them
+  an applicant. Their projects then take no reports until a planner names another lead.
+- A forgotten password can't be reset. Join under a new name, and be given the role again.
