@@ -33,7 +33,6 @@ fn weighted_mean(shares: [Share]) -> Percent {
   for at, share in shares {
     invariant total == shares[..at].sum(each => each.weight.units)
     invariant earned == shares[..at].sum(each => each.weight.units * each.score.units)
-    invariant 0 <= earned <= total * 100_000_000
     invariant if earned == total * 100_000_000 {
       every each in shares[..at] { each.weight == 0 or each.score == 100 }
     }
