@@ -1,9 +1,12 @@
 // The stored data, and the rules that every change to it follows.
+part meaning
+
 import error
 import server/saved_state { Tx }
 import server/store
 import ./access
 import ./edits { Edit, Entry, Revision, Stamp }
+import ./history
 import ./nodes { Node, NodeId }
 import ./reports { Reading, Report }
 import ./scores { Percent, Tree }
@@ -48,21 +51,23 @@ pub fn State.check_revision(self, field: Str, revision: Revision) {
 
 // Returns none if the node hadn't been added by then.
 pub fn State.node_at(self, id: NodeId, revision: Revision) -> Node? {
+  claim result == @node_as_of(id, revision)
+
   if id == nodes.root_id { return nodes.root }
-  @versions.all().under(id).through((id, revision)).reversed().limit(1).values().first()
+  history.find(@versions, id, revision)
 }
 
 pub fn State.reading_at(self, id: NodeId, revision: Revision) -> Reading? {
-  @readings.all().under(id).through((id, revision)).reversed().limit(1).values().first()
+  claim result == @reading_as_of(id, revision)
+
+  history.find(@readings, id, revision)
 }
 
 // A milestone is at 0 until its first report.
 pub fn State.progress_at(self, id: NodeId, revision: Revision) -> Percent {
-  @reading_at(id, revision)?.progress else 0
-}
+  claim result == @progress_as_of(id, revision)
 
-pub spec fn State.has_same_progress(self, from: Revision, to: Revision) -> Bool {
-  every id: NodeId { @progress_at(id, from) == @progress_at(id, to) }
+  @reading_at(id, revision)?.progress else 0
 }
 
 pub data Span { after: Revision, through: Revision }
@@ -196,6 +201,9 @@ pub State is saved_state.Stored {
       and placements.all_old_rows(before.placements, _ => false)
     kept_past_is_fixed = tx.keeps_rule("a past revision never changes", past_is_fixed)
     proved require kept_past_is_fixed
+    if not tx.skips_proof {
+      proved require after.continues(before)
+    }
 
     is_planner = tx.role >= access.planner_rank
     only_planners = versions.all_changes(before.versions, (_, _, _) => is_planner)
