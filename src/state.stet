@@ -1,5 +1,5 @@
 // The stored data, and the rules that every change to it follows.
-part meaning
+part meaning, shape
 
 import error
 import server/saved_state { Tx }
@@ -208,6 +208,24 @@ pub State is saved_state.Stored {
     is_planner = tx.role >= access.planner_rank
     only_planners = versions.all_changes(before.versions, (_, _, _) => is_planner)
     tx.guard_rule("only planners change the plan", only_planners)
+
+    in_levels =
+      versions.all_changes(before.versions, ((id, _), _, _) => after.is_one_level_down(before, id))
+    tx.guard_rule("a parent is one level above its child", in_levels)
+
+    divided_out =
+      versions.all_changes(before.versions, ((id, _), _, _) => after.keeps_divided_out(before, id))
+    tx.guard_rule("a divided project leaves the tree for good, with nothing under it", divided_out)
+
+    divided_whole =
+      versions.all_changes(before.versions, ((id, _), _, _) => after.divides_whole(before, id))
+    tx.guard_rule("a division keeps all of the weight, and each milestone once", divided_whole)
+
+    milestones_stay = versions.all_changes(
+      before.versions,
+      ((id, _), _, _) => after.stays_in_its_project(before, id),
+    )
+    tx.guard_rule("a milestone only leaves its project for one of its parts", milestones_stay)
 
     only_reports = readings.all_changes(before.readings, ((milestone, revision), _, reading) => {
       log.get(revision)?.action is some(:report(report) | :settle(report))
