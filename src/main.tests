@@ -3,7 +3,7 @@ import json
 import tasks
 import server/access_test { Customer }
 import server/request_search
-import server/scenarios { Reply, power_loss, start }
+import server/scenarios { Reply, TestClient, as_user, kill, main_host, power_loss, start }
 import ./office { Office, hire, log_in, set_up, with_server }
 import ./office { bridge, deck, first_plan, highway, rail }
 
@@ -51,34 +51,59 @@ test "an explanation and a waiting report are the same after later edits and a p
   })
 }
 
+// Divides a project in two, with the first of its milestones in one part and the rest in the other.
+fn divide(planner: TestClient, name: Str, project: Int, milestones: [Int]) {
+  parts = [milestones[..1], milestones[1..]].map(held => {
+    part = json.object().put("name", name).put("weight", 1).put("lead", "{name}-lead")
+    part.put("milestones", copy held).finish()
+  })
+
+  divided = planner.post("/nodes/{project}/divide", "\{\"parts\":[{parts.join(",")}]}")
+  expect divided.status() == 201
+}
+
+// The search copies the set-up's requests, but can't work out new milestones for a division, and a
+// project can only be divided once. So this shows it one, and then restores the data from before.
+fn show_a_division(planner: TestClient, name: Str, program: Int) {
+  project = office.add_project(planner, program, name, 2, "{name}-lead")
+  milestones = [1, 2].map(weight => office.add(planner, project, name, weight))
+  kill()
+  backup = main_host().edit_disk(disk => copy disk.files)
+  start([])
+  divide(planner, name, project, milestones)
+  kill()
+  main_host().edit_disk(disk => { disk.files = backup })
+  start([])
+  expect planner.get("/nodes/{project}").int_at("node.children.size") == 2
+}
+
+// The password stays the same, so that the search can send this again.
+fn renew_password(client: TestClient, name: Str) -> TestClient {
+  body = json.object().put("old_password", "{name} password").put("password", "{name} password")
+  as_user(name).with_login(client.put("/password", body.finish()))
+}
+
 // One person in each role, and a project that has been through every kind of edit.
 fn set_up_team(name: Str) -> Customer {
   admin = log_in("ada")
   planner = hire(admin, "{name}-planner", :planner)
   lead = hire(admin, "{name}-lead", :lead)
   executive = hire(admin, "{name}-executive", :executive)
-  applicant = hire(admin, "{name}-applicant", :applicant)
+  applicant = renew_password(hire(admin, "{name}-applicant", :applicant), "{name}-applicant")
 
   program = office.add(planner, office.add(planner, 0, name, 1), name, 1)
+  show_a_division(planner, name, program)
+
   project = office.add_project(planner, program, name, 2, "{name}-lead")
   milestones = [1, 2, 3].map(weight => office.add(planner, project, name, weight))
   filed = office.report(lead, project, milestones[0], 10).int_at("id")
   _ = office.reweight(planner, program, 2, based_on: filed)
   reassigned = json.object().put("based_on", filed).put("lead", "{name}-lead")
   _ = planner.patch("/nodes/{project}", reassigned.finish())
-  parts = [milestones[..1], milestones[1..]].map(held => {
-    json.object().put("name", name).put("weight", 1).put("milestones", copy held).finish()
-  })
-
-  _ = planner.post("/nodes/{project}/divide", "\{\"parts\":[{parts.join(",")}]}")
+  divide(planner, name, project, milestones)
   waiting = milestones.map(id => office.report(lead, project, id, 20).int_at("id"))
   _ = office.decide(planner, waiting[0], "accept")
   _ = executive.get("/nodes/{program}/explanation?from={filed}")
-
-  spare = hire(admin, "{name}-spare", :applicant)
-  passwords =
-    json.object().put("old_password", "{name}-spare password").put("password", "a new phrase")
-  _ = spare.put("/password", passwords.finish())
 
   planners_only = "POST PATCH /nodes/* /reports/* except /nodes/:id/reports"
   Customer {
