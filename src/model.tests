@@ -1,16 +1,34 @@
 // Runs generated edits on the real server and on a plain model, which keeps a whole copy of the
 // tree for each revision. The model is written from SPEC.md and NOTES.md, and shares no code.
-import json
+import json { Json }
 import sim
 import server/scenarios
 import ./office { Office, edits_of, first_plan, parts_of, points_at, set_up, with_server }
 import ./scores { Points }
 
+type Weight = Decimal(4)
+
 // A node's id is its position in a Snapshot.
-data Item { depth: Int, parent: Int?, weight: Int, progress: Int = 0, dated: (Int, Int) = (0, 0) }
+data Item {
+  depth: Int,
+  parent: Int?,
+  weight: Weight,
+  name: Text,
+  lead: Text? = none,
+  progress: Points = 0,
+  dated: (Int, Int) = (0, 0),
+}
+
 type Snapshot = List<Item>
-data Waiting { id: Int, milestone: Int, progress: Int, day: Int }
-type Model { now: Snapshot = [], past: List<Snapshot> = [], waiting: List<Waiting> = [] }
+data Waiting { id: Int, milestone: Int, progress: Points, day: Int }
+
+// `shown` has the server's whole tree at some revisions, as it was when each was the latest.
+type Model {
+  now: Snapshot = [],
+  past: List<Snapshot> = [],
+  waiting: List<Waiting> = [],
+  shown: Map<Int, Text> = Map(),
+}
 
 const project = 3
 const milestone = 4
@@ -29,15 +47,15 @@ fn is_under(items: Snapshot, id: Int, top: Int) -> Bool {
 // In millionths of a point, taking the shape, the weights and the progress from three snapshots.
 fn score(shape: Snapshot, weights: Snapshot, progress: Snapshot, id: Int) -> Int {
   item = shape.get(id) else return 0
-  if item.depth == milestone { return (progress.get(id)?.progress else 0) * 1_000_000 }
-  var earned = 0, total = 0
+  if item.depth == milestone { return progress.get(id)?.progress.units else 0 }
+  var earned: i128 = 0, total: i128 = 0
   for child in children(shape, id) {
-    weight = weights.get(child)?.weight else shape[child].weight
+    weight = i128((weights.get(child)?.weight else shape[child].weight).units)
     earned += weight * score(shape, weights, progress, child)
     total += weight
   }
 
-  if total == 0 { 0 } else { earned / total }
+  if total == 0 { 0 } else { Int(earned / total) }
 }
 
 fn Model.parts(self, id: Int, from: Int, to: Int) -> List<Points> {
@@ -88,72 +106,140 @@ fn Model.pick(self, depth: Int) -> Int {
 }
 
 fn sample_plan() -> Model {
-  var model = Model { now: [Item { depth: 0, parent: none, weight: 1 }] }
+  var model = Model { now: [Item { depth: 0, parent: none, weight: 1, name: "Ministry" }] }
   model.save()
-  for parent in [0, 1, 2, 3, 3, 2, 6, 1, 8, 9] {
-    weight = if model.now.size == office.highway { 3 } else { 1 }
-    model.now.push(Item { depth: model.now[parent].depth + 1, parent, weight })
+  rows: List<(Int, Text, Weight, Text?)> = [
+    (0, "Connect the regions", 1, none),
+    (1, "Roads", 1, none),
+    (2, "Highway", 3, "lena"),
+    (3, "North section", 1, none),
+    (3, "South section", 1, none),
+    (2, "Bridge", 1, "leo"),
+    (6, "Deck", 1, none),
+    (1, "Rail", 1, none),
+    (8, "Metro", 1, "leo"),
+    (9, "Tunnel", 1, none),
+  ]
+
+  for (parent, name, weight, lead) in rows {
+    model.now.push(Item { depth: model.now[parent].depth + 1, parent, weight, name, lead })
     model.save()
   }
 
   model
 }
 
-fn add(edit model: Model, staff: Office) {
-  depth = 1 + Sim.below(4)
-  (parent, weight) = (model.pick(depth - 1), Sim.below(8))
-  id = if depth == project {
-    office.add_project(staff.pia, parent, "New", weight, "lena")
-  } else {
-    office.add(staff.pia, parent, "New", weight)
-  }
+// A few round values let edits agree by chance. The rest reach every digit, and both ends.
+fn draw_weight() -> Weight {
+  most = 1_000_000_000 * 10_000
+  Weight.units(match Sim.below(4) {
+    0 => Sim.below(4) * 10_000
+    1 => Sim.below(80_000)
+    2 => Sim.below(most + 1)
+    else => sim.one_of([1, most - 1, most])
+  })
+}
 
-  expect id == model.now.size
-  model.now.push(Item { depth, parent, weight })
+fn draw_progress() -> Points {
+  Points.units(match Sim.below(3) {
+    0 => sim.one_of([0, 1, 50_000_000, 99_999_999, 100_000_000])
+    else => Sim.below(100_000_001)
+  })
+}
+
+fn draw_name() -> Text { sim.one_of<Text>(["Ports", "Écoles", "\"Air\""]) }
+
+fn draw_lead() -> Text { sim.one_of<Text>(["lena", "leo"]) }
+
+fn is_heads() -> Bool { Sim.below(2) == 0 }
+
+fn add(edit model: Model, staff: Office, parent: Int) {
+  depth = model.now[parent].depth + 1
+  lead = if depth == project { draw_lead() } else { none }
+  item = Item { depth, parent, weight: draw_weight(), name: draw_name(), lead }
+  var body = json.object().put("parent", parent).put("name", item.name).put("weight", item.weight)
+  if lead is some(name) { body = body.put("lead", name) }
+  expect staff.pia.post("/nodes", body.finish()).int_at("id") == model.now.size
+  model.now.push(item)
   model.save()
 }
 
-// The planner may be looking at an old revision.
-fn replan(edit model: Model, staff: Office, is_move: Bool) {
-  depth = if is_move { 2 + Sim.below(2) } else { 1 + Sim.below(4) }
+// Sets any of a node's fields at once. The planner may be looking at an old revision.
+fn replan(edit model: Model, staff: Office) {
+  depth = sim.one_of([1, 2, project, project, milestone])
   id = model.pick(depth)
-  based_on = max(model.past.size - 1 - Sim.below(4), 0)
-  (parent, weight) = (model.pick(depth - 1), Sim.below(8))
-  (reply, wanted) = if is_move {
-    (office.move(staff.pia, id, parent, based_on), Item { ..model.now[id], parent })
-  } else {
-    (office.reweight(staff.pia, id, weight, based_on), Item { ..model.now[id], weight })
-  }
-
-  seen = model.past[based_on].get(id) else {
-    expect reply.status() == 400
-    return
-  }
-
+  based_on = max(model.past.size - 1 - Sim.below(6), 0)
   current = copy model.now[id]
-  is_stale = if is_move { seen.parent != current.parent } else { seen.weight != current.weight }
-  expect reply.status() == if is_stale and wanted != current { 409 } else { 200 }
-  if is_stale or wanted == current { return }
+  seen = model.past[based_on].get(id) else current
+  var wanted = copy current, body = json.object().put("based_on", based_on), clashes = false
+  if depth != milestone and is_heads() {
+    parent = model.pick(depth - 1)
+    (wanted.parent, body) = (parent, body.put("parent", parent))
+    if seen.parent != current.parent and parent != current.parent { clashes = true }
+  }
+
+  if is_heads() {
+    weight = draw_weight()
+    (wanted.weight, body) = (weight, body.put("weight", weight))
+    if seen.weight != current.weight and weight != current.weight { clashes = true }
+  }
+
+  if is_heads() {
+    name = draw_name()
+    (wanted.name, body) = (name, body.put("name", name))
+    if seen.name != current.name and name != current.name { clashes = true }
+  }
+
+  if depth == project and is_heads() {
+    lead = draw_lead()
+    (wanted.lead, body) = (lead, body.put("lead", lead))
+    if seen.lead != current.lead and lead != current.lead { clashes = true }
+  }
+
+  status = staff.pia.patch("/nodes/{id}", body.finish()).status()
+  expect status == if id >= model.past[based_on].size { 400 } else if clashes { 409 } else { 200 }
+  if status != 200 or wanted == current { return }
   model.now[id] = wanted
   model.save()
 }
 
-fn divide(edit model: Model, staff: Office) {
-  id = model.pick(project)
-  (whole, held) = (copy model.now[id], children(model.now, id))
-  if held.size < 2 { return }
-  (cut, share) = (1 + Sim.below(held.size - 1), Sim.below(whole.weight + 1))
+data Part is Json { name: Text, weight: Weight, lead: Text?, milestones: List<Int> }
+type Slip = nothing | extra_weight | lost_milestone | repeated_milestone
 
-  var parts = List<Text>()
-  for (weight, ids) in [(share, copy held[..cut]), (whole.weight - share, copy held[cut..])] {
-    parts.push(
-      json.object().put("name", "Part").put("weight", weight).put("milestones", ids).finish()
-    )
-    for each in ids { model.now[each].parent = model.now.size }
-    model.now.push(Item { ..whole, weight })
+// Deals a project's milestones and weight out among two or three parts, now and then with a slip.
+fn divide(edit model: Model, staff: Office) {
+  (id, count) = (model.pick(project), 2 + Sim.below(2))
+  size = count + Sim.below(2)
+  while children(model.now, id).size < size { add(edit model, staff, id) }
+  whole = copy model.now[id]
+
+  var parts = List<Part>(), held = children(model.now, id), left = whole.weight
+  for i in 0..count {
+    weight = if i == count - 1 { left } else { Weight.units(Sim.below(left.units + 1)) }
+    left -= weight
+    lead = if is_heads() { draw_lead() } else { none }
+    first = held.remove(Sim.below(held.size))
+    parts.push(Part { name: draw_name(), weight, lead, milestones: [first] })
   }
 
-  expect staff.pia.post("/nodes/{id}/divide", "\{\"parts\":[{parts.join(",")}]}").status() == 201
+  for each in held { parts[Sim.below(count)].milestones.push(each) }
+  slip = if Sim.below(4) == 0 { sim.one_of(Slip.all) } else { :nothing }
+  match slip {
+    :nothing => {}
+    :extra_weight => parts[0].weight += 0.0001
+    :lost_milestone => _ = parts[0].milestones.pop()
+    :repeated_milestone => parts[0].milestones.push(parts[1].milestones[0])
+  }
+
+  is_malformed = parts[0].milestones.is_empty() or parts[0].weight > 1_000_000_000
+  status = staff.pia.post("/nodes/{id}/divide", json.object().put("parts", parts).finish()).status()
+  expect status == if is_malformed { 400 } else if slip is :nothing { 201 } else { 409 }
+  if status != 201 { return }
+  for Part { name, weight, lead, milestones } in parts {
+    for each in milestones { model.now[each].parent = model.now.size }
+    model.now.push(Item { ..whole, name, weight, lead: lead else whole.lead })
+  }
+
   model.now[id].parent = none
   model.save()
 }
@@ -166,13 +252,18 @@ fn report(edit model: Model, staff: Office) {
   sent = Waiting {
     id: model.past.size,
     milestone: id,
-    progress: Sim.below(101),
+    progress: draw_progress(),
     day: 1 + Sim.below(3),
   }
 
-  is_lenas = staff.eve.get("/nodes/{home}?depth=0").text_at("node.lead.name") == "lena"
-  reply =
-    office.report(if is_lenas { staff.lena } else { staff.leo }, home, id, sent.progress, sent.day)
+  (lead, other) = if model.now[home].lead == "lena" {
+    (staff.lena, staff.leo)
+  } else {
+    (staff.leo, staff.lena)
+  }
+
+  expect office.report(other, home, id, sent.progress, sent.day).status() == 403
+  reply = office.report(lead, home, id, sent.progress, sent.day)
   if model.now[home].parent is none {
     expect reply.text_at("status") == "waiting"
     model.waiting.push(sent)
@@ -215,7 +306,25 @@ fn shown_score(staff: Office, id: Int, revision: Int) -> Points {
   if reply.status() == 404 { 0 } else { points_at(reply, "node.score") }
 }
 
-type Action = add | move | reweight | divide | report | accept | reject
+fn check_node(items: Snapshot, id: Int, shown: json.Node) {
+  item = items[id]
+  expect shown.at("id").int() == id and shown.at("parent").opt_int() == item.parent
+  expect shown.at("name").text() == item.name and shown.at("weight").decode<Weight>() == item.weight
+  expect shown.at("lead").at("name").as_text() == item.lead
+  expect shown.at("score").decode<Points>().units == score(items, items, items, id)
+  if item.depth == milestone { return }
+  below = children(items, id)
+  expect shown.at("children").items().count() == below.size
+  for i, child in below { check_node(items, child, shown.at("children").item(i)) }
+}
+
+fn check_tree(edit model: Model, staff: Office) {
+  body = staff.eve.get("/nodes/0").body
+  check_node(model.now, 0, json.parse(body).at("node"))
+  model.shown[model.past.size - 1] = body
+}
+
+type Action = add | replan | divide | report | accept | reject
 type Round = List<Action> where it.size <= 10
 
 test "the server agrees with a plain model" (rounds: [Round; 4]) with scenarios {
@@ -225,12 +334,18 @@ test "the server agrees with a plain model" (rounds: [Round; 4]) with scenarios 
     var model = sample_plan()
     for action in rounds.flat_map(round => round + [:report]) {
       match action {
-        :add => add(edit model, staff)
-        :move | :reweight => replan(edit model, staff, is_move: action is :move)
+        :add => add(edit model, staff, model.pick(Sim.below(milestone)))
+        :replan => for _ in 0..2 { replan(edit model, staff) }
         :divide => divide(edit model, staff)
         :report => report(edit model, staff)
         :accept | :reject => settle(edit model, staff, accepts: action is :accept)
       }
+
+      check_tree(edit model, staff)
+    }
+
+    for revision, body in model.shown {
+      expect staff.eve.get("/nodes/0?revision={revision}").body == body
     }
 
     latest = model.past.size - 1

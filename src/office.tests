@@ -82,7 +82,7 @@ pub fn report(
   lead: TestClient,
   project: Int,
   milestone: Int,
-  progress: Int,
+  progress: Points,
   day: Int? = none,
 ) -> Reply {
   var body = json.object().put("milestone", milestone).put("progress", progress)

@@ -3,6 +3,7 @@ import server/scenarios
 import ./office { Office, decide, divide_highway, move, report, score, set_up, with_server }
 import ./office { bridge, connect, deck, first_plan, highway, north, north_part, rail, roads }
 import ./office { south, south_part }
+import ./scores { Points }
 
 with scenarios
 
@@ -44,7 +45,7 @@ test "a report can't be about the future, or outside 0 to 100" {
     lena = set_up().lena
     ahead = `{"milestone":4,"progress":10,"as_of":"2027-03-02T00:00:00Z"}`
     expect lena.post("/nodes/{highway}/reports", ahead).text_at("field") == "as_of"
-    for progress in [-1, 101] {
+    for progress in [Points(-1), -0.000001, 100.000001, 101] {
       expect report(lena, highway, north, progress).status() == 400
     }
   })
