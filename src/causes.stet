@@ -55,8 +55,17 @@ fn weight_changes(state: State, id: NodeId, span: Span) -> List<Revision> {
 }
 
 fn is_below(state: State, id: NodeId, top: NodeId, revision: Revision) -> Bool {
-  parent = state.node_at(id, revision)?.parent else return false
+  claim terminates
 
-  // allow(may-not-terminate): a parent is always one level above its child, and there are five.
-  parent == top or is_below(state, parent, top, revision)
+  var node = state.node_at(id, revision) else return false
+  while node.parent is some(parent_id) {
+    decreases Int(node.level)
+
+    if parent_id == top { return true }
+    parent = state.node_at(parent_id, revision) else panic("a parent is added before its child")
+    nodes.expect_one_above(parent.level, node.level)
+    node = parent
+  }
+
+  false
 }

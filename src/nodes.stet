@@ -20,6 +20,14 @@ pub table level_below(level: Level) -> Level? {
   :milestone => none
 }
 
+// `State.rules` saves no other tree. Testing it again on the way up or down is what proves that
+// such a walk ends, whatever the rows are.
+pub fn expect_one_above(parent: Level, child: Level) {
+  claim Int(child) == Int(parent) + 1
+
+  if level_below(parent) != child { panic("a parent is one level above its child") }
+}
+
 // A node as planners have set it at one revision. Only a project has a lead. A project that's been
 // divided has left the tree, so it has parts and no parent.
 pub data Node {

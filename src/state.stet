@@ -7,7 +7,7 @@ import server/store
 import ./access
 import ./edits { Edit, Entry, Revision, Stamp }
 import ./history
-import ./nodes { Node, NodeId }
+import ./nodes { Level, Node, NodeId }
 import ./reports { Reading, Report }
 import ./scores { Percent, Tree }
 
@@ -134,12 +134,21 @@ pub fn State.tree_at(self, id: NodeId, revision: Revision) -> Tree? {
 }
 
 fn State.grow(self, id: NodeId, node: Node, revision: Revision) -> Tree {
+  claim terminates
+  decreases Int(Level.milestone) - Int(node.level)
+
   if node.level is :milestone {
     return Tree { id, weight: node.weight, progress: @progress_at(id, revision) }
   }
 
-  // allow(may-not-terminate): a parent is always one level above its child, and there are five.
-  children = @children_at(id, revision).map(((child_id, child)) => @grow(child_id, child, revision))
+  var children = List<Tree>()
+  for (child_id, child) in @children_at(id, revision) {
+    nodes.expect_one_above(node.level, child.level)
+
+    // allow(deep-input): `decreases` is proved, and starts at 4 or less.
+    children.push(@grow(child_id, child, revision))
+  }
+
   Tree { id, weight: node.weight, children }
 }
 
