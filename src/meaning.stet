@@ -6,6 +6,20 @@ pub spec fn State.node_as_of(self, id: NodeId, revision: Revision) -> Node? {
   if id == nodes.root_id { nodes.root } else { history.as_of(@versions, id, revision) }
 }
 
+pub spec fn State.current(self, id: NodeId) -> Node? { @node_as_of(id, @latest) }
+
+pub spec fn State.parts_of(self, id: NodeId) -> [NodeId] { @current(id)?.parts else [] }
+
+pub spec fn State.parent_as_of(self, id: NodeId, revision: Revision) -> NodeId? {
+  @node_as_of(id, revision)?.parent
+}
+
+pub spec fn State.has_had_child(self, parent: NodeId, child: NodeId) -> Bool {
+  any revision: Revision {
+    revision <= @latest and @parent_as_of(child, revision) == parent
+  }
+}
+
 pub spec fn State.reading_as_of(self, id: NodeId, revision: Revision) -> Reading? {
   history.as_of(@readings, id, revision)
 }

@@ -1,5 +1,5 @@
 // The stored data, and the rules that every change to it follows.
-part meaning, shape
+part lemmas, meaning, shape, validity
 
 import error
 import server/saved_state { Tx }
@@ -169,6 +169,19 @@ pub fn State.save_plan(
   action: Edit,
   changed: [(NodeId, Node)],
 ) -> Revision {
+  spec is_fair = (old self).is_valid() and every (id, _) in changed { 0 < id <= old @last_node_id }
+  claim result == @latest and @last_node_id == old @last_node_id
+  claim if is_fair { @is_replanned(old self) }
+  claim if is_fair {
+    every (id, node) in changed { @current(id) == node }
+  }
+
+  claim if is_fair {
+    every id: NodeId {
+      (any (saved, _) in changed { saved == id }) or @current(id) == (old self).current(id)
+    }
+  }
+
   @begin_revision(stamp, action)
   for (id, node) in changed {
     @versions.insert((id, @latest), node)
