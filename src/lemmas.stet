@@ -6,7 +6,7 @@ proof fn without_versions(state: State) {
   claim every id: NodeId { id == nodes.root_id or state.node_as_of(id, 0) is none }
 }
 
-pub proof fn replanning_keeps_it_valid(before: State, after: State) {
+proof fn replanning_keeps_it_valid(before: State, after: State) {
   require before.is_valid() and after.is_replanned(before) and after.keeps_shape(before)
   claim after.is_valid()
 
@@ -35,4 +35,19 @@ pub proof fn replanning_keeps_it_valid(before: State, after: State) {
       if revision <= after.latest { after.has_lasted(id, revision) }
     }
   }
+}
+
+pub proof fn State.stays_valid(self, before: State) {
+  claim if before.is_valid() and @is_replanned(before) and @keeps_shape(before) { @is_valid() }
+
+  if before.is_valid() and @is_replanned(before) and @keeps_shape(before) {
+    replanning_keeps_it_valid(before, self)
+  }
+}
+
+pub proof fn State.has_no_node_yet(self, id: NodeId) {
+  require @is_valid()
+  claim id <= @last_node_id or @current(id) is none
+
+  if id > @last_node_id { history.stays_in_force(@versions, id, 0, @latest) }
 }

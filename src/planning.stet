@@ -1,4 +1,6 @@
 // The edits that planners make. Each is either refused, or saved as one revision.
+part planning_lemmas
+
 import error
 import json { Json }
 import server/members { Members }
@@ -15,6 +17,8 @@ pub data NewNode is Json { parent: NodeId, name: Name, weight: Weight, lead: Tex
 pub data Added is Json { revision: Revision, id: NodeId }
 
 pub fn add(edit state: State, stamp: Stamp, people: Members, new: NewNode) -> Added {
+  claim if succeeds and (old state).is_valid() { state.is_valid() and state.keeps_shape(old state) }
+
   parent = error.check_field("parent", state.node_at(new.parent, state.latest), "doesn't exist")
   check_undivided(parent)
   level = error.check_field("parent", nodes.level_below(parent.level), "is a milestone")
@@ -34,7 +38,9 @@ pub fn add(edit state: State, stamp: Stamp, people: Members, new: NewNode) -> Ad
     lead,
   }
 
-  Added { revision: state.save_plan(stamp, :add(addition), [(id, node)]), id }
+  revision = state.save_plan(stamp, :add(addition), [(id, node)])
+  proof state.stays_valid(old state)
+  Added { revision, id }
 }
 
 // `based_on` is the revision that the planner was looking at.
@@ -51,6 +57,8 @@ pub fn change(
   id: NodeId,
   asked: Changes,
 ) -> Saved {
+  claim if succeeds and (old state).is_valid() { state.is_valid() and state.keeps_shape(old state) }
+
   current = editable_node(state, id)
   if asked.parent is some(parent) { check_move(state, current, parent) }
   if asked.lead is not none and current.level is not :project {
@@ -64,9 +72,16 @@ pub fn change(
     fail error.conflict("Its {conflict} has changed since `based_on`.", code: "conflict")
   }
 
+  proof if state.is_valid() { state.has_no_node_yet(id) }
   if merged == current { return Saved { revision: state.latest } }
   action: Edit = :change(edits.change_between(id, current, merged))
-  Saved { revision: state.save_plan(stamp, action, [(id, merged)]) }
+  changed = [(id, merged)]
+  revision = state.save_plan(stamp, action, changed)
+  proof if (old state).is_valid() {
+    change_keeps_shape(old state, state, changed[0].0, changed[0].1)
+  }
+
+  Saved { revision }
 }
 
 // A part keeps the project's lead unless it names another.
@@ -83,32 +98,61 @@ pub fn divide(
   id: NodeId,
   new: NewDivision,
 ) -> Divided {
+  claim if succeeds and (old state).is_valid() { state.is_valid() and state.keeps_shape(old state) }
+
   project = editable_node(state, id)
   error.check(project.level is :project, "Only a project can be divided.", code: "not_a_project")
   milestones = Map.of_pairs(state.children_at(id, state.latest))
   check_parts(project.weight, milestones.keys(), new.parts)
 
   var parts = List<Part>(), changed = List<(NodeId, Node)>()
-  for NewPart { name, weight, lead: lead_name, milestones: held } in new.parts {
+  spec first = state.last_node_id + 1
+  for at, NewPart { name, weight, lead: lead_name, milestones: held } in new.parts {
+    invariant state.has_same_rows(old state) and state.last_node_id + 1 == first + at
+    invariant if (old state).is_valid() { state.is_valid() }
+    invariant parts.size == at and every i in 0..at { parts[i].node == first + i }
+    invariant are_shared_out(changed, project, milestones, new.parts, first, at)
+    invariant has_parts_up_to(changed, new.parts, first, at)
+
     lead = lead_name.map(given => access.lead_named(people, given)) else project.lead
     part_id = allot_id(edit state)
     parts.push(Part { node: part_id, name, weight, lead, milestones: held })
     changed.push((part_id, Node { ..project, name, weight, lead }))
-    for milestone_id in held {
+    for done, milestone_id in held {
+      invariant are_shared_out(changed, project, milestones, new.parts, first, at + 1)
+      invariant has_parts_up_to(changed, new.parts, first, at) and saves(changed, part_id)
+      invariant every i in 0..done { saves(changed, held[i]) }
+
       milestone = milestones.get(milestone_id) else panic("the parts were checked")
       changed.push((milestone_id, Node { ..milestone, parent: part_id }))
     }
   }
 
   part_ids = parts.map(part => part.node)
+  spec shared = changed
+  spec whole = project
   changed.push((id, Node { ..project, parent: none, parts: part_ids }))
   revision = state.save_plan(stamp, :divide(Division { node: id, parts }), changed)
+  proof if (old state).is_valid() {
+    division_keeps_shape(old state, state, id, whole, milestones, new.parts, shared, part_ids)
+  }
+
   Divided { revision, parts: part_ids }
 }
 
 // The last two tests also refuse a division that was drawn up before someone else reweighted the
 // project or added a milestone to it.
 fn check_parts(weight: Weight, milestones: [NodeId], parts: [NewPart]) {
+  claim if succeeds {
+    parts.size >= 2 and parts.sum(part => part.weight.units) == weight.units
+  }
+
+  claim if succeeds {
+    every id in milestones {
+      any part in parts { part.milestones.has(id) }
+    }
+  }
+
   if parts.size < 2 or parts.any(part => part.milestones.is_empty()) {
     fail error.with_field(error.bad_request("must be two or more, each with a milestone"), "parts")
   }
@@ -126,6 +170,10 @@ fn check_parts(weight: Weight, milestones: [NodeId], parts: [NewPart]) {
 }
 
 fn editable_node(state: State, id: NodeId) -> Node {
+  claim if succeeds {
+    id != nodes.root_id and state.current(id) == result and result.parts.is_empty()
+  }
+
   error.check(id != nodes.root_id, "The root can't be changed.", code: "is_root")
   node = error.found(state.node_at(id, state.latest))
   check_undivided(node)
@@ -146,6 +194,12 @@ fn node_as_seen(state: State, id: NodeId, based_on: Revision) -> Node {
 // A node keeps its level, so a move can't make a cycle. A milestone stays in its project, where a
 // late report will look for it.
 fn check_move(state: State, node: Node, parent_id: NodeId) {
+  claim if succeeds {
+    state.current(parent_id) is some(parent)
+      and Int(node.level) == Int(parent.level) + 1
+      and (node.level is not :milestone or node.parent == parent_id)
+  }
+
   if node.level is :milestone and node.parent != parent_id {
     fail error.with_field(error.bad_request("can't be changed for a milestone"), "parent")
   }

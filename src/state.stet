@@ -122,10 +122,46 @@ pub fn State.ever_below(self, top: NodeId) -> Set<NodeId> {
 
 // These are in the order that they were first added to the plan.
 pub fn State.children_at(self, parent: NodeId, revision: Revision) -> List<(NodeId, Node)> {
-  @placements.all().under(parent).keys().filter_map(((_, id)) => {
-    node = try @node_at(id, revision)
-    if node.parent == parent { (id, node) } else { none }
-  })
+  claim every (id, node) in result { @node_as_of(id, revision) == node and node.parent == parent }
+  claim every i in 1..result.size { result[i - 1].0 < result[i].0 }
+  claim if @is_valid() and revision <= @latest {
+    every id: NodeId {
+      if @parent_as_of(id, revision) == parent {
+        any (child, _) in result { child == id }
+      }
+    }
+  }
+
+  placed = @placements.all().under(parent).keys()
+  prove every j, later in placed {
+    every i in 0..j { placed[i].1 < later.1 }
+  }
+
+  prove if @is_valid() and revision <= @latest {
+    every id: NodeId {
+      if @parent_as_of(id, revision) == parent { placed.has((parent, id)) }
+    }
+  }
+
+  var children = List<(NodeId, Node)>()
+  for at, (_, id) in placed {
+    invariant every (child, node) in children {
+      @node_as_of(child, revision) == node and node.parent == parent
+    }
+
+    invariant every i in 1..children.size { children[i - 1].0 < children[i].0 }
+    invariant children.last() is none
+      or (at > 0 and children[children.size - 1].0 <= placed[at - 1].1)
+    invariant every i in 0..at {
+      if @parent_as_of(placed[i].1, revision) == parent {
+        any (child, _) in children { child == placed[i].1 }
+      }
+    }
+
+    if @node_at(id, revision) is some(node) and node.parent == parent { children.push((id, node)) }
+  }
+
+  children
 }
 
 // Returns none if the node hadn't been added by then. A divided project has nothing below it.
@@ -153,6 +189,10 @@ fn State.grow(self, id: NodeId, node: Node, revision: Revision) -> Tree {
 }
 
 pub fn State.new_node_id(edit self) -> NodeId {
+  claim result == old @last_node_id + 1
+  claim @has_same_rows(old self) and @last_node_id == result
+  claim if (old self).is_valid() { @is_valid() and @current(result) is none }
+
   @last_node_id += 1
   @last_node_id
 }
@@ -169,17 +209,9 @@ pub fn State.save_plan(
   action: Edit,
   changed: [(NodeId, Node)],
 ) -> Revision {
-  spec is_fair = (old self).is_valid() and every (id, _) in changed { 0 < id <= old @last_node_id }
   claim result == @latest and @last_node_id == old @last_node_id
-  claim if is_fair { @is_replanned(old self) }
-  claim if is_fair {
-    every (id, node) in changed { @current(id) == node }
-  }
-
-  claim if is_fair {
-    every id: NodeId {
-      (any (saved, _) in changed { saved == id }) or @current(id) == (old self).current(id)
-    }
+  claim if (old self).is_valid() and every (id, _) in changed { 0 < id <= @last_node_id } {
+    @has_saved(old self, changed)
   }
 
   @begin_revision(stamp, action)

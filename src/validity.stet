@@ -127,3 +127,16 @@ pub spec fn State.is_replanned(self, before: State) -> Bool {
       }
     }
 }
+
+pub spec fn State.has_same_rows(self, other: State) -> Bool {
+  identical(self, State { ..other, last_node_id: @last_node_id })
+}
+
+// Whether this is `before` with just these nodes saved, in one more revision.
+pub spec fn State.has_saved(self, before: State, changed: [(NodeId, Node)]) -> Bool {
+  @is_replanned(before)
+    and (every (id, node) in changed { @current(id) == node })
+    and every id: NodeId {
+      (any (saved, _) in changed { saved == id }) or @current(id) == before.current(id)
+    }
+}
