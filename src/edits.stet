@@ -63,5 +63,5 @@ pub fn Entry.view(self, revision: Revision) -> EntryView {
 
 pub fn stamp(tx: Tx) -> Stamp {
   member = tx.members.get(tx.user_id) else panic("only members make edits")
-  Stamp { author: Person { id: member.id, name: member.name }, at: tx.now }
+  Stamp { author: Person { id: tx.user_id, name: member.name }, at: tx.now }
 }

@@ -285,11 +285,23 @@ pub State is saved_state.Stored {
       log.get(revision)?.action is some(:report(report) | :settle(report))
         and report.status is :applied
         and report.milestone == milestone
-        and reading?.progress == report.progress
+        and reading == Reading { progress: report.progress, as_of: report.as_of, report: report.id }
     })
 
     kept_only_reports = tx.keeps_rule("only an applied report changes progress", only_reports)
     proved require kept_only_reports
+
+    // Without this, progress could get past the rules on reports below by leaving their table
+    // alone.
+    is_on_file = readings.all_changes(before.readings, ((milestone, _), _, saved) => {
+      reading = saved else return true
+      filed.get(reading.report) is some(report)
+        and before.reports.get(reading.report) != report
+        and report.status is :applied
+        and (report.milestone, report.progress) == (milestone, reading.progress)
+    })
+
+    tx.guard_rule("progress comes from a report that has just been filed or settled", is_on_file)
 
     moves_forward = readings.all_changes(before.readings, ((milestone, _), _, reading) => {
       held = before.reading_at(milestone, before.latest) else return true
@@ -299,21 +311,40 @@ pub State is saved_state.Stored {
     kept_moves_forward = tx.keeps_rule("no report overwrites one about a later time", moves_forward)
     proved require kept_moves_forward
 
-    reports_in_order = filed.all_changes(before.reports, (_, was, report) => match (was, report) {
-      (none, some(new)) => before.may_file(tx.user_id, new)
-      (some(held), some(settled)) => {
-        is_planner
-          and held.status is :waiting
-          and settled == Report { ..held, status: settled.status }
-      }
-      (_, none) => false
+    filed_by_lead = filed.all_changes(before.reports, (_, was, report) => {
+      was is not none or (report is some(new) and before.may_file(tx.user_id, new))
     })
 
-    tx.guard_rule("leads file reports, and planners settle those that wait", reports_in_order)
+    tx.guard_rule("only a project's lead reports, and only on its milestones", filed_by_lead)
+
+    settled_once = filed.all_changes(before.reports, (_, was, report) => {
+      held = was else return true
+      held.status is :waiting
+        and report is some(settled)
+        and settled == Report { ..held, status: settled.status }
+    })
+
+    tx.guard_rule("a report only changes by being settled, once", settled_once)
+
+    tx.guard_rule(
+      "only planners settle reports",
+      filed.all_old_rows(before.reports, _ => is_planner),
+    )
   }
 }
 
 fn State.may_file(self, user_id: Str, report: Report) -> Bool {
-  project = @node_at(report.project, @latest) else return false
-  project.lead?.id == user_id and project.is_divided() == (report.status is :waiting)
+  project = @node_now(report.project) else return false
+  milestone = @node_now(report.milestone) else return false
+  is_theirs = if project.is_divided() {
+    @has_ever_held(report.project, report.milestone)
+  } else {
+    milestone.parent == report.project
+  }
+
+  project.lead?.id == user_id
+    and report.lead.id == user_id
+    and milestone.level is :milestone
+    and is_theirs
+    and project.is_divided() == (report.status is :waiting)
 }

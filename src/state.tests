@@ -173,6 +173,20 @@ test "only an applied report changes progress" {
     state.save_report(stamp, report(5, divided, :waiting))
     state.readings.insert((parted_milestone, 5), Reading { ..reading, progress: 50 })
   }) == "only an applied report changes progress"
+
+  expect broken_by("lena", :lead, state => {
+    state.save_report(stamp, report(5, whole, :applied))
+    state.readings.put((milestone, 5), Reading { ..reading, progress: 50 })
+  }) == "only an applied report changes progress"
+}
+
+test "progress comes from a report that has just been filed or settled" {
+  rule = "progress comes from a report that has just been filed or settled"
+  expect saving_breaks("leo", :lead, report(3, whole, :applied)) == rule
+  expect broken_by("leo", :lead, state => {
+    state.save_report(stamp, report(5, whole, :applied))
+    state.reports.remove(5)
+  }) == rule
 }
 
 test "no report overwrites one about a later time" {
@@ -185,15 +199,28 @@ fn saving_breaks(user_id: Str, role: Role, saved: Report) -> Text {
   broken_by(user_id, role, state => state.save_report(stamp, saved))
 }
 
-test "leads file reports, and planners settle those that wait" {
-  rule = "leads file reports, and planners settle those that wait"
-  expect saving_breaks("lena", :lead, report(5, whole, :applied)) == ""
-  expect saving_breaks("leo", :lead, report(5, whole, :applied)) == rule
-  expect saving_breaks("lena", :lead, report(5, divided, :applied)) == rule
+test "only a project's lead reports, and only on its milestones" {
+  rule = "only a project's lead reports, and only on its milestones"
+  (fair, late) = (report(5, whole, :applied), report(5, divided, :waiting))
+  expect saving_breaks("lena", :lead, fair) == ""
+  expect saving_breaks("lena", :lead, late) == ""
+  expect saving_breaks("leo", :lead, fair) == rule
+  expect saving_breaks("lena", :lead, Report { ..fair, lead: Person { id: "leo", name: "leo" } })
+    == rule
+  expect saving_breaks("lena", :lead, Report { ..late, status: :applied }) == rule
+  expect saving_breaks("lena", :lead, Report { ..fair, status: :waiting }) == rule
+  for other in [parted_milestone, part, 99] {
+    expect saving_breaks("lena", :lead, Report { ..fair, milestone: other }) == rule
+  }
 
+  expect saving_breaks("lena", :lead, Report { ..late, milestone }) == rule
+}
+
+test "a report only changes by being settled, once, and by a planner" {
+  rule = "a report only changes by being settled, once"
   accepted = report(4, divided, :applied)
   expect saving_breaks("pia", :planner, accepted) == ""
-  expect saving_breaks("lena", :lead, accepted) == rule
+  expect saving_breaks("lena", :lead, accepted) == "only planners settle reports"
   expect saving_breaks("pia", :planner, Report { ..accepted, progress: 99 }) == rule
   expect saving_breaks("pia", :planner, report(3, whole, :rejected)) == rule
   expect broken_by("pia", :planner, state => state.reports.remove(4)) == rule
