@@ -67,3 +67,13 @@ pub proof fn ignores_later_rows<V: Copy + Owned>(
 
   if revision > 0 { ignores_later_rows(a, b, last, id, revision - 1) }
 }
+
+pub proof fn comes_from_a_row<V: Copy + Owned>(rows: History<V>, id: NodeId, revision: Revision) {
+  claim as_of(rows, id, revision) is none or any saved: Revision {
+    saved <= revision and identical(rows.row((id, saved)), as_of(rows, id, revision))
+  }
+
+  decreases revision
+
+  if revision > 0 { comes_from_a_row(rows, id, revision - 1) }
+}

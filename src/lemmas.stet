@@ -51,3 +51,66 @@ pub proof fn State.has_no_node_yet(self, id: NodeId) {
 
   if id > @last_node_id { history.stays_in_force(@versions, id, 0, @latest) }
 }
+
+proof fn reporting_keeps_it_valid(before: State, after: State, report: Report) {
+  spec key = (report.milestone, after.latest)
+
+  require before.is_valid() and before.current(report.milestone)?.level == :milestone
+  require after.latest == before.latest + 1 and after.last_node_id == before.last_node_id
+  require identical(after.versions, before.versions)
+    and identical(after.placements, before.placements)
+  require report.id <= after.latest and after.reports.row(report.id) == report
+  require after.reports.differs_only_at(before.reports, report.id)
+  require if report.status is :applied {
+    after.readings.differs_only_at(before.readings, key)
+      and after.readings.row(key)
+        == Reading { progress: report.progress, as_of: report.as_of, report: report.id }
+  } else {
+    identical(after.readings, before.readings)
+  }
+
+  claim after.has_taken(before, report) and after.is_valid() and after.keeps_shape(before)
+
+  prove after.continues(before)
+  past_nodes_read_the_same(before, after, before.latest)
+  prove every id: NodeId { after.current(id) == before.current(id) }
+  prove after.has_taken(before, report)
+  prove after.has_exact_placements()
+  prove after.has_reports_on_milestones()
+  prove every id: NodeId { before.is_in_place(id, before.latest) }
+  prove every id: NodeId { after.keeps_shape_of(before, id) }
+  prove every id: NodeId {
+    every revision: Revision {
+      if revision <= after.latest {
+        after.is_in_place(id, revision) and after.has_lasted(id, revision)
+      }
+    }
+  }
+}
+
+// What a valid state says of a project's milestones, and of their reports.
+pub proof fn State.knows_milestone(self, project_id: NodeId, id: NodeId) {
+  require @is_valid() and @current(project_id)?.level == :project
+  claim (@placements.row((project_id, id)) is not none) == @has_had_child(project_id, id)
+  claim if @has_had_child(project_id, id) {
+    @current(id) is some(node)
+      and node.level is :milestone
+      and (node.parent == project_id or @parts_of(project_id).size > 0)
+  }
+
+  claim if @reading_as_of(id, @latest) is some(reading) { reading.report <= @latest }
+
+  prove every revision: Revision {
+    if revision <= @latest and @parent_as_of(id, revision) == project_id {
+      @current(id) is some(node)
+        and node.level is :milestone
+        and (node.parent == project_id or @parts_of(project_id).size > 0)
+    }
+  } by {
+    prove @is_in_place(id, revision)
+      and @has_lasted(id, revision)
+      and @has_lasted(project_id, revision)
+  }
+
+  history.comes_from_a_row(@readings, id, @latest)
+}

@@ -11,18 +11,51 @@ import ./state { State }
 pub data NewReport is Json { milestone: NodeId, progress: Percent, as_of: Moment? }
 
 pub fn submit(edit state: State, stamp: Stamp, project_id: NodeId, new: NewReport) -> Report {
+  spec before = old state
+  spec held = before.reading_as_of(new.milestone, before.latest)
+
   // Only a division holds a report up. Where the project is now makes no difference.
   claim if succeeds {
-    (old state).node_at(project_id, old state.latest) is some(named)
+    before.current(project_id) is some(named)
       and (result.status is :waiting) == not named.parts.is_empty()
   }
 
   claim if succeeds and result.status is not :waiting {
-    held = (old state).reading_at(new.milestone, old state.latest)
     if held is none or held is some(reading) and reading.as_of < result.as_of {
       result.status is :applied
     }
   }
+
+  // It's taken from the project's lead, on any milestone that the project has had, however late.
+  claim if before.is_valid() {
+    succeeds
+      == (before.current(project_id) is some(named)
+        and named.level is :project
+        and named.lead?.id == stamp.author.id
+        and before.has_had_child(project_id, new.milestone)
+        and (new.as_of else stamp.at) <= stamp.at)
+  }
+
+  // Unless it waits, the milestone is still that project's, and only a later time beats it.
+  claim if succeeds and before.is_valid() and result.status is not :waiting {
+    before.parent_as_of(new.milestone, before.latest) == project_id
+      and result.status
+        == if held is some(reading) and reading.as_of > result.as_of {
+          :superseded
+        } else {
+          :applied
+        }
+  }
+
+  // What's saved is what the lead said, and nothing else changes.
+  claim if succeeds and before.is_valid() {
+    (result.id, result.project, result.lead) == (state.latest, project_id, stamp.author)
+      and (result.milestone, result.progress) == (new.milestone, new.progress)
+      and result.as_of == (new.as_of else stamp.at)
+      and state.has_taken(before, result)
+  }
+
+  claim if succeeds and before.is_valid() { state.is_valid() and state.keeps_shape(before) }
 
   project = error.found(state.node_at(project_id, state.latest))
   error.check(project.level is :project, "Only a project takes reports.", code: "not_a_project")
@@ -31,6 +64,7 @@ pub fn submit(edit state: State, stamp: Stamp, project_id: NodeId, new: NewRepor
   }
 
   // A milestone only leaves a project when that's divided.
+  proof if state.is_valid() { state.knows_milestone(project_id, new.milestone) }
   if not state.has_ever_held(project_id, new.milestone) {
     fail error.with_field(error.bad_request("isn't one of this project's"), "milestone")
   }
@@ -62,6 +96,29 @@ pub type Decision = accept | reject
 // An accepted report goes to its milestone, in whichever part now has that. It doesn't overwrite
 // what that part's lead has reported about a later time.
 pub fn settle(edit state: State, stamp: Stamp, id: Revision, decision: Decision) -> Report {
+  spec before = old state
+  claim succeeds == (before.reports.row(id)?.status == :waiting)
+  claim if succeeds {
+    before.reports.row(id) == Report { ..result, status: :waiting }
+  }
+
+  claim if succeeds { (result.status is :rejected) == (decision is :reject) }
+
+  // It loses to a report about a later time, or about the same time that came in after it.
+  claim if succeeds and decision is :accept {
+    result.status
+      == if before.reading_as_of(result.milestone, before.latest) is some(held)
+          and (held.as_of > result.as_of
+            or (held.as_of == result.as_of and held.report > result.id)) {
+              :superseded
+            } else {
+              :applied
+            }
+  }
+
+  claim if succeeds and before.is_valid() { result.id == id and state.has_taken(before, result) }
+  claim if succeeds and before.is_valid() { state.is_valid() and state.keeps_shape(before) }
+
   var report = error.found(state.reports.get(id))
   if report.status is not :waiting {
     fail error.conflict("The report is already {report.status}.", code: "not_waiting")

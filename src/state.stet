@@ -225,12 +225,21 @@ pub fn State.save_plan(
 
 // Saves a new report, or the decision on one that was waiting, as the next revision.
 pub fn State.save_report(edit self, stamp: Stamp, report: Report) {
+  spec is_fair = (old self).is_valid()
+    and report.id <= old @latest + 1
+    and (old self).current(report.milestone)?.level == :milestone
+  claim if is_fair {
+    @has_taken(old self, report) and @is_valid() and @keeps_shape(old self)
+  }
+
   @begin_revision(stamp, if @reports.has(report.id) { :settle(report) } else { :report(report) })
   @reports.put(report.id, report)
   if report.status is :applied {
     reading = Reading { progress: report.progress, as_of: report.as_of, report: report.id }
     @readings.insert((report.milestone, @latest), reading)
   }
+
+  proof if is_fair { reporting_keeps_it_valid(old self, self, report) }
 }
 
 pub State is saved_state.Stored {

@@ -140,3 +140,20 @@ pub spec fn State.has_saved(self, before: State, changed: [(NodeId, Node)]) -> B
       (any (saved, _) in changed { saved == id }) or @current(id) == before.current(id)
     }
 }
+
+// Whether this is `before` with one more revision, which saved this report. No node has changed,
+// and no progress, unless the report was applied, when it's now its own milestone's.
+pub spec fn State.has_taken(self, before: State, report: Report) -> Bool {
+  @latest == before.latest + 1
+    and @reports.row(report.id) == report
+    and @reports.differs_only_at(before.reports, report.id)
+    and every id: NodeId {
+      @current(id) == before.current(id)
+        and @reading_as_of(id, @latest)
+          == if id == report.milestone and report.status is :applied {
+            Reading { progress: report.progress, as_of: report.as_of, report: report.id }
+          } else {
+            before.reading_as_of(id, before.latest)
+          }
+    }
+}
