@@ -114,3 +114,9 @@ pub proof fn State.knows_milestone(self, project_id: NodeId, id: NodeId) {
 
   history.comes_from_a_row(@readings, id, @latest)
 }
+
+proof fn State.knows_shape_of(self, before: State, id: NodeId) {
+  require @is_fair_after(before)
+  claim @keeps_shape_of(before, id) and before.is_in_place(id, before.latest)
+  claim every other: NodeId { @is_in_place(other, @latest) }
+}

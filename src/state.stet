@@ -264,9 +264,6 @@ pub State is saved_state.Stored {
       and placements.all_old_rows(before.placements, _ => false)
     kept_past_is_fixed = tx.keeps_rule("a past revision never changes", past_is_fixed)
     proved require kept_past_is_fixed
-    if not tx.skips_proof {
-      proved require after.continues(before)
-    }
 
     is_planner = tx.role >= access.planner_rank
     only_planners = versions.all_changes(before.versions, (_, _, _) => is_planner)
@@ -339,6 +336,17 @@ pub State is saved_state.Stored {
       "only planners settle reports",
       filed.all_old_rows(before.reports, _ => is_planner),
     )
+
+    // These never run. A new state is valid, so no route can ever make an invalid one, or be
+    // refused by one of these rules. That leaves the two about roles, which a proof can't tie to a
+    // route.
+    if not tx.skips_proof {
+      proved require after.continues(before)
+      proved require if before.is_valid() { after.is_valid() and after.keeps_shape(before) }
+      proved require if before.is_valid() { in_levels and divided_out }
+      proved require if before.is_valid() { divided_whole and milestones_stay }
+      proved require if before.is_valid() { is_on_file and filed_by_lead and settled_once }
+    }
   }
 }
 
