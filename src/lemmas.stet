@@ -120,3 +120,42 @@ proof fn State.knows_shape_of(self, before: State, id: NodeId) {
   claim @keeps_shape_of(before, id) and before.is_in_place(id, before.latest)
   claim every other: NodeId { @is_in_place(other, @latest) }
 }
+
+// Only one list has a node's children in order.
+proof fn State.are_the_children(self, ids: [NodeId], parent: NodeId, revision: Revision) {
+  require @is_valid() and every i in 1..ids.size { ids[i - 1] < ids[i] }
+  require every id in ids { @parent_as_of(id, revision) == parent }
+
+  require every id: NodeId {
+    if @parent_as_of(id, revision) == parent { ids.has(id) }
+  }
+
+  claim ids == @children_as_of(parent, revision)
+
+  prove every id in ids { id <= @last_node_id } by {
+    if id > @last_node_id { history.stays_in_force(@versions, id, 0, revision) }
+  }
+
+  same_members_sorted(ids, @children_as_of(parent, revision), (a, b) => a < b)
+}
+
+pub proof fn State.scores_the_same(self, tree: Tree, mix: Mix) {
+  require @is_valid() and mix.shape <= @latest and @matches(tree, mix)
+  claim tree.exact_score() == @score_in(tree.id, mix)
+
+  if @node_as_of(tree.id, mix.shape) is some(node) and node.level is not :milestone {
+    spec below = Int(Level.milestone) - Int(node.level) - 1
+    spec ids = @children_as_of(tree.id, mix.shape)
+    prove every i, child in tree.children { ids[i] == child.id }
+    prove every child in tree.children {
+      child.exact_score() == @roll_up(child.id, mix, below)
+    } by {
+      @scores_the_same(child, mix)
+      prove @is_in_place(child.id, mix.shape)
+    }
+
+    prove tree.children.sum(child => child.weight.units) == ids.sum(id => @weight_in(id, mix))
+    prove tree.children.sum(child => child.weight.units * child.exact_score())
+      == ids.sum(id => @weight_in(id, mix) * @roll_up(id, mix, below))
+  }
+}

@@ -32,6 +32,69 @@ pub spec fn State.has_same_progress(self, from: Revision, to: Revision) -> Bool 
   every id: NodeId { @progress_as_of(id, from) == @progress_as_of(id, to) }
 }
 
+// In the order of their ids.
+pub spec fn State.children_as_of(self, parent: NodeId, revision: Revision) -> [NodeId] {
+  @children_up_to(@last_node_id, parent, revision)
+}
+
+spec fn State.children_up_to(self, last: NodeId, parent: NodeId, revision: Revision) -> [NodeId] {
+  opaque
+
+  claim every id in result { id <= last and @parent_as_of(id, revision) == parent }
+  claim every id: NodeId {
+    if id <= last and @parent_as_of(id, revision) == parent { result.has(id) }
+  }
+
+  claim every i in 1..result.size { result[i - 1] < result[i] }
+  decreases last
+
+  if last == nodes.root_id { return [] }
+  earlier = @children_up_to(last - 1, parent, revision)
+  if @parent_as_of(last, revision) == parent { earlier + [last] } else { earlier }
+}
+
+// The revisions that a score takes the tree's shape, the weights and the progress from.
+pub data Mix { shape: Revision, weights: Revision, progress: Revision }
+
+pub spec fn all_at(revision: Revision) -> Mix {
+  Mix { shape: revision, weights: revision, progress: revision }
+}
+
+// A node that wasn't there at `mix.weights` keeps the weight that it has in the shape.
+pub spec fn State.weight_in(self, id: NodeId, mix: Mix) -> Int {
+  (@node_as_of(id, mix.weights) else @node_as_of(id, mix.shape))?.weight.units else 0
+}
+
+// In millionths of a point. A node that isn't in the shape scores 0.
+pub spec fn State.score_in(self, id: NodeId, mix: Mix) -> Int {
+  node = @node_as_of(id, mix.shape) else return 0
+  @roll_up(id, mix, Int(Level.milestone) - Int(node.level))
+}
+
+spec fn State.roll_up(self, id: NodeId, mix: Mix, levels_below: Int) -> Int {
+  decreases levels_below
+
+  if levels_below <= 0 { return @progress_as_of(id, mix.progress).units }
+  children = @children_as_of(id, mix.shape)
+  total = children.sum(child => @weight_in(child, mix))
+  earned = children.sum(child => @weight_in(child, mix) * @roll_up(child, mix, levels_below - 1))
+  if total == 0 { 0 } else { earned / total }
+}
+
+// Whether the tree has exactly what's below its top node, with those weights and that progress.
+pub spec fn State.matches(self, tree: Tree, mix: Mix) -> Bool {
+  node = @node_as_of(tree.id, mix.shape) else return false
+  if node.level is :milestone {
+    return tree.children.size == 0 and tree.progress == @progress_as_of(tree.id, mix.progress)
+  }
+
+  tree.progress == 0
+    and tree.children.map(child => child.id) == @children_as_of(tree.id, mix.shape)
+    and every child in tree.children {
+      child.weight.units == @weight_in(child.id, mix) and @matches(child, mix)
+    }
+}
+
 // Whether this is `earlier` with only later revisions added. `State.rules` proves that of every
 // change.
 pub spec fn State.continues(self, earlier: State) -> Bool {

@@ -8,7 +8,7 @@ import ./edits { EntryView, Revision }
 import ./nodes { Level, NodeId, Weight }
 import ./paging { PageSize }
 import ./scores { Percent, Tree }
-import ./state { database, State }
+import ./state { all_at, database, State }
 
 pub fn add_routes(edit router: http.Router<Text>) {
   // A whole tree can take longer than the usual limit, even when the server is busy.
@@ -35,17 +35,49 @@ data NodeReply is Json { revision: Revision, node: NodeView }
 
 fn show_node(_: Reader, request: Request, id: NodeId, wanted: WantedNode) -> Response {
   body = database.read(request, state => {
-    revision = wanted.revision else state.latest
-    state.check_revision("revision", revision)
-    tree = error.found(state.tree_at(id, revision))
-    node = view(state, tree, revision, wanted.depth else Level.all.size)
-    json.encode_deep(NodeReply { revision, node }) catch _ { panic("the tree has five levels") }
+    reply = node_reply(state, id, wanted)
+    json.encode_deep(reply) catch _ { panic("the tree has five levels") }
   })
 
   http.json(200, body)
 }
 
+fn node_reply(state: State, id: NodeId, wanted: WantedNode) -> NodeReply {
+  spec asked = wanted.revision else state.latest
+  claim succeeds == (asked <= state.latest and state.node_as_of(id, asked) is not none)
+  claim if succeeds { result.revision == asked and result.node.id == id }
+  claim if succeeds and state.is_valid() { is_true_of(result.node, state, asked) }
+
+  revision = wanted.revision else state.latest
+  state.check_revision("revision", revision)
+  tree = error.found(state.tree_at(id, revision))
+  NodeReply { revision, node: view(state, tree, revision, wanted.depth else Level.all.size) }
+}
+
+// Each node is shown as it was at the revision, with its score, and with all of its children or
+// none.
+spec fn is_true_of(shown: NodeView, state: State, revision: Revision) -> Bool {
+  node = state.node_as_of(shown.id, revision) else return false
+  (shown.level, shown.name, shown.parent, shown.weight, shown.lead)
+      == (node.level, node.name, node.parent, node.weight, node.lead)
+    and (shown.divided_into else []) == node.parts
+    and shown.as_of == state.reading_as_of(shown.id, revision)?.as_of
+    and shown.score.units == state.score_in(shown.id, all_at(revision))
+    and if shown.children is some(children) {
+      children.map(child => child.id) == state.children_as_of(shown.id, revision)
+        and every child in children { is_true_of(child, state, revision) }
+    } else {
+      true
+    }
+}
+
 fn view(state: State, tree: Tree, revision: Revision, depth: Size) -> NodeView {
+  spec is_read =
+    state.is_valid() and revision <= state.latest and state.matches(tree, all_at(revision))
+  claim result.id == tree.id
+  claim if is_read { is_true_of(result, state, revision) }
+
+  proof if is_read { state.scores_the_same(tree, all_at(revision)) }
   node = state.node_at(tree.id, revision) else panic("the tree was read at this revision")
   NodeView {
     id: tree.id,

@@ -10,8 +10,23 @@ pub type Percent = Points where 0 <= it <= 100
 pub data Tree { id: NodeId, weight: Weight, progress: Percent = 0, children: List<Tree> = [] }
 
 pub fn Tree.score(self) -> Percent {
+  claim result.units == @exact_score()
+
   if @children.is_empty() { return @progress }
-  weighted_mean(@children.map(child => Share { weight: child.weight, score: child.score() }))
+  shares = @children.map(child => Share { weight: child.weight, score: child.score() })
+  prove every i, share in shares {
+    share.weight == @children[i].weight and share.score.units == @children[i].exact_score()
+  }
+
+  weighted_mean(shares)
+}
+
+// In millionths of a point.
+pub spec fn Tree.exact_score(self) -> Int {
+  if @children.size == 0 { return @progress.units }
+  total = @children.sum(child => child.weight.units)
+  earned = @children.sum(child => child.weight.units * child.exact_score())
+  if total == 0 { 0 } else { earned / total }
 }
 
 pub fn Tree.descendants(self) -> List<NodeId> {

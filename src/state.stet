@@ -166,10 +166,18 @@ pub fn State.children_at(self, parent: NodeId, revision: Revision) -> List<(Node
 
 // Returns none if the node hadn't been added by then. A divided project has nothing below it.
 pub fn State.tree_at(self, id: NodeId, revision: Revision) -> Tree? {
+  claim (result is none) == (@node_as_of(id, revision) is none)
+  claim if result is some(tree) and @is_valid() and revision <= @latest {
+    tree.id == id and @matches(tree, all_at(revision))
+  }
+
   @grow(id, try @node_at(id, revision), revision)
 }
 
 fn State.grow(self, id: NodeId, node: Node, revision: Revision) -> Tree {
+  proved require @node_as_of(id, revision) == node
+  claim result.id == id and result.weight == node.weight
+  claim if @is_valid() and revision <= @latest { @matches(result, all_at(revision)) }
   claim terminates
   decreases Int(Level.milestone) - Int(node.level)
 
@@ -178,11 +186,25 @@ fn State.grow(self, id: NodeId, node: Node, revision: Revision) -> Tree {
   }
 
   var children = List<Tree>()
-  for (child_id, child) in @children_at(id, revision) {
+  found = @children_at(id, revision)
+  for at, (child_id, child) in found {
+    invariant children.size == at
+    invariant every i, tree in children {
+      tree.id == found[i].0 and tree.weight == found[i].1.weight
+    }
+
+    invariant if @is_valid() and revision <= @latest {
+      every tree in children { @matches(tree, all_at(revision)) }
+    }
+
     nodes.expect_one_above(node.level, child.level)
 
     // allow(deep-input): `decreases` is proved, and starts at 4 or less.
     children.push(@grow(child_id, child, revision))
+  }
+
+  proof if @is_valid() and revision <= @latest {
+    @are_the_children(children.map(tree => tree.id), id, revision)
   }
 
   Tree { id, weight: node.weight, children }
