@@ -23,6 +23,11 @@ pub fn between(
   claim result.before == before.score() and result.after == after.score()
   claim result.work + result.weights + result.reorganization == result.after - result.before
 
+  spec with_work = progressed(before, progress)
+  claim result.before.units == before.exact_score() and result.after.units == after.exact_score()
+  claim result.work.units == with_work.exact_score() - before.exact_score()
+  claim result.weights.units == weighed(with_work, weights).exact_score() - with_work.exact_score()
+
   // Whatever has happened to the weights and the shape, only progress makes work.
   claim if progress.is_empty() { result.work == 0 }
   claim if weights.is_empty() { result.weights == 0 }
@@ -42,6 +47,7 @@ pub fn between(
 }
 
 fn with_progress(tree: Tree, progress: Map<NodeId, Percent>) -> Tree {
+  claim result == progressed(tree, progress)
   claim if progress.is_empty() { result == tree }
 
   Tree {
@@ -53,6 +59,7 @@ fn with_progress(tree: Tree, progress: Map<NodeId, Percent>) -> Tree {
 }
 
 fn with_weights(tree: Tree, weights: Map<NodeId, Weight>) -> Tree {
+  claim result == weighed(tree, weights)
   claim if weights.is_empty() { result == tree }
 
   Tree {
@@ -61,4 +68,15 @@ fn with_weights(tree: Tree, weights: Map<NodeId, Weight>) -> Tree {
     progress: tree.progress,
     children: tree.children.map(child => with_weights(child, weights)),
   }
+}
+
+// The two steps as a proof sees them. comparing_lemmas.stet ties them to the saved data.
+pub spec fn progressed(tree: Tree, progress: Map<NodeId, Percent>) -> Tree {
+  children = tree.children.map(child => progressed(child, progress))
+  Tree { ..tree, progress: progress.get(tree.id) else tree.progress, children }
+}
+
+pub spec fn weighed(tree: Tree, weights: Map<NodeId, Weight>) -> Tree {
+  children = tree.children.map(child => weighed(child, weights))
+  Tree { ..tree, weight: weights.get(tree.id) else tree.weight, children }
 }

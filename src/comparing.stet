@@ -1,9 +1,11 @@
 // Compares a node, and all that's below it, at two revisions.
-import ./breakdown { Breakdown }
+part comparing_lemmas
+
+import ./breakdown { Breakdown, progressed, weighed }
 import ./edits { Revision }
 import ./nodes { NodeId, Weight }
 import ./scores { Percent, Tree }
-import ./state { State }
+import ./state { all_at, Mix, State }
 
 pub data Comparison {
   from: Revision,
@@ -23,6 +25,17 @@ pub fn compare(state: State, id: NodeId, from: Revision, to: Revision) -> Compar
     compared.progress.is_empty()
   }
 
+  claim (result is none) == (state.node_as_of(id, max(from, to)) is none)
+  claim if result is some(compared) and state.is_valid() and max(from, to) <= state.latest {
+    worked = progressed(compared.before, compared.progress)
+    compared.before.exact_score() == state.score_in(id, all_at(from))
+      and worked.exact_score()
+        == state.score_in(id, Mix { shape: from, weights: from, progress: to })
+      and weighed(worked, compared.weights).exact_score()
+        == state.score_in(id, Mix { shape: from, weights: to, progress: to })
+      and compared.after.exact_score() == state.score_in(id, all_at(to))
+  }
+
   if state.node_at(id, max(from, to)) is none { return none }
   before = state.tree_at(id, from) else Tree { id, weight: 0 }
   after = state.tree_at(id, to) else Tree { id, weight: 0 }
@@ -31,7 +44,15 @@ pub fn compare(state: State, id: NodeId, from: Revision, to: Revision) -> Compar
   below = before.descendants()
   existing = if state.node_at(id, from) is none { [] } else { below + [id] }
   progress = new_progress(state, existing, from, to)
-  Comparison { from, to, before, after, progress, weights: new_weights(state, below, from, to) }
+  weights = new_weights(state, below, from, to)
+  proof if state.is_valid() and max(from, to) <= state.latest {
+    if state.node_as_of(id, to) is not none { state.scores_the_same(after, all_at(to)) }
+    if state.node_as_of(id, from) is not none {
+      steps_score_the_same(state, before, progress, weights, from, to)
+    }
+  }
+
+  Comparison { from, to, before, after, progress, weights }
 }
 
 pub fn Comparison.breakdown(self) -> Breakdown {
@@ -40,6 +61,8 @@ pub fn Comparison.breakdown(self) -> Breakdown {
 
 fn new_progress(state: State, ids: [NodeId], from: Revision, to: Revision) -> Map<NodeId, Percent> {
   claim if state.has_same_progress(from, to) { result.is_empty() }
+  claim every id in ids { has_new_progress(state, result, id, from, to) }
+  claim if ids.is_empty() { result.is_empty() }
 
   var changed = Map<NodeId, Percent>()
   for id in ids {
@@ -51,6 +74,8 @@ fn new_progress(state: State, ids: [NodeId], from: Revision, to: Revision) -> Ma
 }
 
 fn new_weights(state: State, ids: [NodeId], from: Revision, to: Revision) -> Map<NodeId, Weight> {
+  claim every id in ids { has_new_weight(state, result, id, from, to) }
+
   var changed = Map<NodeId, Weight>()
   for id in ids {
     node = state.node_at(id, to) else continue

@@ -10,7 +10,7 @@ import ./edits { EntryView, Revision }
 import ./nodes { NodeId }
 import ./paging { PageSize }
 import ./scores { Percent, Points }
-import ./state { database, State }
+import ./state { all_at, database, Mix, State }
 
 pub fn add_routes(edit router: http.Router<Text>) {
   // A whole tree can take longer than the usual limit, even when the server is busy.
@@ -54,6 +54,28 @@ fn explanation(state: State, id: NodeId, wanted: Wanted) -> Explanation {
 
   claim if succeeds and state.has_same_progress(result.from.revision, result.to.revision) {
     result.work.change == 0
+  }
+
+  spec last = wanted.to else state.latest
+  claim succeeds
+    == (max(wanted.from, last) <= state.latest
+      and state.node_as_of(id, max(wanted.from, last)) is not none)
+  claim if succeeds {
+    (result.node, result.from.revision, result.to.revision) == (id, wanted.from, last)
+  }
+
+  // Work takes nothing from the second revision but progress, and weights takes nothing of its
+  // shape.
+  claim if succeeds and state.is_valid() {
+    start = state.score_in(id, all_at(wanted.from))
+    worked = state.score_in(id, Mix { shape: wanted.from, weights: wanted.from, progress: last })
+    reweighted = state.score_in(id, Mix { shape: wanted.from, weights: last, progress: last })
+    end = state.score_in(id, all_at(last))
+    result.from.score.units == start
+      and result.work.change.units == worked - start
+      and result.weights.change.units == reweighted - worked
+      and result.reorganization.change.units == end - reweighted
+      and result.to.score.units == end
   }
 
   to = wanted.to else state.latest

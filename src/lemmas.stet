@@ -159,3 +159,13 @@ pub proof fn State.scores_the_same(self, tree: Tree, mix: Mix) {
       == ids.sum(id => @weight_in(id, mix) * @roll_up(id, mix, below))
   }
 }
+
+pub proof fn State.only_milestones_progress(self, id: NodeId, seen: Revision, revision: Revision) {
+  require @is_valid() and seen <= @latest
+  claim if @node_as_of(id, seen) is some(node) and node.level is not :milestone {
+    @progress_as_of(id, revision) == 0
+  }
+
+  history.comes_from_a_row(@readings, id, revision)
+  prove @has_lasted(id, seen)
+}

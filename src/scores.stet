@@ -30,7 +30,13 @@ pub spec fn Tree.exact_score(self) -> Int {
 }
 
 pub fn Tree.descendants(self) -> List<NodeId> {
+  claim every id: NodeId { result.has(id) == @has_below(id) }
+
   @children.flat_map(child => child.descendants() + [child.id])
+}
+
+pub spec fn Tree.has_below(self, id: NodeId) -> Bool {
+  any child in @children { child.id == id or child.has_below(id) }
 }
 
 data Share { weight: Weight, score: Percent }
