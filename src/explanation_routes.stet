@@ -1,4 +1,6 @@
 // The route that explains a score's change.
+part explanation_claims
+
 import error
 import json { Json }
 import server/http { Request }
@@ -10,7 +12,7 @@ import ./edits { EntryView, Revision }
 import ./nodes { NodeId }
 import ./paging { PageSize }
 import ./scores { Percent, Points }
-import ./state { all_at, database, Mix, State }
+import ./state { all_at, database, Mix, past_scores_read_the_same, scores_agree, State }
 
 pub fn add_routes(edit router: http.Router<Text>) {
   // A whole tree can take longer than the usual limit, even when the server is busy.

@@ -169,3 +169,51 @@ pub proof fn State.only_milestones_progress(self, id: NodeId, seen: Revision, re
   history.comes_from_a_row(@readings, id, revision)
   prove @has_lasted(id, seen)
 }
+
+// Whether two mixes, perhaps of two different histories, are made of the same things.
+pub spec fn are_alike(a: State, in_a: Mix, b: State, in_b: Mix) -> Bool {
+  every id: NodeId {
+    a.node_as_of(id, in_a.shape) == b.node_as_of(id, in_b.shape)
+      and a.weight_in(id, in_a) == b.weight_in(id, in_b)
+      and a.progress_as_of(id, in_a.progress) == b.progress_as_of(id, in_b.progress)
+  }
+}
+
+pub proof fn scores_agree(a: State, in_a: Mix, b: State, in_b: Mix, id: NodeId) {
+  require a.is_valid() and b.is_valid() and are_alike(a, in_a, b, in_b)
+  claim a.score_in(id, in_a) == b.score_in(id, in_b)
+  claim a.children_as_of(id, in_a.shape) == b.children_as_of(id, in_b.shape)
+
+  children_agree(a, in_a, b, in_b, id)
+  if a.node_as_of(id, in_a.shape) is some(node) {
+    roll_ups_agree(a, in_a, b, in_b, id, Int(Level.milestone) - Int(node.level))
+  }
+}
+
+proof fn children_agree(a: State, in_a: Mix, b: State, in_b: Mix, id: NodeId) {
+  require a.is_valid() and b.is_valid() and are_alike(a, in_a, b, in_b)
+  claim a.children_as_of(id, in_a.shape) == b.children_as_of(id, in_b.shape)
+
+  prove every child: NodeId {
+    child <= a.last_node_id or a.node_as_of(child, in_a.shape) is none
+  } by {
+    if child > a.last_node_id { history.stays_in_force(a.versions, child, 0, in_a.shape) }
+  }
+
+  b.are_the_children(a.children_as_of(id, in_a.shape), id, in_b.shape)
+}
+
+proof fn roll_ups_agree(a: State, in_a: Mix, b: State, in_b: Mix, id: NodeId, levels_below: Int) {
+  require a.is_valid() and b.is_valid() and are_alike(a, in_a, b, in_b)
+  claim a.roll_up(id, in_a, levels_below) == b.roll_up(id, in_b, levels_below)
+  decreases levels_below
+
+  if levels_below > 0 {
+    children_agree(a, in_a, b, in_b, id)
+    prove every child in a.children_as_of(id, in_a.shape) {
+      a.roll_up(child, in_a, levels_below - 1) == b.roll_up(child, in_b, levels_below - 1)
+    } by {
+      roll_ups_agree(a, in_a, b, in_b, child, levels_below - 1)
+    }
+  }
+}

@@ -125,3 +125,16 @@ pub proof fn past_nodes_read_the_same(earlier: State, later: State, revision: Re
     history.ignores_later_rows(later.readings, earlier.readings, earlier.latest, id, revision)
   }
 }
+
+// A node's children and its score read the same at past revisions, whatever has been saved since.
+pub proof fn past_scores_read_the_same(earlier: State, later: State, id: NodeId, mix: Mix) {
+  require earlier.is_valid() and later.is_valid() and later.continues(earlier)
+  require max(mix.shape, max(mix.weights, mix.progress)) <= earlier.latest
+  claim later.children_as_of(id, mix.shape) == earlier.children_as_of(id, mix.shape)
+  claim later.score_in(id, mix) == earlier.score_in(id, mix)
+
+  past_nodes_read_the_same(earlier, later, mix.shape)
+  past_nodes_read_the_same(earlier, later, mix.weights)
+  past_nodes_read_the_same(earlier, later, mix.progress)
+  scores_agree(earlier, mix, later, mix, id)
+}
