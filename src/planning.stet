@@ -57,7 +57,28 @@ pub fn change(
   id: NodeId,
   asked: Changes,
 ) -> Saved {
-  claim if succeeds and (old state).is_valid() { state.is_valid() and state.keeps_shape(old state) }
+  spec before = old state
+
+  // It sets what was asked for, only over values that the planner saw at `based_on`.
+  claim if succeeds and before.is_valid() {
+    before.node_as_of(id, asked.based_on) is some(shown)
+      and before.current(id) is some(was)
+      and state.current(id) is some(now)
+      and now.parent == (asked.parent else was.parent)
+      and now.weight == (asked.weight else was.weight)
+      and now.name == (asked.name else was.name)
+      and (asked.lead is not none or now.lead == was.lead)
+      and (now.parent == was.parent or shown.parent == was.parent)
+      and (now.weight == was.weight or shown.weight == was.weight)
+      and (now.name == was.name or shown.name == was.name)
+      and (now.lead == was.lead or shown.lead == was.lead)
+  }
+
+  claim if succeeds and before.is_valid() {
+    every other: NodeId { other == id or state.current(other) == before.current(other) }
+  }
+
+  claim if succeeds and before.is_valid() { state.is_valid() and state.keeps_shape(before) }
 
   current = editable_node(state, id)
   if asked.parent is some(parent) { check_move(state, current, parent) }
