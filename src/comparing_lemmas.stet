@@ -48,9 +48,13 @@ proof fn steps_score_the_same(
     == state.score_in(tree.id, Mix { shape: from, weights: to, progress: to })
 
   steps_match(state, tree, progress, weights, from, to)
-  state.scores_the_same(tree, all_at(from))
-  state.scores_the_same(worked, Mix { shape: from, weights: from, progress: to })
-  state.scores_the_same(weighed(worked, weights), Mix { shape: from, weights: to, progress: to })
+
+  // Each of the three trees matches its mix, and so has that mix's score.
+  proof {
+    state.scores_the_same(tree, all_at(from))
+    state.scores_the_same(worked, Mix { shape: from, weights: from, progress: to })
+    state.scores_the_same(weighed(worked, weights), Mix { shape: from, weights: to, progress: to })
+  }
 }
 
 proof fn steps_match(
@@ -77,7 +81,6 @@ proof fn steps_match(
   claim state.matches(worked, after_work)
   claim state.matches(weighed(worked, weights), after_weights)
 
-  state.only_milestones_progress(tree.id, from, from)
   state.only_milestones_progress(tree.id, from, to)
   prove every child in tree.children {
     state.matches(progressed(child, progress), after_work)
@@ -86,11 +89,6 @@ proof fn steps_match(
       and weighed(progressed(child, progress), weights).weight.units
         == state.weight_in(child.id, after_weights)
   } by {
-    prove tree.has_below(child.id) and state.matches(child, all_at(from))
-    prove every id: NodeId {
-      if child.has_below(id) { tree.has_below(id) }
-    }
-
     steps_match(state, child, progress, weights, from, to)
   }
 

@@ -1,11 +1,6 @@
 // The steps that the proofs about the saved data are built from.
 part of state
 
-proof fn without_versions(state: State) {
-  require state.latest == 0 and state.versions.contents().size() == 0
-  claim every id: NodeId { id == nodes.root_id or state.node_as_of(id, 0) is none }
-}
-
 proof fn replanning_keeps_it_valid(before: State, after: State) {
   require before.is_valid() and after.is_replanned(before) and after.keeps_shape(before)
   claim after.is_valid()
@@ -23,7 +18,6 @@ proof fn replanning_keeps_it_valid(before: State, after: State) {
 
   prove every id: NodeId { after.keeps_shape_of(before, id) }
   prove after.has_exact_placements()
-  prove after.has_reports_on_milestones()
   prove every id: NodeId {
     every revision: Revision {
       if revision <= after.latest { after.is_in_place(id, revision) }
@@ -71,21 +65,11 @@ proof fn reporting_keeps_it_valid(before: State, after: State, report: Report) {
 
   claim after.has_taken(before, report) and after.is_valid() and after.keeps_shape(before)
 
-  prove after.continues(before)
   past_nodes_read_the_same(before, after, before.latest)
   prove every id: NodeId { after.current(id) == before.current(id) }
   prove after.has_taken(before, report)
   prove after.has_exact_placements()
-  prove after.has_reports_on_milestones()
-  prove every id: NodeId { before.is_in_place(id, before.latest) }
   prove every id: NodeId { after.keeps_shape_of(before, id) }
-  prove every id: NodeId {
-    every revision: Revision {
-      if revision <= after.latest {
-        after.is_in_place(id, revision) and after.has_lasted(id, revision)
-      }
-    }
-  }
 }
 
 // What a valid state says of a project's milestones, and of their reports.
@@ -99,18 +83,6 @@ pub proof fn State.knows_milestone(self, project_id: NodeId, id: NodeId) {
   }
 
   claim if @reading_as_of(id, @latest) is some(reading) { reading.report <= @latest }
-
-  prove every revision: Revision {
-    if revision <= @latest and @parent_as_of(id, revision) == project_id {
-      @current(id) is some(node)
-        and node.level is :milestone
-        and (node.parent == project_id or @parts_of(project_id).size > 0)
-    }
-  } by {
-    prove @is_in_place(id, revision)
-      and @has_lasted(id, revision)
-      and @has_lasted(project_id, revision)
-  }
 
   history.comes_from_a_row(@readings, id, @latest)
 }
@@ -165,9 +137,6 @@ pub proof fn State.only_milestones_progress(self, id: NodeId, seen: Revision, re
   claim if @node_as_of(id, seen) is some(node) and node.level is not :milestone {
     @progress_as_of(id, revision) == 0
   }
-
-  history.comes_from_a_row(@readings, id, revision)
-  prove @has_lasted(id, seen)
 }
 
 // Whether two mixes, perhaps of two different histories, are made of the same things.

@@ -133,8 +133,12 @@ pub proof fn past_scores_read_the_same(earlier: State, later: State, id: NodeId,
   claim later.children_as_of(id, mix.shape) == earlier.children_as_of(id, mix.shape)
   claim later.score_in(id, mix) == earlier.score_in(id, mix)
 
-  past_nodes_read_the_same(earlier, later, mix.shape)
-  past_nodes_read_the_same(earlier, later, mix.weights)
-  past_nodes_read_the_same(earlier, later, mix.progress)
+  // All that the score is made from reads the same.
+  proof {
+    past_nodes_read_the_same(earlier, later, mix.shape)
+    past_nodes_read_the_same(earlier, later, mix.weights)
+    past_nodes_read_the_same(earlier, later, mix.progress)
+  }
+
   scores_agree(earlier, mix, later, mix, id)
 }

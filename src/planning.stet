@@ -140,8 +140,6 @@ pub fn divide(
     parts.push(Part { node: part_id, name, weight, lead, milestones: held })
     changed.push((part_id, Node { ..project, name, weight, lead }))
     for done, milestone_id in held {
-      invariant are_shared_out(changed, project, milestones, new.parts, first, at + 1)
-      invariant has_parts_up_to(changed, new.parts, first, at) and saves(changed, part_id)
       invariant every i in 0..done { saves(changed, held[i]) }
 
       milestone = milestones.get(milestone_id) else panic("the parts were checked")

@@ -18,7 +18,6 @@ proof fn change_keeps_shape(before: State, after: State, id: NodeId, node: Node)
   prove after.current(id) == node
   prove every other: NodeId { other == id or after.current(other) == before.current(other) }
   prove after.keeps_shape_of(before, id)
-  prove every other: NodeId { other == id or after.keeps_shape_of(before, other) }
 
   after.stays_valid(before)
 }

@@ -1,5 +1,5 @@
 // The rules about the tree's shape, which `State.rules` asks of each node that a change saved.
-// They share nothing with the checks in planning.stet, so that one slip can't get past both.
+// They don't call the checks in planning.stet, so that one slip there can't get past both.
 part of state
 
 spec fn State.is_fair_after(self, before: State) -> Bool {
@@ -12,7 +12,6 @@ fn State.node_now(self, id: NodeId) -> Node? { @node_at(id, @latest) }
 fn State.is_one_level_down(self, before: State, id: NodeId) -> Bool {
   claim if @is_fair_after(before) { result }
 
-  proof if @is_fair_after(before) { @knows_shape_of(before, id) }
   node = @node_now(id) else return true
   if before.node_now(id) is some(was) and was.level != node.level { return false }
   parent_id =

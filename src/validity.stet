@@ -15,9 +15,7 @@ pub spec fn State.is_valid(self) -> Bool {
     }
 }
 
-pub proof fn new_state_is_valid() {
-  claim State {}.is_valid() by { without_versions(State {}) }
-}
+pub proof fn new_state_is_valid() { claim State {}.is_valid() }
 
 // No row is under a revision or an id that hasn't been given out.
 spec fn State.has_nothing_ahead(self) -> Bool {
