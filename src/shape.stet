@@ -6,7 +6,14 @@ spec fn State.is_fair_after(self, before: State) -> Bool {
   before.is_valid() and @is_valid() and @keeps_shape(before)
 }
 
-fn State.node_now(self, id: NodeId) -> Node? { @node_at(id, @latest) }
+// The rules mostly ask for a node that has just been saved, and `get` finds that faster than a
+// walk.
+fn State.node_now(self, id: NodeId) -> Node? {
+  claim result == @current(id)
+
+  if id != nodes.root_id and @versions.get((id, @latest)) is some(saved) { return saved }
+  @node_at(id, @latest)
+}
 
 // A node keeps its level, so this stays true for the children that the change didn't save.
 fn State.is_one_level_down(self, before: State, id: NodeId) -> Bool {

@@ -23,6 +23,9 @@ const max_nodes = 100_000
 const longest_name = "n".repeat(400)
 const clients = 64
 
+// About as many milestones as one request's body can list.
+const largest_division = 10_000
+
 fn start() -> exec.Child {
   program = settings.program("PROGRAM") else panic("PROGRAM isn't set")
   options = exec.Start {
@@ -53,6 +56,18 @@ fn add(api: web.Client, parents: [Int], count: Int, lead: Text? = none) -> List<
   })
 }
 
+fn divide(api: web.Client, project: Int, held: [Int]) {
+  parts = [held[..held.size / 2], held[held.size / 2..]].map(ids => NewPart {
+    name: "Part",
+    weight: 500_000_000,
+    milestones: copy ids,
+  })
+
+  began = Clock.monotonic()
+  _ = api.post_json<Divided>("/nodes/{project}/divide", json.encode(NewDivision { parts }))
+  Console.print("divided {held.size} milestones in {Clock.monotonic() - began}")
+}
+
 fn explain(api: web.Client, from: Int) -> Explanation {
   began = Clock.monotonic()
   explained = api.get_json<Explanation>("/nodes/0/explanation?from={from}&limit=1000")
@@ -66,11 +81,12 @@ fn main() {
   token = api.post_json<Session>("/login", `{"name":"ada","password":"ada password"}`).token
   api.auth = web.bearer_from_secret(copy token, url)
 
-  // This leaves room for a division's two parts.
+  // This leaves room for the parts of two divisions.
   programs = add(api, add(api, [0], 10), 100)
   projects = add(api, programs, 10_000, lead: "ada")
-  milestones = add(api, projects, max_nodes - 10_112)
-  planned = max_nodes - 2
+  crowded = add(api, [projects[1]], largest_division)
+  milestones = add(api, projects, max_nodes - 10_114 - largest_division)
+  planned = max_nodes - 4
 
   // Every tenth milestone is under the first of the ten objectives.
   reported = milestones.size.ceil_div(10)
@@ -80,14 +96,8 @@ fn main() {
     api.post_json<Filed>("/nodes/{projects[i % projects.size]}/reports", json.encode(report)).id
   })
 
-  held = List.filled_by(9, i => milestones[i * projects.size])
-  parts = [held[..4], held[4..]].map(ids => NewPart {
-    name: "Part",
-    weight: 500_000_000,
-    milestones: copy ids,
-  })
-
-  _ = api.post_json<Divided>("/nodes/{projects[0]}/divide", json.encode(NewDivision { parts }))
+  divide(api, projects[0], List.filled_by(8, i => milestones[i * projects.size]))
+  divide(api, projects[1], crowded + List.filled_by(8, i => milestones[i * projects.size + 1]))
   extra = web.Request { method: "POST", body: :json(`{"parent":0,"name":"One more","weight":1}`) }
   if api.send("/nodes", extra) is not :response(web.Response { status: 409, .. }) {
     panic("the quota isn't kept")
@@ -101,15 +111,17 @@ fn main() {
     panic("some work is lost")
   }
 
-  if work.reorganization != (Part { change: 0, edit_count: 1 }) { panic("the division is lost") }
-  if explain(api, 0).reorganization.edit_count != planned + reported + 1 {
+  if work.reorganization != (Part { change: 0, edit_count: 2 }) { panic("a division is lost") }
+  if explain(api, 0).reorganization.edit_count != planned + reported + 2 {
     panic("some edits aren't listed")
   }
 
   began = Clock.monotonic()
   whole = api.request("/nodes/0", web.Request { max_body: 100 << 20 }).text()
   Console.print("read {whole.size} bytes of tree in {Clock.monotonic() - began}")
-  if whole.count(`"level":"milestone"`) != milestones.size { panic("some milestones are lost") }
+  if whole.count(`"level":"milestone"`) != milestones.size + crowded.size {
+    panic("some milestones are lost")
+  }
 
   if exec.stop(server, :term, 10s) is not :exited(0) { panic("the server didn't stop cleanly") }
 }
