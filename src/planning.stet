@@ -17,6 +17,17 @@ pub data NewNode is Json { parent: NodeId, name: Name, weight: Weight, lead: Tex
 pub data Added is Json { revision: Revision, id: NodeId }
 
 pub fn add(edit state: State, stamp: Stamp, people: Members, new: NewNode) -> Added {
+  claim if succeeds and (old state).is_valid() {
+    (old state).current(result.id) is none
+      and state.current(result.id) is some(added)
+      and added.parent == new.parent
+      and added.name == new.name
+      and added.weight == new.weight
+      and every other: NodeId {
+        other == result.id or state.current(other) == (old state).current(other)
+      }
+  }
+
   claim if succeeds and (old state).is_valid() { state.is_valid() and state.keeps_shape(old state) }
 
   parent = error.check_field("parent", state.node_at(new.parent, state.latest), "doesn't exist")
@@ -119,6 +130,14 @@ pub fn divide(
   id: NodeId,
   new: NewDivision,
 ) -> Divided {
+  // So `keeps_shape` isn't met by leaving the project whole.
+  claim if succeeds and (old state).is_valid() {
+    (old state).parts_of(id).size == 0
+      and state.parts_of(id) == result.parts
+      and result.parts.size == new.parts.size >= 2
+      and every i, part in result.parts { state.current(part)?.weight == new.parts[i].weight }
+  }
+
   claim if succeeds and (old state).is_valid() { state.is_valid() and state.keeps_shape(old state) }
 
   project = editable_node(state, id)

@@ -90,6 +90,9 @@ proof fn division_keeps_shape(
   require has_parts_up_to(shared, parts, first, parts.size)
   require after.has_saved(before, changed)
 
+  claim after.parts_of(id) == part_ids
+  claim every i, part in part_ids { after.current(part)?.weight == parts[i].weight }
+
   claim after.is_valid() and after.keeps_shape(before)
 
   prove every other: NodeId { before.is_in_place(other, before.latest) }
