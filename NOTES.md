@@ -21,8 +21,12 @@
 3. A late report follows its project, and never overwrites a report about a later time.
 4. A report on a divided project changes no score until a planner accepts it.
 5. An edit that was acknowledged is never lost, and a past revision never changes.
-6. Only a project's lead reports on it, and only planners change the plan.
+6. Only a project's lead reports on it, and only on its milestones. Only planners change the plan
+   or settle a report, and a report is settled once.
 7. No planner overwrites another's change without having seen it.
+8. A parent is one level above its child, and nothing hangs under a divided project.
+9. A division keeps all of the project's weight, and each of its milestones once. A milestone leaves
+   its project in no other way.
 
 ## Other rules
 
@@ -39,6 +43,8 @@
   from its value at `based_on` and from the new one. A change that alters nothing makes no revision.
 - A division has two or more parts, each with a milestone. Their weights add up to the project's,
   and each milestone goes to exactly one. They're new projects, in the program where it now is.
+- A request's body has up to 64 KiB, so a project with more than about 10,000 milestones can't be
+  divided.
 - A divided project can't be changed. It shows `divided_into`, has no children and scores 0.
 
 **Reports**

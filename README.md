@@ -80,23 +80,71 @@ The tree may have 100,000 nodes. At that size, explaining the root takes 2 to 4 
 
 ## What's proved, and what's tested
 
-**Proved,** taking the server library's store on trust:
-- An explanation's three parts add up exactly to the difference between its two scores.
-- Work is 0 between two revisions at which every milestone has the same progress. No route saves
-  progress except from an applied report, so a move, a weight or a division saves none.
-- No route replaces a milestone's progress with one about an earlier time.
-- A new report that's taken waits exactly when its project has been divided. Otherwise it's applied
-  if it's the milestone's newest, wherever the project now is.
+**Proved.** The scores and the parts of an explanation are compared with the plain definitions in
+src/meaning.stet.
+
+*Explanations*
+- The three parts add up exactly to the difference between the two scores.
+- Work is exactly the change in the score when only progress is taken from the second revision.
+  Weights is the further change when its weights are taken too, and reorganization is the rest.
+- Planners can't change work. Two histories that have the same plan and progress at the first
+  revision, and the same progress at the second, show the same work, whatever was moved, reweighted,
+  divided or added in between. No route saves progress except from an applied report.
+- If no progress differs, work is 0. If the plan doesn't differ, all of the change is work.
+- Any node can be explained between any two revisions, if it exists at one of them.
+
+*Scores and the past*
+- A node is shown as it was at the revision that was asked for, with exactly the children that it
+  had, as far down as any are shown. Each score is the weighted mean of the level below, rounded
+  down. A mean is 100 only if all of the children that have weight are.
 - No route edits or removes a saved node, progress or log entry, or adds one to a past revision.
-- Merging a planner's change sets just the fields asked for, replaces only values that the planner
-  had seen, and is refused only over a field that someone else has changed.
-- The mean of one node's children is their exact weighted mean, rounded down, and is 100 only if
-  all of those that have weight are.
+  Whatever is saved later, a past revision has the same nodes, children, progress and scores, and
+  an explanation between two of them has the same amounts.
 
-**Checked on every change,** which is refused otherwise: only planners change the plan, only a
-project's lead files its reports, and only a planner settles one, once.
+*The tree's shape, for every route*
+- At every revision, a parent is one level above its child, and nothing hangs under a divided
+  project. A node is never removed and keeps its level, and a divided project never changes.
+- A division's parts are new projects in the same program, and their weights add up to the
+  project's. Each milestone goes to one of them and is otherwise unchanged. A milestone moves in no
+  other way.
+- Reading a subtree and climbing to a node's ancestors both end. They test the levels as they go, so
+  that's true of any data.
 
-**Only tested:** finding a node or its progress as of a revision, which the proofs rely on; rolling
-scores up through the levels; the size of each part of an explanation; which edits are listed; and
-division. Those are compared with a plain model on generated edits. Other tests cover each role's
-access, edits made at the same time, crashes and disk faults, and the largest tree.
+*Reports*
+- A report is taken exactly when it's from the project's lead, isn't about the future, and is on a
+  milestone that the project has had. No route files one from anyone else, or on another milestone.
+- It waits exactly when its project has been divided, and then changes no progress. Otherwise it's
+  applied, wherever the project now is, unless the milestone has one about a later time.
+- A report can be settled exactly when it's waiting, and only its status changes. If it's accepted,
+  it's applied unless the milestone has one about a later time, or about the same time that came in
+  after it. Only an applied report changes progress, and only its own milestone's.
+- No route replaces a milestone's progress with one about an earlier time.
+
+*Planners' edits*
+- An addition saves one new node, with the parent, name and weight that were asked for. A division
+  makes as many parts as were asked for, with those weights.
+- A change sets the parent, weight and name that were asked for, and leaves alone the fields that it
+  doesn't name and all other nodes. It only replaces a value that's the same as it was at
+  `based_on`. The merge only reports a conflict over a field that differs from then.
+
+**Where the proofs stop**
+- They take the server library on trust, including its store, its sign-in and its JSON. They start
+  from a request that has been read and whose role has been let in, and end at the reply's record.
+- They're about calls that return, so they don't rule out a panic. A division that listed a
+  milestone twice is refused by a check that's only tested, and failing that, by a panic.
+- Most suppose that the saved data is valid (src/validity.stet). That's proved of a new store, and
+  that every route keeps it so. Nothing checks data that an earlier build saved.
+
+**Checked on every change,** which is refused otherwise: only planners change the plan or settle
+reports. The rules on the shape, on reports and on saved history are checked then too.
+
+**Only tested**
+- Against a plain model, on generated edits with any weights and progress: which edits an
+  explanation lists; that a valid addition, change or division is accepted; which part gets which
+  name, lead and milestones; and the lead that an addition or a change saves.
+- By examples: `depth`, paging, the log's entries and the lists of reports.
+- Each role's access, edits made at the same time, and that an acknowledged edit survives crashes
+  and disk faults.
+- That generated requests get no 500. Only `stet test --thorough` runs enough of them to be likely
+  to save a division.
+- The largest tree and the largest division, through the built server.
