@@ -44,7 +44,6 @@ fn State.keeps_divided_out(self, before: State, id: NodeId) -> Bool {
 fn State.stays_in_its_project(self, before: State, id: NodeId) -> Bool {
   claim if @is_fair_after(before) { result }
 
-  proof if @is_fair_after(before) { @knows_shape_of(before, id) }
   was = before.node_now(id) else return true
   node = @node_now(id) else return true
   if was.level is not :milestone or node.parent == was.parent { return true }
