@@ -110,6 +110,7 @@ test "the edits come a page at a time, and one that does two things is in both p
     second = eve.get("/nodes/0/explanation?from=10&to=13&limit=2&after={first.int_at("next")}")
     expect edits_of(second) == [[13], [], []] and not second.contains("next")
     expect parts_of(second) == parts_of(first)
+    expect edits_of(eve.get("/nodes/0/explanation?from=10&after={Int.max_value()}")) == [[], [], []]
   })
 }
 

@@ -301,6 +301,28 @@ fn check_explanation(model: Model, staff: Office, id: Int, from: Int, to: Int) {
   }
 }
 
+// Follows `next` to the end, a few edits at a time.
+fn check_pages(model: Model, staff: Office, id: Int, from: Int, to: Int) {
+  limit = 1 + Sim.below(8)
+  path = "/nodes/{id}/explanation?from={from}&to={to}&limit={limit}"
+  (parts, causes) = (model.parts(id, from, to), model.causes(id, from, to))
+  all = Set.of(causes.flat_map(listed => listed)).keys().sorted()
+  var after = 0
+  loop {
+    reply = staff.eve.get("{path}&after={after}")
+    left = all.filter(revision => revision > after)
+    page = left.first_items(limit)
+    expect edits_of(reply) == causes.map(listed => listed.filter(revision => page.has(revision)))
+    expect parts_of(reply) == parts
+    expect ["work", "weights", "reorganization"].map(part => reply.int_at("{part}.edit_count"))
+      == causes.map(listed => listed.size)
+
+    next = json.parse(reply.body).at("next").opt_int()
+    expect next == if left.size > limit { page.last() } else { none }
+    after = next else return
+  }
+}
+
 fn shown_score(staff: Office, id: Int, revision: Int) -> Points {
   reply = staff.eve.get("/nodes/{id}?depth=0&revision={revision}")
   if reply.status() == 404 { 0 } else { points_at(reply, "node.score") }
@@ -354,5 +376,8 @@ test "the server agrees with a plain model" (rounds: [Round; 4]) with scenarios 
       check_explanation(model, staff, id, first_plan, latest)
       check_explanation(model, staff, id, Sim.below(latest + 1), Sim.below(latest + 1))
     }
+
+    check_pages(model, staff, model.pick(Sim.below(project)), latest, Sim.below(latest + 1))
+    check_pages(model, staff, 0, Sim.below(latest + 1), latest)
   })
 }
