@@ -141,8 +141,9 @@ reports. The rules on the shape, on reports and on saved history are checked the
 **Only tested**
 - Against a plain model, on generated edits with any weights and progress: which edits an
   explanation lists, page by page; that a valid addition, change or division is accepted; which part
-  gets which name, lead and milestones; and the lead that an addition or a change saves.
-- By examples: `depth`, the other lists' pages, the log's entries and the lists of reports.
+  gets which name, lead and milestones; the lead that an addition or a change saves; and that each
+  entry in the log says what its edit did.
+- By examples: `depth`, the other lists' pages and the lists of reports.
 - Each role's access, edits made at the same time, and that an acknowledged edit survives crashes
   and disk faults.
 - That generated requests get no 500. Only `stet test --thorough` runs enough of them to be likely
