@@ -1,4 +1,10 @@
+import tasks
+import server/saved_state
 import server/scenarios { Reply, TestClient }
+import ./access { Person }
+import ./edits { Stamp }
+import ./nodes { Level, Node, Weight }
+import ./reporting { NewReport }
 import ./office { Office, decide, divide_highway, move, parts_of, points_at, report, reweight }
 import ./office { edits_of, set_up, with_server }
 import ./office {
@@ -126,4 +132,67 @@ test "the move that took a project away is listed, even after a division or anot
     _ = move(pia, bridge, ports, based_on: 15)
     expect edits_of(since(eve, connect, 14)) == [[], [], [15, 16]]
   })
+}
+
+// The edits that no quota limits. Additions and divisions use up nodes.
+type Endless = report | reweight | move
+
+const author = Person { id: "lena", name: "lena" }
+const stamp = Stamp { author, at: Moment.epoch() }
+
+fn save(edit state: State, id: NodeId, node: Node) {
+  was = state.node_at(id, state.latest) else node
+  _ = state.save_plan(stamp, :change(edits.change_between(id, was, node)), [(id, node)])
+}
+
+// Nodes 2 and 3 are programs, and 4 is a project with the milestone 5.
+fn small_plan() -> State {
+  var state = with saved_state.Store = database.open() { copy database.state().value }
+  for (level, parent) in [
+    (Level.objective, 0),
+    (:program, 1),
+    (:program, 1),
+    (:project, 2),
+    (:milestone, 4),
+  ] {
+    id = state.new_node_id()
+    lead = if level is :project { author } else { none }
+    save(edit state, id, Node { level, name: "Roads", parent, weight: 1, lead })
+  }
+
+  state
+}
+
+fn make_edit(edit state: State, kind: Endless) {
+  project = state.node_at(4, state.latest) else panic("it's in the plan")
+  match kind {
+    :report => {
+      new = NewReport { milestone: 5, progress: Percent.units(state.latest), as_of: none }
+      _ = reporting.submit(edit state, stamp, 4, new)
+    }
+    :reweight => save(edit state, 4, Node { ..project, weight: Weight.units(state.latest) })
+    :move =>
+      save(edit state, 4, Node { ..project, parent: if project.parent == 2 { 3 } else { 2 } })
+  }
+}
+
+// A request may use 256 MiB. At this rate that's enough for 100 million edits, which is more than
+// the server can hold in 24 GiB.
+const bytes_for_each_edit = 2
+
+test "a page of an explanation needs little memory, however many edits it spans" {
+  set_time_limit(2m)
+  (kind, count) = (each(Endless.all), 50_000)
+  var state = small_plan()
+  planned = state.latest
+  for _ in 0..count { make_edit(edit state, kind) }
+
+  limits = tasks.Limits { memory: count * bytes_for_each_edit }
+  for (from, to) in [(planned, state.latest), (state.latest, planned), (0, state.latest)] {
+    for id in [0, 2, 5] {
+      told = tasks.isolated(limits, () => explanation(state, id, Wanted { from, to, limit: 2 }))
+      listed = told.work.edit_count + told.weights.edit_count + told.reorganization.edit_count
+      if id == 0 { expect listed == max(from, to) - min(from, to) }
+    }
+  }
 }
