@@ -1,14 +1,16 @@
 // Finds the edits that are responsible for each part of a breakdown. One edit can be in two parts,
 // as when it both moves and reweights a project.
+import bitset { BitSet }
 import ./comparing { Comparison }
 import ./edits { Revision }
 import ./nodes { NodeId }
 import ./state { Span, State }
 
+// Each is a set of revisions. There may be many millions, so each revision gets just a bit.
 pub data Causes {
-  work: Set<Revision> = Set(),
-  weights: Set<Revision> = Set(),
-  reorganization: Set<Revision> = Set(),
+  work: BitSet = BitSet.new(),
+  weights: BitSet = BitSet.new(),
+  reorganization: BitSet = BitSet.new(),
 }
 
 pub fn find(state: State, compared: Comparison) -> Causes {
@@ -18,40 +20,61 @@ pub fn find(state: State, compared: Comparison) -> Causes {
   var causes = Causes {}
 
   // A milestone is its own source of progress.
-  own_reports = state.progress_changes(top, span)
   if state.node_at(top, from) is none {
-    causes.reorganization.extend(own_reports)
+    add_reports(edit causes.reorganization, state, top, span)
   } else {
-    causes.work.extend(own_reports)
+    add_reports(edit causes.work, state, top, span)
   }
 
   at_start = Set.of(before.descendants())
   for id in at_start {
-    causes.work.extend(state.progress_changes(id, span))
-    if state.node_at(id, to) is not none { causes.weights.extend(weight_changes(state, id, span)) }
+    add_reports(edit causes.work, state, id, span)
+    if state.node_at(id, to) is not none { add_weights(edit causes.weights, state, id, span) }
   }
 
   // A newcomer's work and weight can't be applied until it has arrived, so they come with it.
   for id in after.descendants() {
     if at_start.has(id) { continue }
-    causes.reorganization.extend(state.progress_changes(id, span))
-    causes.reorganization.extend(weight_changes(state, id, span))
+    add_reports(edit causes.reorganization, state, id, span)
+    add_weights(edit causes.reorganization, state, id, span)
   }
 
   // A node that's at neither end may still matter, such as a part that took some milestones away.
   for id in state.ever_below(top) {
-    for revision in state.plan_changes(id, span, node => node?.parent) {
-      if is_below(state, id, top, revision - 1) or is_below(state, id, top, revision) {
-        causes.reorganization.add(revision)
-      }
-    }
+    state.each_plan_change(
+      id,
+      span,
+      node => node?.parent,
+      revision => {
+        if is_below(state, id, top, revision - 1) or is_below(state, id, top, revision) {
+          causes.reorganization.add(revision)
+        }
+      },
+    )
   }
 
   causes
 }
 
-fn weight_changes(state: State, id: NodeId, span: Span) -> List<Revision> {
-  state.plan_changes(id, span, node => node?.weight)
+// The first `count` revisions after `after` that are in any part.
+pub fn Causes.first_after(self, after: Revision, count: Size) -> List<Revision> {
+  var listed = copy @work, found = List<Revision>()
+  listed.add_all(@weights)
+  listed.add_all(@reorganization)
+  for revision in listed.iter_from(after) {
+    if found.size == count { break }
+    if revision > after { found.push(revision) }
+  }
+
+  found
+}
+
+fn add_reports(edit part: BitSet, state: State, id: NodeId, span: Span) {
+  state.each_progress_change(id, span, revision => { part.add(revision) })
+}
+
+fn add_weights(edit part: BitSet, state: State, id: NodeId, span: Span) {
+  state.each_plan_change(id, span, node => node?.weight, revision => { part.add(revision) })
 }
 
 fn is_below(state: State, id: NodeId, top: NodeId, revision: Revision) -> Bool {

@@ -1,6 +1,7 @@
 // The route that explains a score's change.
 part explanation_claims
 
+import bitset { BitSet }
 import error
 import json { Json }
 import server/http { Request }
@@ -86,8 +87,7 @@ fn explanation(state: State, id: NodeId, wanted: Wanted) -> Explanation {
   compared = error.found(comparing.compare(state, id, wanted.from, to))
   (parts, responsible) = (compared.breakdown(), causes.find(state, compared))
 
-  listed = responsible.work.union(responsible.weights).union(responsible.reorganization)
-  var page = listed.keys().filter(revision => revision > wanted.after).sorted()
+  var page = responsible.first_after(wanted.after, wanted.limit + 1)
   next = paging.cut(edit page, wanted.limit, revision => revision)
   Explanation {
     node: id,
@@ -101,11 +101,11 @@ fn explanation(state: State, id: NodeId, wanted: Wanted) -> Explanation {
   }
 }
 
-fn part(state: State, change: Points, responsible: Set<Revision>, page: [Revision]) -> Part {
+fn part(state: State, change: Points, responsible: BitSet, page: [Revision]) -> Part {
   listed = page.filter(revision => responsible.has(revision)).map(revision => {
     entry = state.log.get(revision) else panic("every revision is in the log")
     entry.view(revision)
   })
 
-  Part { change, edit_count: responsible.size, edits: listed }
+  Part { change, edit_count: responsible.count(), edits: listed }
 }

@@ -72,34 +72,31 @@ pub fn State.progress_at(self, id: NodeId, revision: Revision) -> Percent {
 
 pub data Span { after: Revision, through: Revision }
 
-// The revisions that changed a milestone's progress.
-pub fn State.progress_changes(self, id: NodeId, span: Span) -> List<Revision> {
-  var changes = List<Revision>(), previous = @progress_at(id, span.after)
+// Visits the revisions that changed a milestone's progress.
+pub fn State.each_progress_change(self, id: NodeId, span: Span, visit: fn(Revision)) {
+  var previous = @progress_at(id, span.after)
   for row in @readings.all().after((id, span.after)).through((id, span.through)) {
     progress = row.value().progress
-    if progress != previous { changes.push(row.key().1) }
+    if progress != previous { visit(row.key().1) }
     previous = progress
   }
-
-  changes
 }
 
-// The revisions that changed one aspect of a node. `aspect` gets none for the time before the node
-// was added.
-pub fn State.plan_changes<T: Equal + Owned>(
+// Visits the revisions that changed one aspect of a node. `aspect` gets none for the time before
+// the node was added.
+pub fn State.each_plan_change<T: Equal + Owned>(
   self,
   id: NodeId,
   span: Span,
   aspect: fn(Node?) -> T,
-) -> List<Revision> {
-  var changes = List<Revision>(), previous = aspect(@node_at(id, span.after))
+  visit: fn(Revision),
+) {
+  var previous = aspect(@node_at(id, span.after))
   for row in @versions.all().after((id, span.after)).through((id, span.through)) {
     value = aspect(row.value())
-    if value != previous { changes.push(row.key().1) }
+    if value != previous { visit(row.key().1) }
     previous = value
   }
-
-  changes
 }
 
 pub fn State.has_ever_held(self, parent: NodeId, child: NodeId) -> Bool {
