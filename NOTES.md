@@ -8,11 +8,26 @@
    work for its old program. For a project that was added or moved in, the work can't be applied
    before the project arrives, so it's counted and listed under reorganization. So is a new weight
    for such a project, or for a part of a divided one. Work on a divided project's milestones is
-   still work.
+   still work. Work on a milestone that was added is reorganization too, so an explanation from
+   revision 0 never shows any work. The alternative is to count what arrives from when it arrives.
 2. **Can a division cut a milestone in two?** Here it can't. Each milestone goes whole to one part,
    with its progress. So a planner accepts or rejects a waiting report, and doesn't share it out.
 3. **Who may see and do what?** The spec names leads, planners and executives, and no way to become
-   one. Here an admin gives out roles, and everyone who has one may read everything.
+   one. Here an admin gives out roles, and everyone who has one may read everything. A planner may
+   name themselves a project's lead and report on it, which the log shows. Nobody can demote or shut
+   out an admin, even one who has left or whose password was stolen. The alternatives are roles that
+   don't include each other, and letting one admin demote another.
+4. **Should a division say which revision it was drawn up from?** It doesn't. If one planner gives a
+   project a new lead or name, another's division can give the parts the old one, with no conflict.
+   That's against the spirit of rule 7. A required `based_on` would stop it, but changes the API.
+5. **May a former lead send a late report about their own time?** Here they get 403, and the new
+   lead has to send it. The alternative is to have it wait for a planner.
+6. **What if the server's clock has been fast?** A report without `as_of` is dated by that clock.
+   Once it's put right, the milestone's new reports are `superseded` until that date comes, and
+   nobody can override it. The alternative is an exception to rule 3 for a date that's still ahead.
+7. **Should edits have a quota?** Only nodes have one. A lead who sends reports in a loop can add
+   250 MB in two minutes, and dividing a project of 10,000 milestones adds up to 5 MB. It's never
+   freed, so once memory is full, everyone's edits get 507 until the server is given more.
 
 ## Rules that must always hold
 
@@ -35,6 +50,9 @@
 - A node with no children, or whose children all weigh 0, scores 0 and still counts in its parent.
 - Nothing is deleted. To take a node out of the scores, give it a weight of 0.
 - A weight is from 0 to 1,000,000,000, with up to four decimal places. A name has up to 400 bytes.
+- A name may have control characters, which take six bytes each in a reply. The largest tree, with
+  names full of them, gets 507 unless it's read in pieces.
+- Divided projects and nodes that weigh 0 still count toward the 100,000 nodes.
 
 **Planning**
 - A project or a program can move to another parent one level above it, and keeps its weight. A
@@ -50,8 +68,9 @@
 **Reports**
 - A report gives a milestone's whole progress, which may go down, as of a time. That's now if it's
   left out, and can't be in the future. A report's id is the revision at which it came in.
-- The report about the latest time decides, and on a tie the one that came in last. An older one is
-  kept as `superseded`. That goes for an accepted report too.
+- The report about the latest time decides, and on a tie the one that came in last. One that has
+  already lost when it comes in, or is accepted, is kept as `superseded`. One that was `applied`
+  keeps that status when a newer one comes.
 - A late report takes effect at the revision that applies it. Earlier revisions aren't restated.
 - Only a project's current lead reports on it, even about a time before they took over. A divided
   project keeps the lead that it had, and every report on it waits.

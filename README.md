@@ -77,6 +77,7 @@ retry within a day won't make it twice. An error has an `error` code and a `mess
 
 The tree may have 100,000 nodes. At that size, explaining the root takes 2 to 4 seconds, and with
 200,000 reports the server uses about 400 MB. All of its history is kept, in memory and on disk.
+Each further million reports takes about 250 MB, and adds about 7 seconds to a start.
 
 ## What's proved, and what's tested
 
@@ -87,9 +88,11 @@ src/meaning.stet.
 - The three parts add up exactly to the difference between the two scores.
 - Work is exactly the change in the score when only progress is taken from the second revision.
   Weights is the further change when its weights are taken too, and reorganization is the rest.
-- Planners can't change work. Two histories that have the same plan and progress at the first
-  revision, and the same progress at the second, show the same work, whatever was moved, reweighted,
-  divided or added in between. No route saves progress except from an applied report.
+  So progress on anything that was added or moved in after the first revision is reorganization.
+- Changing the plan can't change work. Two histories that have the same plan and progress at the
+  first revision, and the same progress at the second, show the same work, whatever was moved,
+  reweighted, divided or added in between. No route saves progress except from an applied report.
+  A planner can still accept a report, or name themselves a project's lead and file one.
 - If no progress differs, work is 0. If the plan doesn't differ, all of the change is work.
 - Any node can be explained between any two revisions, if it exists at one of them.
 
@@ -125,13 +128,15 @@ src/meaning.stet.
   makes as many parts as were asked for, with those weights.
 - A change sets the parent, weight and name that were asked for, and leaves alone the fields that it
   doesn't name and all other nodes. It only replaces a value that's the same as it was at
-  `based_on`. The merge only reports a conflict over a field that differs from then.
+  `based_on`. The merge only reports a conflict over a field that differs from then. A division has
+  no `based_on`, so this doesn't cover the names and leads that it gives its parts.
 
 **Where the proofs stop**
 - They take the server library on trust, including its store, its sign-in and its JSON. They start
   from a request that has been read and whose role has been let in, and end at the reply's record.
-- They're about calls that return, so they don't rule out a panic. A division that listed a
-  milestone twice is refused by a check that's only tested, and failing that, by a panic.
+- They're about calls that return, so they don't rule out a panic, or a request that's stopped for
+  using over 256 MiB or 30 seconds. A division that listed a milestone twice is refused by a check
+  that's only tested, and failing that, by a panic.
 - Most suppose that the saved data is valid (src/validity.stet). That's proved of a new store, and
   that every route keeps it so. Nothing checks data that an earlier build saved.
 
@@ -148,4 +153,7 @@ reports. The rules on the shape, on reports and on saved history are checked the
   and disk faults.
 - That generated requests get no 500. Only `stet test --thorough` runs enough of them to be likely
   to save a division.
-- The largest tree and the largest division, through the built server.
+- That an explanation needs at most two bytes of memory for each edit in the history, besides the
+  tree and the page.
+- The largest tree and the largest division, through the built server. So is an explanation of five
+  million reports, by slow/long_history.stet, which has to be run by hand.
