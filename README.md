@@ -62,7 +62,7 @@ before it. Anyone can join, as an applicant, who sees nothing until an admin giv
 | `PUT /members/:id/role` | admin | `role` |
 | `POST /nodes` | planner | `parent`, `name`, `weight`, and for a project its `lead`'s name |
 | `PATCH /nodes/:id` | planner | `based_on`, the revision that you saw, and any of `parent`, `weight`, `name` and `lead` |
-| `POST /nodes/:id/divide` | planner | `parts`, each with `name`, `weight`, `milestones` and `lead?` |
+| `POST /nodes/:id/divide` | planner | `based_on`, and `parts`, each with `name`, `weight`, `milestones` and `lead?` |
 | `POST /nodes/:id/reports` | the project's lead | `milestone`, `progress`, `as_of?`. It gets 202 if it has to wait for a planner |
 | `POST /reports/:id/settle` | planner | `decision`, which is `accept` or `reject` |
 | `GET /reports`, `GET /reports/:id` | executive | `status?`, which is `applied`, `superseded`, `waiting` or `rejected` |

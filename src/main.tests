@@ -58,8 +58,9 @@ fn divide(planner: TestClient, name: Str, project: Int, milestones: [Int]) {
     part.put("milestones", copy held).finish()
   })
 
-  divided = planner.post("/nodes/{project}/divide", "\{\"parts\":[{parts.join(",")}]}")
-  expect divided.status() == 201
+  seen = planner.get("/nodes/{project}").int_at("revision")
+  body = "\{\"based_on\":{seen},\"parts\":[{parts.join(",")}]}"
+  expect planner.post("/nodes/{project}/divide", body).status() == 201
 }
 
 // The search copies the set-up's requests, but can't work out new milestones for a division, and a

@@ -232,7 +232,8 @@ fn divide(edit model: Model, staff: Office) {
   }
 
   is_malformed = parts[0].milestones.is_empty() or parts[0].weight > 1_000_000_000
-  status = staff.pia.post("/nodes/{id}/divide", json.object().put("parts", parts).finish()).status()
+  body = json.object().put("based_on", model.past.size - 1).put("parts", parts)
+  status = staff.pia.post("/nodes/{id}/divide", body.finish()).status()
   expect status == if is_malformed { 400 } else if slip is :nothing { 201 } else { 409 }
   if status != 201 { return }
   for Part { name, weight, lead, milestones } in parts {

@@ -120,7 +120,10 @@ pub const south_part = 12  // 1, led by Leo
 pub fn divide_highway(planner: TestClient) -> Reply {
   first = `{"name":"Highway north","weight":2,"milestones":[4]}`
   second = `{"name":"Highway south","weight":1,"milestones":[5],"lead":"leo"}`
-  planner.post("/nodes/{highway}/divide", "\{\"parts\":[{first},{second}]}")
+  planner.post(
+    "/nodes/{highway}/divide",
+    "\{\"based_on\":{first_plan},\"parts\":[{first},{second}]}",
+  )
 }
 
 pub fn decide(planner: TestClient, report_id: Int, decision: Str) -> Reply {

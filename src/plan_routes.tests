@@ -129,7 +129,7 @@ fn parts(shares: [(Int, List<Int>)]) -> Text {
     json.object().put("name", "Part").put("weight", weight).put("milestones", milestones).finish()
   })
 
-  "\{\"parts\":[{listed.join(",")}]}"
+  "\{\"based_on\":{first_plan},\"parts\":[{listed.join(",")}]}"
 }
 
 test "a division can't make or lose weight or milestones" {

@@ -118,7 +118,7 @@ pub fn change(
 
 // A part keeps the project's lead unless it names another.
 data NewPart { name: Name, weight: Weight, lead: Text?, milestones: List<NodeId> }
-pub data NewDivision is Json { parts: List<NewPart> }
+pub data NewDivision is Json { based_on: Revision, parts: List<NewPart> }
 pub data Divided is Json { revision: Revision, parts: List<NodeId> }
 
 // Replaces a project by new ones, which share out its weight and its milestones. The milestones
@@ -142,6 +142,7 @@ pub fn divide(
 
   project = editable_node(state, id)
   error.check(project.level is :project, "Only a project can be divided.", code: "not_a_project")
+  _ = node_as_seen(state, id, new.based_on)
   milestones = Map.of_pairs(state.children_at(id, state.latest))
   check_parts(project.weight, milestones.keys(), new.parts)
 

@@ -14,7 +14,7 @@ data Added is Json { id: Int }
 data NewReport is Json { milestone: Int, progress: Int }
 data Filed is Json { id: Int }
 data NewPart { name: Text, weight: Int, milestones: List<Int> }
-data NewDivision is Json { parts: List<NewPart> }
+data NewDivision is Json { based_on: Int, parts: List<NewPart> }
 data Divided is Json { revision: Int }
 data Part { change: Points, edit_count: Int }
 data Explanation is Json { change: Points, work: Part, weights: Part, reorganization: Part }
@@ -56,15 +56,16 @@ fn add(api: web.Client, parents: [Int], count: Int, lead: Text? = none) -> List<
   })
 }
 
-fn divide(api: web.Client, project: Int, held: [Int]) {
+fn divide(api: web.Client, project: Int, based_on: Int, held: [Int]) {
   parts = [held[..held.size / 2], held[held.size / 2..]].map(ids => NewPart {
     name: "Part",
     weight: 500_000_000,
     milestones: copy ids,
   })
 
+  body = json.encode(NewDivision { based_on, parts })
   began = Clock.monotonic()
-  _ = api.post_json<Divided>("/nodes/{project}/divide", json.encode(NewDivision { parts }))
+  _ = api.post_json<Divided>("/nodes/{project}/divide", body)
   Console.print("divided {held.size} milestones in {Clock.monotonic() - began}")
 }
 
@@ -96,8 +97,13 @@ fn main() {
     api.post_json<Filed>("/nodes/{projects[i % projects.size]}/reports", json.encode(report)).id
   })
 
-  divide(api, projects[0], List.filled_by(8, i => milestones[i * projects.size]))
-  divide(api, projects[1], crowded + List.filled_by(8, i => milestones[i * projects.size + 1]))
+  divide(api, projects[0], planned, List.filled_by(8, i => milestones[i * projects.size]))
+  divide(
+    api,
+    projects[1],
+    planned,
+    crowded + List.filled_by(8, i => milestones[i * projects.size + 1]),
+  )
   extra = web.Request { method: "POST", body: :json(`{"parent":0,"name":"One more","weight":1}`) }
   if api.send("/nodes", extra) is not :response(web.Response { status: 409, .. }) {
     panic("the quota isn't kept")
