@@ -38,6 +38,57 @@ fn divide(planner: TestClient, based_on: Int?, parts: List<Part> = [north, south
 
 fn latest(reader: TestClient) -> Int { reader.get("/revisions").int_at("latest") }
 
+fn lead_of(reader: TestClient, id: Int) -> Text {
+  reader.get("/nodes/{id}").text_at("node.lead.name")
+}
+
+fn is_conflict(reply: Reply) -> Bool {
+  reply.status() == 409 and reply.text_at("error") == "conflict"
+}
+
+test "a division can't put back a lead whom another planner has replaced" {
+  with_server(() => {
+    Staff { pia, pat, .. } = set_up()
+    expect pat.patch("/nodes/{highway}", `{"based_on":6,"lead":"leo"}`).status() == 200
+    parts = [Part { ..north, lead: "lena" }, south]
+    expect is_conflict(divide(pia, 6, parts))
+    expect latest(pia) == 7
+
+    divided = divide(pia, 7, parts)
+    expect divided.status() == 201
+    expect divided.int_at("revision") == 8 and divided.json_at("parts") == "[7,8]"
+    expect lead_of(pia, 7) == "lena" and lead_of(pia, 8) == "leo"
+  })
+}
+
+test "a move, a report and a new lead whom it agrees with don't stop a division" {
+  with_server(() => {
+    Staff { pia, pat, leo, .. } = set_up()
+    expect pat.patch("/nodes/{highway}", `{"based_on":6,"lead":"leo","parent":3}`).status() == 200
+    expect office.report(leo, highway, 5, 40).status() == 201
+
+    divided = divide(pia, 6, [Part { ..north, lead: "leo" }, south])
+    expect divided.status() == 201 and divided.int_at("revision") == 9
+    for part in [7, 8] {
+      expect pia.get("/nodes/{part}").int_at("node.parent") == rail and lead_of(pia, part) == "leo"
+    }
+
+    expect office.score(pia, 7) == 40 and office.score(pia, rail) == 20
+  })
+}
+
+test "a division is refused while its project has a name that the planner hasn't seen" {
+  with_server(() => {
+    Staff { pia, pat, .. } = set_up()
+    expect pat.patch("/nodes/{highway}", `{"based_on":6,"name":"Motorway"}`).status() == 200
+    expect is_conflict(divide(pia, 6))
+
+    expect pat.patch("/nodes/{highway}", `{"based_on":7,"name":"Highway"}`).status() == 200
+    divided = divide(pia, 6)
+    expect divided.status() == 201 and divided.int_at("revision") == 9
+  })
+}
+
 test "a division has to be based on a revision that had its project" {
   with_server(() => {
     pia = set_up().pia
