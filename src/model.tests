@@ -164,11 +164,12 @@ fn add(edit model: Model, staff: Office, parent: Int) {
   model.save()
 }
 
-// Sets any of a node's fields at once. The planner may be looking at an old revision.
-fn replan(edit model: Model, staff: Office) {
-  depth = sim.one_of([1, 2, project, project, milestone])
-  id = model.pick(depth)
-  based_on = max(model.past.size - 1 - Sim.below(6), 0)
+// The planner may be looking at an old revision.
+fn Model.draw_based_on(self) -> Int { max(@past.size - 1 - Sim.below(6), 0) }
+
+// Sets any of a node's fields at once.
+fn replan(edit model: Model, staff: Office, id: Int) {
+  (depth, based_on) = (model.now[id].depth, model.draw_based_on())
   current = copy model.now[id]
   seen = model.past[based_on].get(id) else current
   var wanted = copy current, body = json.object().put("based_on", based_on), clashes = false
@@ -206,11 +207,30 @@ fn replan(edit model: Model, staff: Office) {
 data Part is Json { name: Text, weight: Weight, lead: Text?, milestones: List<Int> }
 type Slip = nothing | extra_weight | lost_milestone | repeated_milestone
 
+// The code of the error that a division should get, if any.
+fn Model.refusal(self, id: Int, based_on: Int, parts: [Part], slip: Slip) -> Text? {
+  seen = @past[based_on].get(id) else return "bad_request"
+  if parts[0].milestones.is_empty() or parts[0].weight > 1_000_000_000 { return "bad_request" }
+  current = @now[id]
+  names_another = parts.any(part => part.lead is not none and part.lead != current.lead)
+  if seen.name != current.name or (seen.lead != current.lead and names_another) {
+    return "conflict"
+  }
+
+  match slip {
+    :nothing => none
+    :extra_weight => "weights_differ"
+    :lost_milestone | :repeated_milestone => "milestones_differ"
+  }
+}
+
 // Deals a project's milestones and weight out among two or three parts, now and then with a slip.
+// The project has often just been changed, and a planner who is refused looks again.
 fn divide(edit model: Model, staff: Office) {
   (id, count) = (model.pick(project), 2 + Sim.below(2))
   size = count + Sim.below(2)
   while children(model.now, id).size < size { add(edit model, staff, id) }
+  for _ in 0..Sim.below(4) { replan(edit model, staff, id) }
   whole = copy model.now[id]
 
   var parts = List<Part>(), held = children(model.now, id), left = whole.weight
@@ -231,11 +251,20 @@ fn divide(edit model: Model, staff: Office) {
     :repeated_milestone => parts[0].milestones.push(parts[1].milestones[0])
   }
 
-  is_malformed = parts[0].milestones.is_empty() or parts[0].weight > 1_000_000_000
-  body = json.object().put("based_on", model.past.size - 1).put("parts", parts)
-  status = staff.pia.post("/nodes/{id}/divide", body.finish()).status()
-  expect status == if is_malformed { 400 } else if slip is :nothing { 201 } else { 409 }
-  if status != 201 { return }
+  is_saved = [model.draw_based_on(), model.past.size - 1].any(based_on => {
+    body = json.object().put("based_on", based_on).put("parts", parts)
+    reply = staff.pia.post("/nodes/{id}/divide", body.finish())
+    if model.refusal(id, based_on, parts, slip) is some(code) {
+      expect reply.text_at("error") == code
+      expect reply.status() == if code == "bad_request" { 400 } else { 409 }
+      return false
+    }
+
+    expect reply.status() == 201
+    true
+  })
+
+  if not is_saved { return }
   for Part { name, weight, lead, milestones } in parts {
     for each in milestones { model.now[each].parent = model.now.size }
     model.now.push(Item { ..whole, name, weight, lead: lead else whole.lead })
@@ -421,7 +450,9 @@ test "the server agrees with a plain model" (rounds: [Round; 4]) with scenarios 
     for action in rounds.flat_map(round => round + [:report]) {
       match action {
         :add => add(edit model, staff, model.pick(Sim.below(milestone)))
-        :replan => for _ in 0..2 { replan(edit model, staff) }
+        :replan => for _ in 0..2 {
+          replan(edit model, staff, model.pick(sim.one_of([1, 2, project, project, milestone])))
+        }
         :divide => divide(edit model, staff)
         :report => report(edit model, staff)
         :accept | :reject => settle(edit model, staff, accepts: action is :accept)

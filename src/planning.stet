@@ -138,6 +138,19 @@ pub fn divide(
       and every i, part in result.parts { state.current(part)?.weight == new.parts[i].weight }
   }
 
+  // Wherever a part differs from the project, it replaces a value that the planner saw at
+  // `based_on`. The weight isn't replaced, but shared out.
+  claim if succeeds and (old state).is_valid() {
+    (old state).node_as_of(id, new.based_on) is some(shown)
+      and (old state).current(id) is some(was)
+      and every part in result.parts {
+        state.current(part) is some(now)
+          and now.parent == was.parent
+          and (now.name == was.name or shown.name == was.name)
+          and (now.lead == was.lead or shown.lead == was.lead)
+      }
+  }
+
   claim if succeeds and (old state).is_valid() { state.is_valid() and state.keeps_shape(old state) }
 
   project = editable_node(state, id)
