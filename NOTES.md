@@ -17,9 +17,6 @@
    name themselves a project's lead and report on it, which the log shows. Nobody can demote or shut
    out an admin, even one who has left or whose password was stolen. The alternatives are roles that
    don't include each other, and letting one admin demote another.
-4. **Should a division say which revision it was drawn up from?** It doesn't. If one planner gives a
-   project a new lead or name, another's division can give the parts the old one, with no conflict.
-   That's against the spirit of rule 7. A required `based_on` would stop it, but changes the API.
 5. **May a former lead send a late report about their own time?** Here they get 403, and the new
    lead has to send it. The alternative is to have it wait for a planner.
 6. **What if the server's clock has been fast?** A report without `as_of` is dated by that clock.
@@ -38,7 +35,8 @@
 5. An edit that was acknowledged is never lost, and a past revision never changes.
 6. Only a project's lead reports on it, and only on its milestones. Only planners change the plan
    or settle a report, and a report is settled once.
-7. No planner overwrites another's change without having seen it.
+7. No planner overwrites another's change without having seen it, whether by a change or by a
+   division.
 8. A parent is one level above its child, and nothing hangs under a divided project.
 9. A division keeps all of the project's weight, and each of its milestones once. A milestone leaves
    its project in no other way.
@@ -59,6 +57,14 @@
   milestone can't move, and the root can't be changed.
 - A change gets 409 `conflict`, and none of it is saved, if a field that it sets now differs both
   from its value at `based_on` and from the new one. A change that alters nothing makes no revision.
+- A change and a division each need `based_on`. They get 400 if it's after the latest revision, or
+  before the node was added.
+- A division gets 409 `conflict`, and none of it is saved, if the project's name differs from its
+  name at `based_on`. So it does if the lead differs and a part names anyone but the present lead,
+  even someone who couldn't lead. A move or a report is no conflict. A part that names no lead gets
+  the present one.
+- A division's refusals come in this order: `divided`, 400 for `based_on` or `parts`, `conflict`,
+  `weights_differ`, `milestones_differ`, and 400 for `lead`.
 - A division has two or more parts, each with a milestone. Their weights add up to the project's,
   and each milestone goes to exactly one. They're new projects, in the program where it now is.
 - A request's body has up to 64 KiB, so a project with more than about 10,000 milestones can't be

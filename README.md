@@ -128,8 +128,9 @@ src/meaning.stet.
   makes as many parts as were asked for, with those weights.
 - A change sets the parent, weight and name that were asked for, and leaves alone the fields that it
   doesn't name and all other nodes. It only replaces a value that's the same as it was at
-  `based_on`. The merge only reports a conflict over a field that differs from then. A division has
-  no `based_on`, so this doesn't cover the names and leads that it gives its parts.
+  `based_on`. The merge only reports a conflict over a field that differs from then.
+- A division only gives a part a name or a lead other than the project's if the project's is the
+  same as it was at `based_on`.
 
 **Where the proofs stop**
 - They take the server library on trust, including its store, its sign-in and its JSON. They start
@@ -145,9 +146,9 @@ reports. The rules on the shape, on reports and on saved history are checked the
 
 **Only tested**
 - Against a plain model, on generated edits with any weights and progress: which edits an
-  explanation lists, page by page; that a valid addition, change or division is accepted; which part
-  gets which name, lead and milestones; the lead that an addition or a change saves; and that each
-  entry in the log says what its edit did.
+  explanation lists, page by page; that a valid addition, change or division is accepted; which
+  error a division gets; which part gets which name, lead and milestones; the lead that an addition
+  or a change saves; and that each entry in the log says what its edit did.
 - By examples: `depth`, the other lists' pages and the lists of reports.
 - Each role's access, edits made at the same time, and that an acknowledged edit survives crashes
   and disk faults.

@@ -1,4 +1,4 @@
-// Merges a planner's change with those that others have made since the planner last looked.
+// Merges a planner's edit with those that others have made since the planner last looked.
 import ./access { Person }
 import ./nodes { Name, Node, NodeId, Weight }
 
@@ -59,6 +59,13 @@ pub fn merge(seen: Node, current: Node, wish: Wish) -> Node {
   }
 
   merged
+}
+
+// A division replaces the project's name, and gives its parts these leads. The parts go wherever
+// the project now is, so a move is no conflict.
+pub fn check_division(seen: Node, current: Node, leads: [Person?]) {
+  if seen.name != current.name { fail Conflict.name }
+  if seen.lead != current.lead and leads.any(lead => lead != current.lead) { fail Conflict.lead }
 }
 
 fn may_set<T: Equal>(seen: T, current: T, wanted: T) -> Bool {

@@ -4,9 +4,9 @@ part planning_lemmas
 import error
 import json { Json }
 import server/members { Members }
-import ./access
+import ./access { Person }
 import ./edits { Addition, Division, Edit, Part, Revision, Stamp }
-import ./merging { Wish }
+import ./merging { Conflict, Wish }
 import ./nodes { Name, Node, NodeId, Weight }
 import ./state { State }
 
@@ -100,10 +100,7 @@ pub fn change(
   lead = asked.lead.map(name => access.lead_named(people, name))
   wish = Wish { parent: asked.parent, weight: asked.weight, name: asked.name, lead }
   seen = node_as_seen(state, id, asked.based_on)
-  merged = merging.merge(seen, current, wish) catch conflict {
-    fail error.conflict("Its {conflict} has changed since `based_on`.", code: "conflict")
-  }
-
+  merged = merging.merge(seen, current, wish) catch conflict { fail refusal(conflict) }
   proof if state.is_valid() { state.has_no_node_yet(id) }
   if merged == current { return Saved { revision: state.latest } }
   action: Edit = :change(edits.change_between(id, current, merged))
@@ -120,6 +117,12 @@ pub fn change(
 data NewPart { name: Name, weight: Weight, lead: Text?, milestones: List<NodeId> }
 pub data NewDivision is Json { based_on: Revision, parts: List<NewPart> }
 pub data Divided is Json { revision: Revision, parts: List<NodeId> }
+
+// Who would lead this part, whatever their role is. It's none if the part names no real member.
+fn NewPart.lead_in(self, project: Node, people: Members) -> Person? {
+  name = @lead else return project.lead
+  people.by_name(name).map(member => Person { id: member.id, name: member.name })
+}
 
 // Replaces a project by new ones, which share out its weight and its milestones. The milestones
 // keep their ids, and so their progress.
@@ -155,7 +158,13 @@ pub fn divide(
 
   project = editable_node(state, id)
   error.check(project.level is :project, "Only a project can be divided.", code: "not_a_project")
-  _ = node_as_seen(state, id, new.based_on)
+  seen = node_as_seen(state, id, new.based_on)
+  if new.parts.size < 2 or new.parts.any(part => part.milestones.is_empty()) {
+    fail error.with_field(error.bad_request("must be two or more, each with a milestone"), "parts")
+  }
+
+  leads = new.parts.map(part => part.lead_in(project, people))
+  merging.check_division(seen, project, leads) catch conflict { fail refusal(conflict) }
   milestones = Map.of_pairs(state.children_at(id, state.latest))
   check_parts(project.weight, milestones.keys(), new.parts)
 
@@ -167,8 +176,12 @@ pub fn divide(
     invariant parts.size == at and every i in 0..at { parts[i].node == first + i }
     invariant are_shared_out(changed, project, milestones, new.parts, first, at)
     invariant has_parts_up_to(changed, new.parts, first, at)
+    invariant if seen.lead != project.lead {
+      every (saved, node) in changed { milestones.has(saved) or node.lead == project.lead }
+    }
 
-    lead = lead_name.map(given => access.lead_named(people, given)) else project.lead
+    if lead_name is some(given) { _ = access.lead_named(people, given) }  // It checks their role.
+    lead = leads[at]
     part_id = allot_id(edit state)
     parts.push(Part { node: part_id, name, weight, lead, milestones: held })
     changed.push((part_id, Node { ..project, name, weight, lead }))
@@ -192,21 +205,14 @@ pub fn divide(
   Divided { revision, parts: part_ids }
 }
 
-// The last two tests also refuse a division that was drawn up before someone else reweighted the
+// This also refuses a division that was drawn up before someone else reweighted the
 // project or added a milestone to it.
 fn check_parts(weight: Weight, milestones: [NodeId], parts: [NewPart]) {
-  claim if succeeds {
-    parts.size >= 2 and parts.sum(part => part.weight.units) == weight.units
-  }
-
+  claim if succeeds { parts.sum(part => part.weight.units) == weight.units }
   claim if succeeds {
     every id in milestones {
       any part in parts { part.milestones.has(id) }
     }
-  }
-
-  if parts.size < 2 or parts.any(part => part.milestones.is_empty()) {
-    fail error.with_field(error.bad_request("must be two or more, each with a milestone"), "parts")
   }
 
   if parts.sum(part => part.weight.units) != weight.units {
@@ -241,6 +247,10 @@ fn check_undivided(node: Node) {
 fn node_as_seen(state: State, id: NodeId, based_on: Revision) -> Node {
   state.check_revision("based_on", based_on)
   error.check_field("based_on", state.node_at(id, based_on), "is before the node was added")
+}
+
+fn refusal(conflict: Conflict) -> error.Error {
+  error.conflict("Its {conflict} has changed since `based_on`.", code: "conflict")
 }
 
 // A node keeps its level, so a move can't make a cycle. A milestone stays in its project, where a

@@ -1,5 +1,6 @@
 // Divisions that were drawn up before someone else's edit.
 import json { Json }
+import tasks
 import server/scenarios { Reply, TestClient }
 import ./office { add, add_project, hire, with_server }
 
@@ -86,6 +87,56 @@ test "a division is refused while its project has a name that the planner hasn't
     expect pat.patch("/nodes/{highway}", `{"based_on":7,"name":"Highway"}`).status() == 200
     divided = divide(pia, 6)
     expect divided.status() == 201 and divided.int_at("revision") == 9
+  })
+}
+
+test "a new lead is no conflict for parts that name nobody, or spell that lead's name another way" {
+  with_server(() => {
+    Staff { pia, pat, .. } = set_up()
+    expect pat.patch("/nodes/{highway}", `{"based_on":6,"lead":"leo"}`).status() == 200
+    expect divide(pia, 6, [north, Part { ..south, lead: each<Text?>(none, "Leo") }]).status() == 201
+    expect lead_of(pia, 7) == "leo" and lead_of(pia, 8) == "leo"
+  })
+}
+
+test "naming a replaced lead is a conflict even if they can no longer lead" {
+  with_server(() => {
+    Staff { ada, pia, pat, .. } = set_up()
+    lena_id = pia.get("/nodes/{highway}").text_at("node.lead.id")
+    expect pat.patch("/nodes/{highway}", `{"based_on":6,"lead":"leo"}`).status() == 200
+    expect office.set_role(ada, lena_id, :applicant).status() == 200
+    parts = [north, Part { ..south, lead: each("lena", "nobody") }]
+    expect is_conflict(divide(pia, 6, parts))
+    expect divide(pia, 7, parts).text_at("field") == "lead"
+  })
+}
+
+test "a conflict comes after `divided`, and before the weights and the milestones" {
+  with_server(() => {
+    Staff { pia, pat, .. } = set_up()
+    expect pat.patch("/nodes/{highway}", `{"based_on":6,"name":"Motorway"}`).status() == 200
+    expect divide(pia, 6, [north]).text_at("field") == "parts"
+    expect is_conflict(divide(pia, 6, [north, Part { ..south, weight: 2 }]))
+    expect is_conflict(divide(pia, 6, [north, north]))
+
+    expect divide(pat, 7).status() == 201
+    expect divide(pia, 6).text_at("error") == "divided"
+  })
+}
+
+test "of a division and a new lead that are sent at once, only one is saved" {
+  with_server(() => {
+    Staff { pia, pat, .. } = set_up()
+    statuses = simulate(only: [], () => {
+      tasks.map_index(2, i => if i == 0 {
+        pat.patch("/nodes/{highway}", `{"based_on":6,"lead":"leo"}`).status()
+      } else {
+        divide(pia, 6, [Part { ..north, lead: "lena" }, south]).status()
+      })
+    })
+
+    expect statuses == [200, 409] or statuses == [409, 201]
+    expect latest(pia) == 7
   })
 }
 
