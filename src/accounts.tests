@@ -1,5 +1,6 @@
-import server/scenarios { anonymous, as_user }
-import ./office { hire, with_server }
+import tasks
+import server/scenarios { TestClient, anonymous, as_user, start }
+import ./office { Office, hire, with_server }
 
 with scenarios
 
@@ -22,7 +23,7 @@ test "a role applies from the moment that it's given until it's taken away" {
   })
 }
 
-test "only an admin gives out roles, and no admin can be demoted" {
+test "only an admin gives out roles, and not to themselves" {
   with_server(() => {
     ada = office.log_in("ada")
     ada_id = ada.get("/members").text_at("members.0.id")
@@ -30,6 +31,72 @@ test "only an admin gives out roles, and no admin can be demoted" {
     expect office.set_role(pia, office.join("bo").text_at("id"), :executive).status() == 403
     expect office.set_role(ada, ada_id, :planner).status() == 403
     expect office.set_role(ada, "nobody", :planner).status() == 404
+  })
+}
+
+fn listed(planner: TestClient) -> List<MemberView> {
+  json.decode<MemberPage>(planner.get("/members").body).members
+}
+
+fn id_of(planner: TestClient, name: Str) -> Text {
+  listed(planner).first_where(member => member.name == name)?.id else panic("no such member")
+}
+
+fn admins(planner: TestClient) -> List<Text> {
+  listed(planner).filter(member => member.role is :admin).map(member => member.name).sorted()
+}
+
+test "an admin who has left can be shut out, and the log still names him" {
+  with_server(() => {
+    Office { ada, pia, .. } = office.set_up()
+    pat = hire(ada, "pat", :admin)
+    renamed = pat.patch("/nodes/{office.rail}", `{"based_on":10,"name":"Railways"}`)
+    expect renamed.int_at("revision") == 11
+
+    expect office.set_role(ada, id_of(pia, "pat"), :applicant).status() == 200
+    expect pat.get("/nodes/0").status() == 403
+    expect pia.get("/revisions?after=10").text_at("revisions.0.author.name") == "pat"
+
+    own = office.set_role(ada, id_of(pia, "ada"), :planner)
+    expect own.status() == 403 and own.text_at("error") == "outranked"
+    expect office.set_role(pia, id_of(pia, "ada"), :planner).status() == 403
+    expect admins(pia) == ["ada"]
+  })
+}
+
+test "when two admins demote each other at once, one of them is left" {
+  with_server(() => {
+    ada = office.log_in("ada")
+    (pia, pat) = (hire(ada, "pia", :planner), hire(ada, "pat", :admin))
+    (clients, rivals) = ([ada, pat], [id_of(pia, "pat"), id_of(pia, "ada")])
+    statuses = simulate(only: [], () => {
+      tasks.map_index(2, i => office.set_role(clients[i], rivals[i], :applicant).status())
+    })
+
+    winner = statuses.find(200) else panic("neither succeeded")
+    expect statuses[1 - winner] == 403
+    expect admins(pia) == [["ada", "pat"][winner]]
+  })
+}
+
+test "a restart doesn't restore a demoted admin, but a new ADMIN_NAME can demote a thief" {
+  with_server(() => {
+    ada = office.log_in("ada")
+    pat = hire(ada, "pat", :admin)
+    expect office.set_role(pat, id_of(pat, "ada"), :applicant).status() == 200
+
+    start([])
+    expect listed(pat).any(member => member.name == "ada" and member.role is :applicant)
+    expect office.log_in("ada").get("/nodes/0").status() == 403
+
+    start(["ADMIN_NAME=ida", "ADMIN_PASSWORD=ida password"])
+    ida = office.log_in("ida")
+    expect office.set_role(ida, id_of(ida, "pat"), :applicant).status() == 200
+    expect pat.get("/nodes/0").status() == 403
+
+    // Nor does a name that has been used, or that someone has joined under.
+    start(["ADMIN_NAME={each("ada", "pat")}"])
+    expect admins(ida) == ["ida"]
   })
 }
 
