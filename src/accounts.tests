@@ -100,6 +100,35 @@ test "a restart doesn't restore a demoted admin, but a new ADMIN_NAME can demote
   })
 }
 
+type Who = ada | pat | pia
+data Grant { giver: Who, taker: Who, role: Role, restarts: Bool }
+type Grants = List<Grant> where it.size <= 12
+
+// Each keeps the session that they began with.
+test "a role changes exactly when an admin gives it to someone else" (first: Role, grants: Grants) {
+  with_server(() => {
+    ada = office.log_in("ada")
+    clients = [ada, hire(ada, "pat", :admin), hire(ada, "pia", first)]
+    ids = Who.all.map(who => id_of(ada, who.name))
+    var roles: List<Role> = [:admin, :admin, first]
+    for grant in grants {
+      (giver, taker) = (Int(grant.giver), Int(grant.taker))
+      is_allowed = roles[giver] is :admin and giver != taker
+      status = office.set_role(clients[giver], ids[taker], grant.role).status()
+      expect status == if is_allowed { 200 } else { 403 }
+      if is_allowed { roles[taker] = grant.role }
+      if grant.restarts { start([]) }
+
+      admin = roles.find(:admin) else panic("no admin is left")
+      everyone = listed(clients[admin])
+      for i, role in roles {
+        expect everyone.first_where(member => member.id == ids[i])?.role == role
+        expect clients[i].get("/nodes/0").status() == if role is :applicant { 403 } else { 200 }
+      }
+    }
+  })
+}
+
 test "a new password ends the old sessions" {
   with_server(() => {
     ada = office.log_in("ada")

@@ -356,8 +356,15 @@ pub State is saved_state.Stored {
       filed.all_old_rows(before.reports, _ => is_planner),
     )
 
+    sets_roles = not tx.members.new_roles().is_empty()
+    tx.guard_rule("only an admin changes a role", not sets_roles or tx.role >= access.admin_rank)
+
+    // Changes are made one at a time, so this leaves an admin however they race.
+    leaves_an_admin = not sets_roles or tx.members.get(tx.user_id)?.role == access.admin_rank
+    tx.guard_rule("whoever changes a role is an admin afterwards", leaves_an_admin)
+
     // These never run. A new state is valid, so no route can ever make an invalid one, or be
-    // refused by one of these rules. That leaves the two about roles, which a proof can't tie to a
+    // refused by one of these rules. That leaves those about roles, which a proof can't tie to a
     // route.
     if not tx.skips_proof {
       proved require after.continues(before)

@@ -1,5 +1,6 @@
 // These break each rule in `State.rules` on purpose. The routes never do, so nothing else would
 // notice if a rule were weakened.
+import server/members
 import ./access { Person, Role }
 import ./edits { Change }
 import ./nodes { Level, Weight }
@@ -224,4 +225,31 @@ test "a report only changes by being settled, once, and by a planner" {
   expect saving_breaks("pia", :planner, Report { ..accepted, progress: 99 }) == rule
   expect saving_breaks("pia", :planner, report(3, whole, :rejected)) == rule
   expect broken_by("pia", :planner, state => state.reports.remove(4)) == rule
+}
+
+// Ada is an admin and Pia a planner. `claimed` is the role that the giver's request began with.
+fn granting_breaks(giver: Str, claimed: Role, taker: Str, role: Role) -> Text {
+  var hiring = saved_state.fake_tx("", Moment.epoch()), ids = Map<Text, Text>()
+  for (name, held) in [("ada", Role.admin), ("pia", Role.planner)] {
+    id = members.add_account(edit hiring, name, members.no_password(), database).id
+    members.set_role(edit hiring, id, held.rank, members.allowed_by_app(), database)
+    ids[name] = id
+  }
+
+  var tx = saved_state.fake_tx(ids[giver], Moment.epoch(), claimed.rank)
+  tx.members = hiring.members
+  members.set_role(edit tx, ids[taker], role.rank, members.allowed_by_app(), database)
+  saved_state.run_rules(State {}, State {}, edit tx)
+  tx.broken_rule.map(broken => "{broken.text()}") else ""
+}
+
+test "only an admin changes a role" {
+  expect granting_breaks("ada", :admin, "pia", :admin) == ""
+  expect granting_breaks("pia", :planner, "pia", :admin) == "only an admin changes a role"
+}
+
+test "whoever changes a role is an admin afterwards" {
+  rule = "whoever changes a role is an admin afterwards"
+  expect granting_breaks("ada", :admin, "ada", :planner) == rule
+  expect granting_breaks("pia", :admin, "ada", :applicant) == rule
 }
