@@ -14,9 +14,8 @@
    with its progress. So a planner accepts or rejects a waiting report, and doesn't share it out.
 3. **Who may see and do what?** The spec names leads, planners and executives, and no way to become
    one. Here an admin gives out roles, and everyone who has one may read everything. A planner may
-   name themselves a project's lead and report on it, which the log shows. Nobody can demote or shut
-   out an admin, even one who has left or whose password was stolen. The alternatives are roles that
-   don't include each other, and letting one admin demote another.
+   name themselves a project's lead and report on it, which the log shows. The alternative is roles
+   that don't include each other.
 5. **May a former lead send a late report about their own time?** Here they get 403, and the new
    lead has to send it. The alternative is to have it wait for a planner.
 6. **What if the server's clock has been fast?** A report without `as_of` is dated by that clock.
@@ -40,6 +39,8 @@
 8. A parent is one level above its child, and nothing hangs under a divided project.
 9. A division keeps all of the project's weight, and each of its milestones once. A milestone leaves
    its project in no other way.
+10. There's always at least one admin, even when admins demote each other at the same moment.
+11. Only an admin changes anyone's role.
 
 ## Other rules
 
@@ -91,6 +92,8 @@
 - An edit is listed even if a later one undid it, and under two parts if it did two things.
 
 **People**
-- An admin's role can't be changed, and an account can't be deleted. To shut someone out, make them
-  an applicant. Their projects then take no reports until a planner names another lead.
+- An admin may give any role to any other member, including an admin. It applies from that member's
+  next request, on the sessions that they have. Setting one's own role gets 403 `outranked`.
+- An account can't be deleted. To shut someone out, make them an applicant. Their projects then take
+  no reports until a planner names another lead.
 - A forgotten password can't be reset. Join under a new name, and be given the role again.

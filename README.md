@@ -79,6 +79,18 @@ The tree may have 100,000 nodes. At that size, explaining the root takes 2 to 4 
 200,000 reports the server uses about 400 MB. All of its history is kept, in memory and on disk.
 Each further million reports takes about 250 MB, and adds about 7 seconds to a start.
 
+## When something goes wrong
+
+**An admin has left, or their password was stolen.** Another admin makes them an applicant, which
+also shuts out the sessions that they have. A thief may have demoted the other admins, and
+restarting with the same `ADMIN_NAME` doesn't restore one. To recover:
+
+1. Start the server with a new `ADMIN_NAME` and `ADMIN_PASSWORD`. The name has to be one that no
+   member has, or nobody is added. Use a `HOST` or `PORT` that the thief can't reach, since they
+   could demote the new admin too.
+2. Log in as the new admin, and make the stolen account an applicant.
+3. Go through `GET /members`, and take back any role that the thief gave out.
+
 ## What's proved, and what's tested
 
 **Proved.** The scores and the parts of an explanation are compared with the plain definitions in
@@ -142,7 +154,8 @@ src/meaning.stet.
   that every route keeps it so. Nothing checks data that an earlier build saved.
 
 **Checked on every change,** which is refused otherwise: only planners change the plan or settle
-reports. The rules on the shape, on reports and on saved history are checked then too.
+reports. Only an admin changes a role, and is still an admin afterwards, so there's always one left.
+The rules on the shape, on reports and on saved history are checked then too.
 
 **Only tested**
 - Against a plain model, on generated edits with any weights and progress: which edits an
@@ -150,6 +163,8 @@ reports. The rules on the shape, on reports and on saved history are checked the
   error a division gets; which part gets which name, lead and milestones; the lead that an addition
   or a change saves; and that each entry in the log says what its edit did.
 - By examples: `depth`, the other lists' pages and the lists of reports.
+- On generated changes of role: that an admin can give any role to anyone else, and that it applies
+  at once and outlasts a restart.
 - Each role's access, edits made at the same time, and that an acknowledged edit survives crashes
   and disk faults.
 - That generated requests get no 500. Only `stet test --thorough` runs enough of them to be likely

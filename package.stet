@@ -9,3 +9,4 @@ limits src/main.stet
   nobody may use saved_state.Tx.skip_proof
   only src/planning may use src/state.State.save_plan
   only src/reporting may use src/state.State.save_report
+  only src/accounts may use members.allowed_by_app

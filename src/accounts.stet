@@ -60,10 +60,15 @@ fn list(_: Planner, wanted: WantedMembers) -> MemberPage {
 
 data NewRole is Json { role: Role }
 
-// The library refuses to change an admin's role, so the last admin can't be lost.
+// An admin can't change their own role, so the last admin can't be lost. If two demote each other
+// at once, the library refuses the second write, since its caller's role has been lowered.
 fn set_role(admin: Staff<Text>, request: Request, id: Str, new: NewRole) -> Response {
   database.write(request, admin, (_, tx) => {
-    members.set_role(edit tx, id, new.role.rank, members.as_staff(admin), database)
+    if id == tx.user_id {
+      fail error.forbidden("An admin can't change their own role.", code: "outranked")
+    }
+
+    members.set_role(edit tx, id, new.role.rank, members.allowed_by_app(), database)
     http.json_of(200, view(error.found(tx.members.get(id))))
   })
 }
