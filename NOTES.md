@@ -2,28 +2,7 @@
 
 ## Open questions about the spec
 
-1. **Where does work count when its project changed place between the two revisions?** The spec
-   applies work first, then weights, then reorganization. So work and weights are measured on the
-   tree as it stood at the first revision. A project that has since moved away still counts its
-   work for its old program. For a project that was added or moved in, the work can't be applied
-   before the project arrives, so it's counted and listed under reorganization. So is a new weight
-   for such a project, or for a part of a divided one. Work on a divided project's milestones is
-   still work. Work on a milestone that was added is reorganization too, so an explanation from
-   revision 0 never shows any work. The alternative is to count what arrives from when it arrives.
-2. **Can a division cut a milestone in two?** Here it can't. Each milestone goes whole to one part,
-   with its progress. So a planner accepts or rejects a waiting report, and doesn't share it out.
-3. **Who may see and do what?** The spec names leads, planners and executives, and no way to become
-   one. Here an admin gives out roles, and everyone who has one may read everything. A planner may
-   name themselves a project's lead and report on it, which the log shows. The alternative is roles
-   that don't include each other.
-5. **May a former lead send a late report about their own time?** Here they get 403, and the new
-   lead has to send it. The alternative is to have it wait for a planner.
-6. **What if the server's clock has been fast?** A report without `as_of` is dated by that clock.
-   Once it's put right, the milestone's new reports are `superseded` until that date comes, and
-   nobody can override it. The alternative is an exception to rule 3 for a date that's still ahead.
-7. **Should edits have a quota?** Only nodes have one. A lead who sends reports in a loop can add
-   250 MB in two minutes, and dividing a project of 10,000 milestones adds up to 5 MB. It's never
-   freed, so once memory is full, everyone's edits get 507 until the server is given more.
+None.
 
 ## Rules that must always hold
 
@@ -68,6 +47,8 @@
   `weights_differ`, `milestones_differ`, and 400 for `lead`.
 - A division has two or more parts, each with a milestone. Their weights add up to the project's,
   and each milestone goes to exactly one. They're new projects, in the program where it now is.
+- A division hands out whole milestones, each with its progress. So a planner accepts or rejects a
+  waiting report, and doesn't share it out.
 - A request's body has up to 64 KiB, so a project with more than about 10,000 milestones can't be
   divided.
 - A divided project can't be changed. It shows `divided_into`, has no children and scores 0.
@@ -78,11 +59,16 @@
 - The report about the latest time decides, and on a tie the one that came in last. One that has
   already lost when it comes in, or is accepted, is kept as `superseded`. One that was `applied`
   keeps that status when a newer one comes.
+- Nothing overrides a report about a later time, even one that a fast clock dated.
 - A late report takes effect at the revision that applies it. Earlier revisions aren't restated.
-- Only a project's current lead reports on it, even about a time before they took over. A divided
-  project keeps the lead that it had, and every report on it waits.
+- Only a project's current lead reports on it, even about a time before they took over. A former
+  lead gets 403. A divided project keeps the lead that it had, and every report on it waits.
 
 **Explanations**
+- Work and weights are measured on the tree at `from`. So a project that has since moved away still
+  counts its work for its old program, and work on a divided project's milestones is still work.
+- The work and the new weights of whatever was added or moved in are reorganization, and so is a
+  new weight for a part of a divided project. An explanation from revision 0 never shows any work.
 - `from` may be later than `to`. The parts are still applied in order, starting from `from`.
 - A node that didn't exist at one of the two revisions scores 0 there.
 - Work lists the reports that changed the progress of a milestone that was in the node at `from`.
@@ -92,6 +78,9 @@
 - An edit is listed even if a later one undid it, and under two parts if it did two things.
 
 **People**
+- Everyone but an applicant may read the whole tree, the reports and the log. A planner may lead a
+  project and report on it, since the log shows that.
+- Edits have no quota. Only nodes have one.
 - An admin may give any role to any other member, including an admin. It applies from that member's
   next request, on the sessions that they have. Setting one's own role gets 403 `outranked`.
 - An account can't be deleted. To shut someone out, make them an applicant. Their projects then take

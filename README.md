@@ -3,7 +3,7 @@
 An HTTP service that rolls milestones up into projects, programs and national objectives. Leads
 report progress, and planners move, divide and reweight projects. For any two revisions, it splits
 a score's change into work completed, altered weights and reorganization, and lists the edits
-behind each. NOTES.md has the open questions and the finer rules.
+behind each. NOTES.md has the finer rules.
 
 ## Running it
 
@@ -12,6 +12,7 @@ behind each. NOTES.md has the open questions and the finer rules.
 
 Those two settings create the first admin. It listens on `HOST` and `PORT` (127.0.0.1:8080), and
 keeps its data in the folder `DATA` (data/). Set `HOSTS` to its public names, if it has any.
+**The server's clock has to be right,** because it dates reports, and a wrong date can't be undone.
 
 An admin can also plan, and lead a project, so Ada can try it all alone:
 
@@ -79,6 +80,10 @@ The tree may have 100,000 nodes. At that size, explaining the root takes 2 to 4 
 200,000 reports the server uses about 400 MB. All of its history is kept, in memory and on disk.
 Each further million reports takes about 250 MB, and adds about 7 seconds to a start.
 
+Edits have no quota, and their history is never freed. A lead who sends reports in a loop can add
+250 MB in two minutes, and dividing a project of 10,000 milestones adds up to 5 MB. Once the disk is
+full, or three quarters of the memory (`STET_MEMORY`, or else all that there is), edits get 507.
+
 ## When something goes wrong
 
 **An admin has left, or their password was stolen.** Another admin makes them an applicant, which
@@ -90,6 +95,17 @@ restarting with the same `ADMIN_NAME` doesn't restore one. To recover:
    could demote the new admin too.
 2. Log in as the new admin, and make the stolen account an applicant.
 3. Go through `GET /members`, and take back any role that the thief gave out.
+
+**Someone is flooding the log.** `GET /revisions?limit=1` gives the `latest` revision. Ask again
+with `after` a few hundred below that and no `limit`, and see whose `author` fills the page. An
+admin then sends `{"role":"applicant"}` to `PUT /members/:id/role`, with that author's `id`. A small
+reserve lets that through when edits already get 507. What they saved stays, so a server that's full
+has to be restarted with more memory or disk.
+
+**The clock has been fast.** A report without `as_of` is dated by the server's clock, and one with
+it may be as late as that clock says. Once the clock is put right, new reports on those milestones
+are `superseded` until that date comes, and nobody can override it. They aren't applied later, so
+the leads have to report again then. Other milestones aren't affected.
 
 ## What's proved, and what's tested
 
@@ -162,7 +178,8 @@ The rules on the shape, on reports and on saved history are checked then too.
   explanation lists, page by page; that a valid addition, change or division is accepted; which
   error a division gets; which part gets which name, lead and milestones; the lead that an addition
   or a change saves; and that each entry in the log says what its edit did.
-- By examples: `depth`, the other lists' pages and the lists of reports.
+- By examples: `depth`, the other lists' pages, the lists of reports, a clock that has been fast,
+  and recovering with a new `ADMIN_NAME`.
 - On generated changes of role: that an admin can give any role to anyone else, and that it applies
   at once and outlasts a restart.
 - Each role's access, edits made at the same time, and that an acknowledged edit survives crashes

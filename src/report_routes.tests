@@ -137,3 +137,17 @@ test "when two planners settle one report at once, only one decides" {
     expect score(eve, north) == if statuses[0] == 200 { 70 } else { 0 }
   })
 }
+
+test "a report from when the clock was fast supersedes new ones until its date comes" {
+  with_server(() => {
+    Office { lena, eve, .. } = set_up()
+    scenarios.move_clock(48h)
+    expect report(lena, highway, north, 10).text_at("status") == "applied"
+    scenarios.move_clock(-48h)
+    expect report(lena, highway, north, 20).text_at("status") == "superseded"
+
+    scenarios.wait(49h)
+    expect score(eve, north) == 10
+    expect report(lena, highway, north, 30).text_at("status") == "applied"
+  })
+}
