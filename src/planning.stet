@@ -205,8 +205,8 @@ pub fn divide(
   Divided { revision, parts: part_ids }
 }
 
-// This also refuses a division that was drawn up before someone else reweighted the
-// project or added a milestone to it.
+// This also refuses a division that was drawn up before someone else reweighted the project or
+// added a milestone to it.
 fn check_parts(weight: Weight, milestones: [NodeId], parts: [NewPart]) {
   claim if succeeds { parts.sum(part => part.weight.units) == weight.units }
   claim if succeeds {
