@@ -2,7 +2,11 @@
 
 ## Open questions about the spec
 
-None.
+- A program leaves an objective, and one of its projects is also divided or given a new milestone.
+  In the objective's contributions, should that project's step bring in its parts or the milestone?
+  The ticket says that all a row stands for "becomes as it is at `to`", but also that anything below
+  the node at neither revision "plays no part". For now the second wins: the milestone is ignored,
+  and the divided project just leaves. Only how reorganization is shared out depends on it.
 
 ## Rules that must always hold
 
@@ -20,6 +24,12 @@ None.
    its project in no other way.
 10. There's always at least one admin, even when admins demote each other at the same moment.
 11. Only an admin changes anyone's role.
+12. For any `by`, the work, weights and reorganization of a node's contributions each add up exactly
+    to that part of its explanation.
+13. A row of contributions shows work only if the progress of one of its own milestones changed.
+    Moving, dividing, adding or reweighting anything in between never changes a row's work.
+14. The same request for contributions between two past revisions always gets the same rows and
+    amounts.
 
 ## Other rules
 
@@ -76,6 +86,14 @@ None.
   below the node at `from`. Reorganization lists each addition, move and division into, out of or
   inside the node, and the reports and weights of whatever arrived.
 - An edit is listed even if a later one undid it, and under two parts if it did two things.
+
+**Contributions**
+- `next` is the id of the page's last row. An `after` that's neither 0 nor a row's id gets 400.
+- Refusals come in this order: 400 for the query or the revisions, 404, and 400 for a `by` that
+  isn't below the node's level.
+- A project that moves into a program that's new to the node leaves in its own row, and comes back
+  in the program's. One that leaves along with its program counts in the program's row.
+- The parts of a project that wasn't below the node at `from` are rows of their own, and `added`.
 
 **People**
 - Everyone but an applicant may read the whole tree, the reports and the log. A planner may lead a
