@@ -46,7 +46,7 @@ pub fn between(
   }
 }
 
-fn with_progress(tree: Tree, progress: Map<NodeId, Percent>) -> Tree {
+pub fn with_progress(tree: Tree, progress: Map<NodeId, Percent>) -> Tree {
   claim result == progressed(tree, progress)
   claim if progress.is_empty() { result == tree }
 
@@ -58,7 +58,7 @@ fn with_progress(tree: Tree, progress: Map<NodeId, Percent>) -> Tree {
   }
 }
 
-fn with_weights(tree: Tree, weights: Map<NodeId, Weight>) -> Tree {
+pub fn with_weights(tree: Tree, weights: Map<NodeId, Weight>) -> Tree {
   claim result == weighed(tree, weights)
   claim if weights.is_empty() { result == tree }
 

@@ -31,7 +31,7 @@ data Wanted is http.Query {
   limit: PageSize = paging.usual_size,
 }
 
-data End { revision: Revision, score: Percent }
+pub data End { revision: Revision, score: Percent }
 data Part { change: Points, edit_count: Int, edits: List<EntryView> }
 
 data Explanation is Json {

@@ -11,6 +11,7 @@ import server/members
 import server/saved_state
 import ./access
 import ./accounts
+import ./contribution_routes
 import ./explanation_routes
 import ./plan_routes
 import ./read_routes
@@ -23,6 +24,7 @@ fn add_routes(edit router: http.Router<Text>) {
   report_routes.add_routes(edit router)
   read_routes.add_routes(edit router)
   explanation_routes.add_routes(edit router)
+  contribution_routes.add_routes(edit router)
   router.health("/healthz", () => true)
 }
 

@@ -1,0 +1,221 @@
+import server/scenarios { Reply, TestClient, kill, start }
+import ./nodes { Weight }
+import ./office { Office, add, add_project, decide, hire, log_in, move, report, reweight }
+import ./office { with_server }
+
+with scenarios
+
+const connect = 1
+const roads = 2
+const rail = 3
+const highway = 4  // In Roads, with the milestones 7 and 8.
+const bridge = 5   // In Roads, with 9.
+const metro = 6    // In Rail, with 10.
+
+// The plan is complete at revision 10. At 14, Roads scores 50, Rail 20 and Connect 35.
+fn set_up() -> Office {
+  ada = log_in("ada")
+  (pia, lena) = (hire(ada, "pia", :planner), hire(ada, "lena", :lead))
+  expect add(pia, 0, "Connect", 1) == connect
+  expect add(pia, connect, "Roads", 1) == roads
+  expect add(pia, connect, "Rail", 1) == rail
+  expect add_project(pia, roads, "Highway", 2, "lena") == highway
+  expect add_project(pia, roads, "Bridge", 1, "lena") == bridge
+  expect add_project(pia, rail, "Metro", 1, "lena") == metro
+
+  reports: List<(Int, Int, Points)> = [
+    (highway, 7, 80),
+    (highway, 8, 40),
+    (bridge, 9, 30),
+    (metro, 10, 20),
+  ]
+  for (project, id, _) in reports { expect add(pia, project, "Milestone", 1) == id }
+  for (project, id, progress) in reports { _ = report(lena, project, id, progress) }
+  Office { ada, pia, lena, leo: hire(ada, "leo", :lead), eve: hire(ada, "eve", :executive) }
+}
+
+fn ask(reader: TestClient, id: Int, query: Str) -> Reply {
+  reader.get("/nodes/{id}/contributions?{query}")
+}
+
+// Writes the work, weights and reorganization, and checks that `change` is their sum.
+fn amounts_in(shown: json.Node) -> Text {
+  parts = ["work", "weights", "reorganization"].map(part => shown.at(part).decode<Points>())
+  expect shown.at("change").decode<Points>() == parts.sum()
+  "({parts.map(part => part.text().without_trailing_zeros()).join(", ")})"
+}
+
+fn amounts_at(reply: Reply, field: Str) -> Text { amounts_in(json.parse(reply.body).at(field)) }
+
+fn rows_of(reply: Reply) -> List<Text> {
+  json.parse(reply.body).at("rows").items().map(row => {
+    "{row.at("name").text()} {row.at("status").text()} {amounts_in(row)}"
+  })
+}
+
+// Adds a milestone that weighs 1, and reports on it.
+fn add_reported(staff: Office, project: Int, progress: Points) {
+  milestone = add(staff.pia, project, "Milestone", 1)
+  expect report(staff.lena, project, milestone, progress).status() == 201
+}
+
+data NewPart is Json { name: Text, weight: Weight, milestones: List<Int> }
+
+// Returns the parts' ids.
+fn divide(planner: TestClient, project: Int, parts: List<NewPart>) -> List<Int> {
+  body = json.object().put("based_on", planner.get("/revisions").int_at("latest"))
+  reply = planner.post("/nodes/{project}/divide", body.put("parts", parts).finish())
+  json.decode<List<Int>>(reply.json_at("parts"))
+}
+
+fn divide_highway(planner: TestClient) -> List<Int> {
+  north = NewPart { name: "North", weight: 1.5, milestones: [7] }
+  divide(planner, highway, [north, NewPart { name: "South", weight: 0.5, milestones: [8] }])
+}
+
+test "work is shared out among the projects, or the programs" {
+  with_server(() => {
+    eve = set_up().eve
+    reply = ask(eve, connect, "from=10")
+    expect rows_of(reply)
+      == ["Highway stayed (20, 0, 0)", "Metro stayed (10, 0, 0)", "Bridge stayed (5, 0, 0)"]
+    expect reply.int_at("rows.0.id") == highway and reply.text_at("rows.0.level") == "project"
+
+    explained = eve.get("/nodes/{connect}/explanation?from=10")
+    for field in ["node", "from", "to"] { expect reply.json_at(field) == explained.json_at(field) }
+
+    expect rows_of(ask(eve, connect, "from=10&by=program"))
+      == ["Roads stayed (25, 0, 0)", "Rail stayed (10, 0, 0)"]
+    expect rows_of(ask(eve, 0, "from=10&by=objective")) == ["Connect stayed (35, 0, 0)"]
+    expect rows_of(ask(eve, connect, "from=14")).is_empty()
+  })
+}
+
+test "a program's own weight is a row beside the projects" {
+  with_server(() => {
+    Office { pia, eve, .. } = set_up()
+    _ = reweight(pia, bridge, 2)
+    _ = reweight(pia, rail, 3)
+    expect rows_of(ask(eve, connect, "from=14"))
+      == ["Rail stayed (0, -6.25, 0)", "Bridge stayed (0, -2.5, 0)"]
+    expect rows_of(ask(eve, connect, "from=14&by=program"))
+      == ["Rail stayed (0, -6.25, 0)", "Roads stayed (0, -2.5, 0)"]
+  })
+}
+
+test "a project that changed programs has moved, moved out or moved in" {
+  with_server(() => {
+    Office { pia, lena, eve, .. } = set_up()
+    _ = move(pia, bridge, rail)
+    _ = report(lena, bridge, 9, 90)
+    expect rows_of(ask(eve, connect, "from=14")) == ["Bridge moved (10, 0, 12.5)"]
+    expect rows_of(ask(eve, roads, "from=14")) == ["Bridge moved_out (20, 0, -10)"]
+    expect rows_of(ask(eve, rail, "from=14")) == ["Bridge moved_in (0, 0, 35)"]
+    expect rows_of(ask(eve, connect, "from=14&by=program"))
+      == ["Rail stayed (0, 0, 17.5)", "Roads stayed (10, 0, -5)"]
+  })
+}
+
+test "a project that arrives inside a new program counts in the program's row" {
+  with_server(() => {
+    staff = set_up()
+    add_reported(staff, add_project(staff.pia, roads, "Tunnel", 2, "lena"), 10)
+    ports = add(staff.pia, connect, "Ports", 2)
+    add_reported(staff, add_project(staff.pia, ports, "Dock", 1, "lena"), 5)
+    expect rows_of(ask(staff.eve, connect, "from=14"))
+      == ["Ports added (0, 0, -11)", "Tunnel added (0, 0, -8)"]
+    expect rows_of(ask(staff.eve, ports, "from=14")) == ["Dock added (0, 0, 5)"]
+  })
+}
+
+test "a divided project is one row with its parts" {
+  with_server(() => {
+    Office { pia, lena, eve, .. } = set_up()
+    _ = divide_highway(pia)
+    waiting = report(lena, highway, 8, 100).int_at("id")
+    expect rows_of(ask(eve, roads, "from=14")) == ["Highway divided (0, 0, 6.666666)"]
+
+    _ = decide(pia, waiting, "accept")
+    expect rows_of(ask(eve, roads, "from=14")) == ["Highway divided (20, 0, -3.333334)"]
+    expect rows_of(ask(eve, roads, "from=15")) == ["South stayed (10, 0, 0)"]
+  })
+}
+
+test "a part of a part is in the whole's row, but only where the whole was" {
+  with_server(() => {
+    Office { pia, eve, .. } = set_up()
+    north = divide_highway(pia)[0]
+    ramp = NewPart { name: "Ramp", weight: 0.5, milestones: [add(pia, north, "Milestone", 1)] }
+    pass = divide(pia, north, [ramp, NewPart { name: "Pass", weight: 1, milestones: [7] }])[1]
+    _ = move(pia, pass, rail, based_on: 17)
+
+    // Roads ends at 25, and Rail at 50.
+    expect rows_of(ask(eve, connect, "from=14")) == ["Highway divided (0, 0, 2.5)"]
+    expect rows_of(ask(eve, roads, "from=14")) == ["Highway divided (0, 0, -25)"]
+    expect rows_of(ask(eve, rail, "from=14")) == ["Pass added (0, 0, 30)"]
+  })
+}
+
+test "a program that leaves takes its projects along, and what it gains plays no part" {
+  with_server(() => {
+    staff = set_up()
+    Office { pia, eve, .. } = staff
+    _ = move(pia, roads, add(pia, 0, "Trade", 1))
+    add_reported(staff, bridge, 100)
+    add_reported(staff, add_project(pia, roads, "Tunnel", 2, "lena"), 10)
+    expect rows_of(ask(eve, connect, "from=14")) == ["Roads moved_out (0, 0, -15)"]
+
+    // The parts were never in Connect, so Highway's step leaves Roads with just Bridge, at 30.
+    _ = divide_highway(pia)
+    expect rows_of(ask(eve, connect, "from=14"))
+      == ["Highway divided (0, 0, -10)", "Roads moved_out (0, 0, -5)"]
+  })
+}
+
+test "rounding leaves nothing over, and past rows outlast later edits and a restart" {
+  with_server(() => {
+    Office { pia, lena, eve, .. } = set_up()
+    for (project, id) in [(bridge, 9), (highway, 8), (highway, 7)] {
+      _ = report(lena, project, id, 100)
+    }
+
+    first = ask(eve, roads, "from=10")
+    expect rows_of(first) == ["Highway stayed (66.666666, 0, 0)", "Bridge stayed (33.333334, 0, 0)"]
+    expect amounts_at(first, "total") == "(100, 0, 0)"
+
+    changed = pia.patch("/nodes/{highway}", `{"based_on":17,"name":"Motorway","parent":3}`)
+    expect changed.status() == 200
+    kill()
+    start([])
+    expect ask(eve, roads, "from=10&to=17").body == first.body
+    expect ask(eve, rail, "from=17").text_at("rows.0.name") == "Motorway"
+  })
+}
+
+test "contributions need revisions in order, a node, a level below it and an executive" {
+  with_server(() => {
+    Office { ada, eve, .. } = set_up()
+    for (id, query, field) in [
+      (connect, "from=14&to=10", "from"),
+      (connect, "from=15", "from"),
+      (connect, "from=10&to=15", "to"),
+      (connect, "to=14", "from"),
+      (connect, "from=10&by=milestone", "by"),
+      (0, "from=10&by=ministry", "by"),
+      (roads, "from=10&by=program", "by"),
+      (highway, "from=10", "by"),
+      (highway, "from=10&by=objective", "by"),
+      (highway, "from=10&by=program", "by"),
+      (highway, "from=10&by=project", "by"),
+      (highway, "from=10&by=milestone", "by"),
+      (7, "from=10", "by"),
+    ] {
+      reply = ask(eve, id, query)
+      expect reply.status() == 400 and reply.text_at("field") == field
+    }
+
+    expect ask(eve, 99, "from=10").status() == 404
+    expect ask(eve, rail, "from=0&to=2").status() == 404
+    expect ask(hire(ada, "abe", :applicant), connect, "from=10").status() == 403
+  })
+}
