@@ -9,6 +9,7 @@ import ./contributions { Below, Parts, Status }
 import ./edits { Revision }
 import ./explanation_routes { End }
 import ./nodes { Level, NodeId }
+import ./paging { PageSize }
 import ./scores { Points }
 import ./state { database, State }
 
@@ -26,7 +27,17 @@ table By    | level: Level {
   project   | :project
 }
 
-data Wanted is http.Query { from: Revision, to: Revision?, by: By = :project }
+type Sort = change | work | weights | reorganization
+
+// `after` is the last row of the page before. The root is never a row, so it asks for the first.
+data Wanted is http.Query {
+  from: Revision,
+  to: Revision?,
+  by: By = :project,
+  sort: Sort = :change,
+  after: NodeId = nodes.root_id,
+  limit: PageSize = paging.usual_size,
+}
 
 data Amounts { work: Points, weights: Points, reorganization: Points, change: Points }
 data Row { id: NodeId, amounts: Amounts }
@@ -49,6 +60,8 @@ data Page is Json {
   rows: List<RowView>,
   row_count: Int,
   total: Amounts,
+  others: Amounts,
+  next: NodeId?,
 }
 
 fn list(_: Reader, request: Request, id: NodeId, wanted: Wanted) -> Page {
@@ -72,15 +85,34 @@ fn page_of(state: State, id: NodeId, wanted: Wanted) -> Page {
   rows = contributions.find(state, compared, below, height)
     .entry_list()
     .map(entry => Row { id: entry.key, amounts: with_change(entry.value) })
-    .sorted_by(row => (-row.amounts.change.units.abs(), row.id))
+    .sorted_by(row => (-row.amounts.get(wanted.sort).units.abs(), row.id))
 
+  start = position_after(rows, wanted.after)
+  var page = copy rows[start..]
+  next = paging.cut(edit page, wanted.limit, row => row.id)
   Page {
     node: id,
     from: End { revision: wanted.from, score: compared.before.score() },
     to: End { revision: to, score: compared.after.score() },
-    rows: rows.map(row => view(state, compared, below, row)),
+    rows: page.map(row => view(state, compared, below, row)),
     row_count: rows.size,
     total: total_of(rows),
+    others: total_of(rows[..start] + rows[start + page.size..]),
+    next,
+  }
+}
+
+fn position_after(rows: [Row], after: NodeId) -> Int {
+  if after == nodes.root_id { return 0 }
+  error.check_field("after", rows.find_where(row => row.id == after), "isn't one of the rows") + 1
+}
+
+fn Amounts.get(self, sort: Sort) -> Points {
+  match sort {
+    :change => @change
+    :work => @work
+    :weights => @weights
+    :reorganization => @reorganization
   }
 }
 

@@ -192,6 +192,42 @@ test "rounding leaves nothing over, and past rows outlast later edits and a rest
   })
 }
 
+test "a page and the other rows add up to the total" {
+  with_server(() => {
+    eve = set_up().eve
+    first = ask(eve, connect, "from=10&limit=2")
+    expect rows_of(first) == ["Highway stayed (20, 0, 0)", "Metro stayed (10, 0, 0)"]
+    expect amounts_at(first, "others") == "(5, 0, 0)"
+
+    second = ask(eve, connect, "from=10&to=14&limit=2&after={first.int_at("next")}")
+    expect rows_of(second) == ["Bridge stayed (5, 0, 0)"] and not second.contains("next")
+    expect amounts_at(second, "others") == "(30, 0, 0)"
+    for page in [first, second] {
+      expect page.int_at("row_count") == 3 and amounts_at(page, "total") == "(35, 0, 0)"
+    }
+  })
+}
+
+test "rows that tie are in order of id" {
+  with_server(() => {
+    Office { pia, eve, .. } = set_up()
+    _ = reweight(pia, bridge, 2)
+    _ = reweight(pia, rail, 3)
+    expect rows_of(ask(eve, connect, "from=14&sort=work"))
+      == ["Rail stayed (0, -6.25, 0)", "Bridge stayed (0, -2.5, 0)"]
+  })
+}
+
+test "rows can be sorted by one part" {
+  with_server(() => {
+    Office { pia, lena, eve, .. } = set_up()
+    _ = move(pia, bridge, rail)
+    _ = report(lena, bridge, 9, 90)
+    expect rows_of(ask(eve, connect, "from=14&by=program&sort=work"))
+      == ["Roads stayed (10, 0, -5)", "Rail stayed (0, 0, 17.5)"]
+  })
+}
+
 test "contributions need revisions in order, a node, a level below it and an executive" {
   with_server(() => {
     Office { ada, eve, .. } = set_up()
@@ -201,6 +237,10 @@ test "contributions need revisions in order, a node, a level below it and an exe
       (connect, "from=10&to=15", "to"),
       (connect, "to=14", "from"),
       (connect, "from=10&by=milestone", "by"),
+      (connect, "from=10&sort=name", "sort"),
+      (connect, "from=10&limit=0", "limit"),
+      (connect, "from=10&limit=1001", "limit"),
+      (connect, "from=10&after={roads}", "after"),
       (0, "from=10&by=ministry", "by"),
       (roads, "from=10&by=program", "by"),
       (highway, "from=10", "by"),
