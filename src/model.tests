@@ -23,11 +23,14 @@ type Snapshot = List<Item>
 data Waiting { id: Int, milestone: Int, progress: Points, day: Int }
 
 // `shown` has the server's whole tree at some revisions, as it was when each was the latest.
+// `contributed` has the root's contributions up to each, in the same way.
 type Model {
   now: Snapshot = [],
   past: List<Snapshot> = [],
   waiting: List<Waiting> = [],
+  wholes: Map<Int, Int> = Map(),  // The project that each part was divided from.
   shown: Map<Int, Text> = Map(),
+  contributed: Map<Int, Text> = Map(),
 }
 
 const project = 3
@@ -267,6 +270,7 @@ fn divide(edit model: Model, staff: Office) {
   if not is_saved { return }
   for Part { name, weight, lead, milestones } in parts {
     for each in milestones { model.now[each].parent = model.now.size }
+    model.wholes[model.now.size] = id
     model.now.push(Item { ..whole, name, weight, lead: lead else whole.lead })
   }
 
@@ -351,6 +355,151 @@ fn check_pages(model: Model, staff: Office, id: Int, from: Int, to: Int) {
     expect next == if left.size > limit { page.last() } else { none }
     after = next else return
   }
+}
+
+const levels = ["ministry", "objective", "program", "project"]
+const amount_names = ["work", "weights", "reorganization", "change"]
+
+// The amounts are in the order of `amount_names`.
+data Row { id: Int, name: Text, level: Text, status: Text, amounts: List<Points> }
+
+// Whether a project is the whole, or came from it by any number of divisions.
+fn Model.comes_from(self, id: Int, whole: Int) -> Bool {
+  id == whole or (@wholes.get(id) is some(source) and @comes_from(source, whole))
+}
+
+fn status(a: Snapshot, b: Snapshot, id: Int, top: Int) -> Str {
+  if b[id].parent is none { return "divided" }
+  if id >= a.size { return "added" }
+  if not is_under(a, id, top) { return "moved_in" }
+  if not is_under(b, id, top) { return "moved_out" }
+  if a[id].parent != b[id].parent { "moved" } else { "stayed" }
+}
+
+// Takes one row's step at a time, and scores the whole tree again after each.
+fn Model.rows(self, top: Int, from: Int, to: Int, by: Int) -> List<Row> {
+  (a, b) = (@past[from], @past[to])
+  below = all_ids(b).filter(id => is_under(a, id, top) or is_under(b, id, top))
+  end = all_ids(b)
+    .map(id => Item { ..b[id], parent: if below.has(id) { b[id].parent } else { none } })
+  ids = below.filter(id => {
+    b[id].depth <= by
+      and not below.any(whole => whole != id and is_under(a, whole, top) and @comes_from(id, whole))
+  })
+
+  // A node at the level `by` is treated as a milestone, whose progress is its score.
+  var tree = all_ids(b).map(id => Item {
+    ..(a.get(id) else b[id]),
+    parent: if is_under(a, id, top) { a[id].parent } else { none },
+    depth: if b[id].depth == by { milestone } else { b[id].depth },
+    progress: Points.units(score(a, a, a, id)),
+  })
+
+  var rows = ids.map(id => {
+    Row {
+      id,
+      name: b[id].name,
+      level: levels[b[id].depth],
+      status: status(a, b, id, top),
+      amounts: [],
+    }
+  })
+
+  rows.sort_by(row => (-b[row.id].depth, row.id))
+  for part in amount_names[..3] {
+    for edit row in rows {
+      was = score(tree, tree, tree, top)
+      match part {
+        "work" => tree[row.id].progress = Points.units(score(a, a, b, row.id))
+        "weights" => {
+          tree[row.id].progress = Points.units(score(a, b, b, row.id))
+          tree[row.id].weight = b[row.id].weight
+        }
+        else => for id in below.filter(each => @comes_from(each, row.id)) {
+          tree[id].progress = Points.units(score(end, end, end, id))
+          (tree[id].parent, tree[id].weight) = (b[id].parent, b[id].weight)
+        }
+      }
+
+      row.amounts.push(Points.units(score(tree, tree, tree, top) - was))
+    }
+  }
+
+  rows.retain(row => row.amounts.any(amount => amount != 0))
+  rows.map(row => Row { ..row, amounts: row.amounts + [row.amounts.sum()] })
+}
+
+fn amounts_in(shown: json.Node) -> List<Points> {
+  amount_names.map(name => shown.at(name).decode<Points>())
+}
+
+fn rows_in(body: Str) -> List<Row> {
+  json.parse(body).at("rows").items().map(shown => Row {
+    id: shown.at("id").int(),
+    name: shown.at("name").text(),
+    level: shown.at("level").text(),
+    status: shown.at("status").text(),
+    amounts: amounts_in(shown),
+  })
+}
+
+fn total_of(rows: [Row]) -> List<Points> {
+  List.filled_by(amount_names.size, i => rows.sum(row => row.amounts[i]))
+}
+
+// Follows `next` to the end, in any of the orders.
+fn check_contributions(model: Model, staff: Office, id: Int, from: Int, to: Int, by: Int) {
+  (sort, limit) = (Sim.below(amount_names.size), 1 + Sim.below(8))
+  query = "from={from}&to={to}&by={levels[by]}&sort={amount_names[sort]}&limit={limit}"
+  path = "/nodes/{id}/contributions?{query}"
+  if id >= model.past[to].size {
+    expect staff.eve.get(path).status() == 404
+    return
+  }
+
+  all = model.rows(id, from, to, by).sorted_by(row => (-row.amounts[sort].units.abs(), row.id))
+  var after = 0, seen = 0
+  loop {
+    body = staff.eve.get("{path}&after={after}").body
+    (shown, page) = (json.parse(body), all[seen..].first_items(limit))
+    expect rows_in(body) == page and shown.at("row_count").int() == all.size
+    expect amounts_in(shown.at("total")) == total_of(all)
+    expect amounts_in(shown.at("others")) == total_of(all.filter(row => not page.has(row)))
+
+    seen += page.size
+    next = shown.at("next").opt_int()
+    expect next == if seen < all.size { page.last()?.id } else { none }
+    after = next else break
+  }
+
+  // These would hold however the model had defined the steps.
+  explained = staff.eve.get("/nodes/{id}/explanation?from={from}&to={to}")
+  expect total_of(all)[..3] == parts_of(explained)
+  (a, b) = (model.past[from], model.past[to])
+  for row in all {
+    expect row.amounts[0] == 0
+      or all_ids(a).any(each => is_under(a, each, row.id) and a[each].progress != b[each].progress)
+  }
+}
+
+fn contributions_up_to(staff: Office, revision: Int) -> Text {
+  staff.eve.get("/nodes/0/contributions?from={first_plan}&to={revision}").body
+}
+
+fn work_in(body: Str) -> Map<Int, Points> {
+  Map.of(rows_in(body).filter(row => row.amounts[0] != 0), row => (row.id, row.amounts[0]))
+}
+
+// Whatever planners have done since the last look, the same progress gives each row the same work.
+fn check_work(edit model: Model, staff: Office) {
+  body = contributions_up_to(staff, model.past.size - 1)
+  if model.contributed.keys().last() is some(last) {
+    is_same = all_ids(model.past[first_plan])
+      .all(id => model.past[last][id].progress == model.now[id].progress)
+    if is_same { expect work_in(body) == work_in(model.contributed[last]) }
+  }
+
+  model.contributed[model.past.size - 1] = body
 }
 
 fn shown_score(staff: Office, id: Int, revision: Int) -> Points {
@@ -459,18 +608,25 @@ test "the server agrees with a plain model" (rounds: [Round; 4]) with scenarios 
       }
 
       check_tree(edit model, staff)
+      check_work(edit model, staff)
     }
 
     for revision, body in model.shown {
       expect staff.eve.get("/nodes/0?revision={revision}").body == body
     }
 
+    for revision, body in model.contributed { expect contributions_up_to(staff, revision) == body }
     check_log(model, staff)
     latest = model.past.size - 1
     expect staff.eve.get("/reports?status=waiting").int_at("reports.size") == model.waiting.size
     for id in 0..model.now.size {
       check_explanation(model, staff, id, first_plan, latest)
       check_explanation(model, staff, id, Sim.below(latest + 1), Sim.below(latest + 1))
+      for by in model.now[id].depth + 1..=project {
+        from = Sim.below(latest + 1)
+        check_contributions(model, staff, id, first_plan, latest, by)
+        check_contributions(model, staff, id, from, from + Sim.below(latest + 1 - from), by)
+      }
     }
 
     check_pages(model, staff, model.pick(Sim.below(project)), latest, Sim.below(latest + 1))
