@@ -6,27 +6,29 @@ import settings
 import tasks
 import web
 
-type Points = Decimal(6)
+pub type Points = Decimal(6)
 
-data Session is Json { token: Text }
+pub data Session is Json { token: Text }
 data NewNode is Json { parent: Int, name: Text, weight: Int, lead: Text? }
 data Added is Json { id: Int }
-data NewReport is Json { milestone: Int, progress: Int }
-data Filed is Json { id: Int }
+pub data NewReport is Json { milestone: Int, progress: Int }
+pub data Filed is Json { id: Int }
 data NewPart { name: Text, weight: Int, milestones: List<Int> }
 data NewDivision is Json { based_on: Int, parts: List<NewPart> }
 data Divided is Json { revision: Int }
-data Part { change: Points, edit_count: Int }
-data Explanation is Json { change: Points, work: Part, weights: Part, reorganization: Part }
+pub data Part { change: Points, edit_count: Int }
+pub data Explanation is Json { change: Points, work: Part, weights: Part, reorganization: Part }
+data Amounts { work: Points, weights: Points, reorganization: Points }
+data Contributions is Json { row_count: Int, total: Amounts }
 
-const max_nodes = 100_000
+pub const max_nodes = 100_000
 const longest_name = "n".repeat(400)
-const clients = 64
+pub const clients = 64
 
 // About as many milestones as one request's body can list.
 const largest_division = 10_000
 
-fn start() -> exec.Child {
+pub fn start() -> exec.Child {
   program = settings.program("PROGRAM") else panic("PROGRAM isn't set")
   options = exec.Start {
     output: :pipe,
@@ -43,7 +45,7 @@ fn start() -> exec.Child {
 }
 
 // Adds `count` nodes, dealing them out among the parents, and returns their ids.
-fn add(api: web.Client, parents: [Int], count: Int, lead: Text? = none) -> List<Int> {
+pub fn add(api: web.Client, parents: [Int], count: Int, lead: Text? = none) -> List<Int> {
   tasks.map_index(count, max_tasks: clients, i => {
     new = NewNode {
       parent: parents[i % parents.size],
@@ -69,11 +71,30 @@ fn divide(api: web.Client, project: Int, based_on: Int, held: [Int]) {
   Console.print("divided {held.size} milestones in {Clock.monotonic() - began}")
 }
 
-fn explain(api: web.Client, from: Int) -> Explanation {
+pub fn explain(api: web.Client, from: Int) -> Explanation {
   began = Clock.monotonic()
   explained = api.get_json<Explanation>("/nodes/0/explanation?from={from}&limit=1000")
   Console.print("explained from {from} in {Clock.monotonic() - began}")
   explained
+}
+
+// Checks that the root's contributions come in time, and add up to its explanation.
+pub fn count_rows(api: web.Client, from: Int, by: Str, explained: Explanation) -> Int {
+  began = Clock.monotonic()
+  listed = api.get_json<Contributions>("/nodes/0/contributions?from={from}&by={by}&limit=1000")
+  took = Clock.monotonic() - began
+  Console.print("listed {listed.row_count} contributions by {by} in {took}")
+  if took > 10s { panic("the contributions are too slow") }
+
+  Explanation { work, weights, reorganization, .. } = explained
+  parts = Amounts {
+    work: work.change,
+    weights: weights.change,
+    reorganization: reorganization.change,
+  }
+
+  if listed.total != parts { panic("the contributions don't add up") }
+  listed.row_count
 }
 
 fn main() {
@@ -121,6 +142,8 @@ fn main() {
   if explain(api, 0).reorganization.edit_count != planned + reported + 2 {
     panic("some edits aren't listed")
   }
+
+  if count_rows(api, planned, "project", work) != 1_000 { panic("some projects aren't listed") }
 
   began = Clock.monotonic()
   whole = api.request("/nodes/0", web.Request { max_body: 100 << 20 }).text()

@@ -1,0 +1,40 @@
+// Fills the built server to its quota with projects that all have one parent. Then it reports on,
+// reweights and moves every one of them, and asks which made the root's score change.
+import exec
+import json { Json }
+import settings
+import tasks
+import web
+import ./largest { Filed, NewReport, Session, add, clients, count_rows, max_nodes }
+
+data Changes is Json { based_on: Int, parent: Int, weight: Int }
+
+fn change(api: web.Client, id: Int, changes: Changes) {
+  _ = api.request("/nodes/{id}", web.Request { method: "PATCH", body: :json(json.encode(changes)) })
+}
+
+fn main() {
+  url = settings.url("URL") else panic("URL isn't set")
+  var api = web.Client { site: web.site(url), timeout: 60s }
+  server = largest.start()
+  token = api.post_json<Session>("/login", `{"name":"ada","password":"ada password"}`).token
+  api.auth = web.bearer_from_secret(copy token, url)
+
+  programs = add(api, add(api, [0], 2), 2)
+  projects = add(api, [programs[0]], (max_nodes - 4) / 2, lead: "ada")
+  milestones = add(api, projects, projects.size)
+  planned = max_nodes
+
+  _ = tasks.map_index(projects.size, max_tasks: clients, i => {
+    report = NewReport { milestone: milestones[i], progress: 1 + i % 100 }
+    _ = api.post_json<Filed>("/nodes/{projects[i]}/reports", json.encode(report))
+    change(api, projects[i], Changes { based_on: planned, parent: programs[1], weight: 1 + i })
+  })
+
+  explained = largest.explain(api, planned)
+  for (by, count) in [("project", projects.size), ("program", 2), ("objective", 2)] {
+    if count_rows(api, planned, by, explained) != count { panic("some rows aren't listed") }
+  }
+
+  if exec.stop(server, :term, 10s) is not :exited(0) { panic("the server didn't stop cleanly") }
+}
