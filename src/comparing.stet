@@ -36,6 +36,10 @@ pub fn compare(state: State, id: NodeId, from: Revision, to: Revision) -> Compar
       and compared.after.exact_score() == state.score_in(id, all_at(to))
   }
 
+  claim if result is some(compared) and state.is_valid() and max(from, to) <= state.latest {
+    state.node_as_of(id, max(from, to))?.level == :milestone or compared.has_no_own_progress()
+  }
+
   if state.node_at(id, max(from, to)) is none { return none }
   before = state.tree_at(id, from) else Tree { id, weight: 0 }
   after = state.tree_at(id, to) else Tree { id, weight: 0 }
@@ -48,11 +52,17 @@ pub fn compare(state: State, id: NodeId, from: Revision, to: Revision) -> Compar
   proof if state.is_valid() and max(from, to) <= state.latest {
     if state.node_as_of(id, to) is not none { state.scores_the_same(after, all_at(to)) }
     if state.node_as_of(id, from) is not none {
+      state.only_milestones_progress(id, from, to)
       steps_score_the_same(state, before, progress, weights, from, to)
     }
   }
 
   Comparison { from, to, before, after, progress, weights }
+}
+
+// Whether all of the node's score comes from its children.
+pub spec fn Comparison.has_no_own_progress(self) -> Bool {
+  @before.progress == 0 and progressed(@before, @progress).progress == 0 and @after.progress == 0
 }
 
 pub fn Comparison.breakdown(self) -> Breakdown {

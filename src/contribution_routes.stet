@@ -7,11 +7,11 @@ import ./access { Reader }
 import ./comparing { Comparison }
 import ./contributions { Below, Parts, Status }
 import ./edits { Revision }
-import ./explanation_routes { End }
+import ./explanation_routes { End, explanation }
 import ./nodes { Level, NodeId }
 import ./paging { PageSize }
 import ./scores { Points }
-import ./state { database, State }
+import ./state { all_at, database, Mix, State }
 
 pub fn add_routes(edit router: http.Router<Text>) {
   // A whole tree can take longer than the usual limit, even when the server is busy.
@@ -69,6 +69,38 @@ fn list(_: Reader, request: Request, id: NodeId, wanted: Wanted) -> Page {
 }
 
 fn page_of(state: State, id: NodeId, wanted: Wanted) -> Page {
+  spec asked = wanted.to else state.latest
+  claim if succeeds {
+    (result.from.revision, result.to.revision) == (wanted.from, asked)
+  }
+
+  claim if wanted.after == nodes.root_id {
+    succeeds
+      == (wanted.from <= asked <= state.latest
+        and state.node_as_of(id, asked) is some(node)
+        and Int(node.level) < Int(wanted.by.level))
+  }
+
+  claim if succeeds and state.is_valid() {
+    (first, last) = (all_at(wanted.from), all_at(asked))
+    worked = state.score_in(id, Mix { ..first, progress: last.progress })
+    reweighted = state.score_in(id, Mix { ..last, shape: first.shape })
+    result.from.score.units == state.score_in(id, first)
+      and result.to.score.units == state.score_in(id, last)
+      and result.total.work.units == worked - result.from.score.units
+      and result.total.weights.units == reweighted - worked
+      and result.total.reorganization.units == result.to.score.units - reweighted
+  }
+
+  claim if succeeds {
+    Page { rows: shown, total, others, .. } = result
+    shown.sum(row => row.work.units) + others.work.units == total.work.units
+      and shown.sum(row => row.weights.units) + others.weights.units == total.weights.units
+      and shown.sum(row => row.reorganization.units) + others.reorganization.units
+        == total.reorganization.units
+      and total.change == total.work + total.weights + total.reorganization
+  }
+
   to = wanted.to else state.latest
   state.check_revision("from", wanted.from)
   state.check_revision("to", to)
@@ -82,24 +114,47 @@ fn page_of(state: State, id: NodeId, wanted: Wanted) -> Page {
 
   compared = comparing.compare(state, id, wanted.from, to) else panic("the node exists at `to`")
   below = Below(compared)
-  rows = contributions.find(state, compared, below, height)
-    .entry_list()
-    .map(entry => Row { id: entry.key, amounts: with_change(entry.value) })
-    .sorted_by(row => (-row.amounts.get(wanted.sort).units.abs(), row.id))
+  rows = ranked(contributions.find(state, compared, below, height), wanted.sort)
 
   start = position_after(rows, wanted.after)
   var page = copy rows[start..]
   next = paging.cut(edit page, wanted.limit, row => row.id)
+  views = page.map(row => view(state, compared, below, row))
+  prove rows == rows[..start] + page + rows[start + page.size..]
+  prove views.sum(row => row.work.units) == exact_sums(page).0
+  prove views.sum(row => row.weights.units) == exact_sums(page).1
+  prove views.sum(row => row.reorganization.units) == exact_sums(page).2
   Page {
     node: id,
     from: End { revision: wanted.from, score: compared.before.score() },
     to: End { revision: to, score: compared.after.score() },
-    rows: page.map(row => view(state, compared, below, row)),
+    rows: views,
     row_count: rows.size,
     total: total_of(rows),
     others: total_of(rows[..start] + rows[start + page.size..]),
     next,
   }
+}
+
+// The same rule, said by comparing the two routes' replies and without defining a score.
+pub proof fn totals_are_the_explanation(state: State, id: NodeId, wanted: Wanted) {
+  spec span = explanation_routes.Wanted { from: wanted.from, to: wanted.to }
+
+  require state.is_valid()
+
+  claim if page_of(state, id, wanted) returns page and explanation(state, id, span) returns told {
+    (page.from, page.to, page.total.change) == (told.from, told.to, told.change)
+      and page.total.work == told.work.change
+      and page.total.weights == told.weights.change
+      and page.total.reorganization == told.reorganization.change
+  }
+}
+
+fn ranked(found: Map<NodeId, Parts>, sort: Sort) -> List<Row> {
+  claim exact_sums(result) == contributions.exact_totals(found)
+
+  rows = found.entry_list().map(entry => Row { id: entry.key, amounts: with_change(entry.value) })
+  rows.sorted_by(row => (-row.amounts.get(sort).units.abs(), row.id))
 }
 
 fn position_after(rows: [Row], after: NodeId) -> Int {
@@ -122,6 +177,8 @@ fn with_change(parts: Parts) -> Amounts {
 }
 
 fn total_of(rows: [Row]) -> Amounts {
+  claim (result.work.units, result.weights.units, result.reorganization.units) == exact_sums(rows)
+
   with_change(Parts {
     work: rows.sum(row => row.amounts.work),
     weights: rows.sum(row => row.amounts.weights),
@@ -129,7 +186,18 @@ fn total_of(rows: [Row]) -> Amounts {
   })
 }
 
+spec fn exact_sums(rows: [Row]) -> (Int, Int, Int) {
+  (
+    rows.sum(row => row.amounts.work.units),
+    rows.sum(row => row.amounts.weights.units),
+    rows.sum(row => row.amounts.reorganization.units),
+  )
+}
+
 fn view(state: State, compared: Comparison, below: Below, row: Row) -> RowView {
+  claim (result.work, result.weights, result.reorganization)
+    == (row.amounts.work, row.amounts.weights, row.amounts.reorganization)
+
   node = state.node_at(row.id, compared.to) else panic("nothing is deleted")
   status = contributions.status(row.id, state.node_at(row.id, compared.from), node, below)
   Amounts { work, weights, reorganization, change } = row.amounts

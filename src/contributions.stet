@@ -1,11 +1,11 @@
 // Says how much of each part of a breakdown is due to each project, program or objective.
-import ./breakdown { with_progress, with_weights }
+import ./breakdown { progressed, weighed, with_progress, with_weights }
 import ./comparing { Comparison }
 import ./edits { Revision }
 import ./nodes { Node, NodeId }
 import ./scores { Points, Tree }
 import ./state { State }
-import ./steps
+import ./steps { Step }
 
 pub data Parts { work: Points = 0, weights: Points = 0, reorganization: Points = 0 }
 
@@ -22,37 +22,64 @@ pub fn Below.new(compared: Comparison) -> Below {
 // Each row's parts by its id, unless they're all 0. The rows go down to `height` levels below the
 // node's children.
 pub fn find(state: State, compared: Comparison, below: Below, height: Size) -> Map<NodeId, Parts> {
-  Comparison { to, before, after, progress, weights, .. } = compared
-  var rows = Map<NodeId, Parts>()
+  claim if compared.has_no_own_progress() {
+    with_work = progressed(compared.before, compared.progress)
+    (start, end) = (compared.before.exact_score(), compared.after.exact_score())
+    after_work = with_work.exact_score()
+    after_weights = weighed(with_work, compared.weights).exact_score()
+    exact_totals(result) == (after_work - start, after_weights - after_work, end - after_weights)
+  }
 
+  Comparison { to, before, after, progress, weights, .. } = compared
   worked = with_progress(before, progress)
-  for step in steps.between(before, worked, height, Map(), tree => with_progress(tree, progress)) {
+  reweighted = with_weights(worked, weights)
+  by_row(
+    steps.between(before, worked, height, Map(), tree => with_progress(tree, progress)),
+    steps.between(worked, reweighted, height, Map(), tree => with_weights(tree, weights)),
+    steps.between(reweighted, after, height, wholes_of_parts(state, below, to), tree => {
+      // A program that's leaving counts until its own step, so it isn't enough to look in `after`.
+      without_outsiders(state.tree_at(tree.id, to) else panic("nothing is deleted"), below)
+    }),
+  )
+}
+
+fn by_row(work: [Step], weights: [Step], reorganization: [Step]) -> Map<NodeId, Parts> {
+  claim exact_totals(result)
+    == (exact_total(work), exact_total(weights), exact_total(reorganization))
+
+  var rows = Map<NodeId, Parts>()
+  for at, step in work {
+    invariant exact_totals(rows) == (exact_total(work[..at]), 0, 0)
+
     rows.get_or_insert(step.row.id, Parts {}).work += step.amount
   }
 
-  reweighted = with_weights(worked, weights)
-  for step in steps.between(
-    worked,
-    reweighted,
-    height,
-    Map(),
-    tree => with_weights(tree, weights),
-  ) {
+  for at, step in weights {
+    invariant exact_totals(rows) == (exact_total(work), exact_total(weights[..at]), 0)
+
     rows.get_or_insert(step.row.id, Parts {}).weights += step.amount
   }
 
-  // A program that's leaving counts until its own step, so it isn't enough to look in `after`.
-  wholes = wholes_of_parts(state, below, to)
-  reorganized = steps.between(reweighted, after, height, wholes, tree => {
-    without_outsiders(state.tree_at(tree.id, to) else panic("nothing is deleted"), below)
-  })
+  for at, step in reorganization {
+    invariant exact_totals(rows)
+      == (exact_total(work), exact_total(weights), exact_total(reorganization[..at]))
 
-  for step in reorganized {
     rows.get_or_insert(step.row.id, Parts {}).reorganization += step.amount
   }
 
   rows.retain((_, parts) => parts != Parts {})
   rows
+}
+
+// These two are in millionths of a point.
+spec fn exact_total(taken: [Step]) -> Int { taken.sum(step => step.amount.units) }
+
+pub spec fn exact_totals(rows: Map<NodeId, Parts>) -> (Int, Int, Int) {
+  (
+    rows.values().sum(row => row.work.units),
+    rows.values().sum(row => row.weights.units),
+    rows.values().sum(row => row.reorganization.units),
+  )
 }
 
 // Anything that's below the node at neither revision plays no part.

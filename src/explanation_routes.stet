@@ -24,7 +24,7 @@ pub fn add_routes(edit router: http.Router<Text>) {
 }
 
 // `after` and `limit` choose a page of the edits. The amounts are the same on every page.
-data Wanted is http.Query {
+pub data Wanted is http.Query {
   from: Revision,
   to: Revision?,
   after: Revision = 0,
@@ -32,9 +32,9 @@ data Wanted is http.Query {
 }
 
 pub data End { revision: Revision, score: Percent }
-data Part { change: Points, edit_count: Int, edits: List<EntryView> }
+pub data Part { change: Points, edit_count: Int, edits: List<EntryView> }
 
-data Explanation is Json {
+pub data Explanation is Json {
   node: NodeId,
   from: End,
   to: End,
@@ -49,7 +49,7 @@ fn explain(_: Reader, request: Request, id: NodeId, wanted: Wanted) -> Explanati
   database.read(request, state => explanation(state, id, wanted))
 }
 
-fn explanation(state: State, id: NodeId, wanted: Wanted) -> Explanation {
+pub fn explanation(state: State, id: NodeId, wanted: Wanted) -> Explanation {
   claim if succeeds {
     result.work.change + result.weights.change + result.reorganization.change == result.change
       and result.change == result.to.score - result.from.score
