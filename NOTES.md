@@ -92,8 +92,8 @@
 - Refusals come in this order: 400 for the query or the revisions, 404, and 400 for a `by` that
   isn't below the node's level.
 - A project that moves into a program that's new to the node leaves in its own row, and comes back
-  in the program's. One that leaves along with its program counts in the program's row.
-- The parts of a project that wasn't below the node at `from` are rows of their own, and `added`.
+  in the program's. If it leaves along with its program, its leaving counts in the program's row.
+- The parts of a project that wasn't below the node at `from` are rows of their own.
 
 **People**
 - Everyone but an applicant may read the whole tree, the reports and the log. A planner may lead a

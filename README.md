@@ -3,7 +3,8 @@
 An HTTP service that rolls milestones up into projects, programs and national objectives. Leads
 report progress, and planners move, divide and reweight projects. For any two revisions, it splits
 a score's change into work completed, altered weights and reorganization, and lists the edits
-behind each. NOTES.md has the finer rules.
+behind each. It also says how much of each part came from each project. NOTES.md has the finer
+rules.
 
 ## Running it
 
@@ -45,6 +46,19 @@ Roads went from 0 to 80, and only half of that was work. With the edits cut shor
  "reorganization":{"change":20.000000, "edit_count":1, "edits":[{"revision":7, …}]}}
 ```
 
+`api '/nodes/2/contributions?from=6'` says which projects made that change:
+
+```text
+{"node":2, "from":{"revision":6,"score":0.000000}, "to":{"revision":9,"score":80.000000},
+ "rows":[{"id":4, "name":"Highway", "level":"project", "status":"stayed",
+          "work":40.000000, "weights":20.000000, "reorganization":0.000000, "change":60.000000},
+         {"id":5, "name":"Bridge", "level":"project", "status":"moved_out",
+          "work":0.000000, "weights":0.000000, "reorganization":20.000000, "change":20.000000}],
+ "row_count":2,
+ "total": {"work":40.000000, "weights":20.000000, "reorganization":20.000000, "change":80.000000},
+ "others":{"work":0.000000, "weights":0.000000, "reorganization":0.000000, "change":0.000000}}
+```
+
 ## The API
 
 The tree has five levels: ministry, objective, program, project and milestone. A milestone's score
@@ -69,6 +83,7 @@ before it. Anyone can join, as an applicant, who sees nothing until an admin giv
 | `GET /reports`, `GET /reports/:id` | executive | `status?`, which is `applied`, `superseded`, `waiting` or `rejected` |
 | `GET /nodes/:id` | executive | `revision?`, `depth?`. It shows the node and what's below it, with scores |
 | `GET /nodes/:id/explanation` | executive | `from`, `to?` |
+| `GET /nodes/:id/contributions` | executive | `from`, `to?`, `by?`, `sort?`. `from` can't be later than `to` |
 | `GET /revisions` | executive | |
 | `GET /healthz` | anyone | |
 
@@ -83,6 +98,27 @@ Each further million reports takes about 250 MB, and adds about 7 seconds to a s
 Edits have no quota, and their history is never freed. A lead who sends reports in a loop can add
 250 MB in two minutes, and dividing a project of 10,000 milestones adds up to 5 MB. Once the disk is
 full, or three quarters of the memory (`STET_MEMORY`, or else all that there is), edits get 507.
+
+## Contributions
+
+`by` is `objective`, `program` or `project` (the default), and has to be below the node's level.
+Each node that's below this one at either revision, down to that level, is a row. A row at that
+level stands for everything under it, and one above it only for its own weight and place. A project
+that was below the node at `from` and has since been divided is one row with all of its parts. A row
+whose amounts are all 0 is left out.
+
+Work is applied first, then weights, then reorganization. Within each, the rows take their steps one
+at a time, lowest level first and then lowest id, and a row's amount is how far its step moves the
+node's score. **The order of the steps affects how a part is shared out,** though not its total.
+Add two projects at 0 to a program whose only project is at 60, all with the same weight, and the
+first shows -30 and the second -10. A project that arrives inside a new program counts in the
+program's row.
+
+`status` is the first of these that fits: `divided`, `added`, `moved_in`, `moved_out`, `moved` and
+`stayed`. `sort` is `change` (the default), `work`, `weights` or `reorganization`. The largest of
+that amount comes first, whatever its sign, and then the lowest id. `row_count` and `total` cover
+all pages, and `others` is the rows that aren't on this one, so `limit=10` gives a top ten that adds
+up. On the largest tree, a page takes up to about 3 seconds.
 
 ## When something goes wrong
 
@@ -123,6 +159,13 @@ src/meaning.stet.
   A planner can still accept a report, or name themselves a project's lead and file one.
 - If no progress differs, work is 0. If the plan doesn't differ, all of the change is work.
 - Any node can be explained between any two revisions, if it exists at one of them.
+
+*Contributions*
+- For any `by`, the work, weights and reorganization in `total` are exactly the explanation's. On
+  every page, each of the three is also the sum of the page's rows and `others`. How much of it each
+  row gets is only tested.
+- A first page is given exactly when both revisions exist and are in order, the node exists at `to`,
+  and `by` is below its level.
 
 *Scores and the past*
 - A node is shown as it was at the revision that was asked for, with exactly the children that it
@@ -178,6 +221,10 @@ The rules on the shape, on reports and on saved history are checked then too.
   explanation lists, page by page; that a valid addition, change or division is accepted; which
   error a division gets; which part gets which name, lead and milestones; the lead that an addition
   or a change saves; and that each entry in the log says what its edit did.
+- Against that model, which scores the whole tree again after each step: the rows of contributions,
+  with their amounts, statuses, order and pages. On the same edits: that a row shows work only if
+  one of its milestones' progress changed, that changing the plan never changes a row's work, and
+  that the rows between two past revisions stay the same.
 - By examples: `depth`, the other lists' pages, the lists of reports, a clock that has been fast,
   and recovering with a new `ADMIN_NAME`.
 - On generated changes of role: that an admin can give any role to anyone else, and that it applies
@@ -188,5 +235,7 @@ The rules on the shape, on reports and on saved history are checked then too.
   to save a division.
 - That an explanation needs at most two bytes of memory for each edit in the history, besides the
   tree and the page.
+- That contributions come within 10 seconds on the largest tree, through the built server, even when
+  50,000 projects with one parent have all been reported on, reweighted and moved.
 - The largest tree and the largest division, through the built server. So is an explanation of five
   million reports, by slow/long_history.stet, which has to be run by hand.
