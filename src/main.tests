@@ -105,7 +105,8 @@ fn set_up_team(name: Str) -> Customer {
   waiting = milestones.map(id => office.report(lead, project, id, 20).int_at("id"))
   _ = office.decide(planner, waiting[0], "accept")
   _ = executive.get("/nodes/{program}/explanation?from={filed}")
-  _ = executive.get("/nodes/{program}/contributions?from={filed}&by=project&sort=work")
+  _ = executive.get("/nodes/{program}/contributions?from={filed}&by=project")
+  _ = executive.get("/nodes/0/contributions?from={filed}&by=program&sort=work")
 
   planners_only = "POST PATCH /nodes/* /reports/* except /nodes/:id/reports"
   Customer {
