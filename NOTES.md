@@ -2,11 +2,10 @@
 
 ## Open questions about the spec
 
-- A program leaves an objective, and one of its projects is also divided or given a new milestone.
-  In the objective's contributions, should that project's step bring in its parts or the milestone?
-  The ticket says that all a row stands for "becomes as it is at `to`", but also that anything below
-  the node at neither revision "plays no part". For now the second wins: the milestone is ignored,
-  and the divided project just leaves. Only how reorganization is shared out depends on it.
+- Pia gives a project the weight 5, Ada then gives it 7, and Pia undoes her change. Should that wipe
+  out Ada's 7? The ticket says that any planner may undo any change, but an undo has no `based_on`,
+  so nothing shows that Pia has seen the 7, and rule 7 forbids overwriting it unseen. For now rule 7
+  wins, and the undo gets 409 `conflict`. Pia can undo Ada's change first, or send a change.
 
 ## Rules that must always hold
 
@@ -17,8 +16,8 @@
 5. An edit that was acknowledged is never lost, and a past revision never changes.
 6. Only a project's lead reports on it, and only on its milestones. Only planners change the plan
    or settle a report, and a report is settled once.
-7. No planner overwrites another's change without having seen it, whether by a change or by a
-   division.
+7. No planner overwrites another's change without having seen it, whether by a change, a division
+   or an undo.
 8. A parent is one level above its child, and nothing hangs under a divided project.
 9. A division keeps all of the project's weight, and each of its milestones once. A milestone leaves
    its project in no other way.
@@ -30,6 +29,8 @@
     Moving, dividing, adding or reweighting anything in between never changes a row's work.
 14. The same request for contributions between two past revisions always gets the same rows and
     amounts.
+15. An undo never appears as work completed, and never changes a milestone's progress.
+16. An undo alters only the node and the fields that its change altered.
 
 ## Other rules
 
@@ -63,6 +64,16 @@
   divided.
 - A divided project can't be changed. It shows `divided_into`, has no children and scores 0.
 
+**Undoing**
+- An undo gets 409 `conflict`, and none of it is saved, if a field that it would alter now differs
+  from what the change made it, and someone else was the last to change that field. A planner's own
+  later changes are no conflict, and nor is one that has since been put back.
+- It only gets `cannot_lead` if it would alter the lead. A lead who already has the project back
+  keeps it, whatever their role is.
+- Its refusals come in this order: 404, `not_a_change`, `divided`, `cannot_lead` and `conflict`. A
+  divided project gets `divided` even if there's nothing left to put back.
+- A change to a milestone can still be undone after its project is divided. It stays in its part.
+
 **Reports**
 - A report gives a milestone's whole progress, which may go down, as of a time. That's now if it's
   left out, and can't be in the future. A report's id is the revision at which it came in.
@@ -93,6 +104,8 @@
   isn't below the node's level.
 - A project that moves into a program that's new to the node leaves in its own row, and comes back
   in the program's. If it leaves along with its program, its leaving counts in the program's row.
+- Whatever is below the node at neither revision plays no part. So if a program leaves, a new
+  milestone in one of its projects is ignored, and a project of its that was divided just leaves.
 - The parts of a project that wasn't below the node at `from` are rows of their own.
 
 **People**
