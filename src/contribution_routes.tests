@@ -1,38 +1,10 @@
 import server/scenarios { Reply, TestClient, kill, start }
-import ./nodes { Weight }
 import ./office { Office, add, add_project, decide, hire, log_in, move, report, reweight }
 import ./office { with_server }
+import ./reported_plan { NewPart, divide, divide_highway, set_up }
+import ./reported_plan { bridge, connect, highway, metro, rail, roads }
 
 with scenarios
-
-const connect = 1
-const roads = 2
-const rail = 3
-const highway = 4  // In Roads, with the milestones 7 and 8.
-const bridge = 5   // In Roads, with 9.
-const metro = 6    // In Rail, with 10.
-
-// The plan is complete at revision 10. At 14, Roads scores 50, Rail 20 and Connect 35.
-fn set_up() -> Office {
-  ada = log_in("ada")
-  (pia, lena) = (hire(ada, "pia", :planner), hire(ada, "lena", :lead))
-  expect add(pia, 0, "Connect", 1) == connect
-  expect add(pia, connect, "Roads", 1) == roads
-  expect add(pia, connect, "Rail", 1) == rail
-  expect add_project(pia, roads, "Highway", 2, "lena") == highway
-  expect add_project(pia, roads, "Bridge", 1, "lena") == bridge
-  expect add_project(pia, rail, "Metro", 1, "lena") == metro
-
-  reports: List<(Int, Int, Points)> = [
-    (highway, 7, 80),
-    (highway, 8, 40),
-    (bridge, 9, 30),
-    (metro, 10, 20),
-  ]
-  for (project, id, _) in reports { expect add(pia, project, "Milestone", 1) == id }
-  for (project, id, progress) in reports { _ = report(lena, project, id, progress) }
-  Office { ada, pia, lena, leo: hire(ada, "leo", :lead), eve: hire(ada, "eve", :executive) }
-}
 
 fn ask(reader: TestClient, id: Int, query: Str) -> Reply {
   reader.get("/nodes/{id}/contributions?{query}")
@@ -57,20 +29,6 @@ fn rows_of(reply: Reply) -> List<Text> {
 fn add_reported(staff: Office, project: Int, progress: Points) {
   milestone = add(staff.pia, project, "Milestone", 1)
   expect report(staff.lena, project, milestone, progress).status() == 201
-}
-
-data NewPart is Json { name: Text, weight: Weight, milestones: List<Int> }
-
-// Returns the parts' ids.
-fn divide(planner: TestClient, project: Int, parts: List<NewPart>) -> List<Int> {
-  body = json.object().put("based_on", planner.get("/revisions").int_at("latest"))
-  reply = planner.post("/nodes/{project}/divide", body.put("parts", parts).finish())
-  json.decode<List<Int>>(reply.json_at("parts"))
-}
-
-fn divide_highway(planner: TestClient) -> List<Int> {
-  north = NewPart { name: "North", weight: 1.5, milestones: [7] }
-  divide(planner, highway, [north, NewPart { name: "South", weight: 0.5, milestones: [8] }])
 }
 
 test "work is shared out among the projects, or the programs" {

@@ -1,0 +1,49 @@
+// A sample tree whose milestones have all been reported on. The tickets' cases start from it.
+import json { Json }
+import server/scenarios { TestClient }
+import ./nodes { Weight }
+import ./office { Office, add, add_project, hire, log_in, report }
+import ./scores { Points }
+
+pub const connect = 1
+pub const roads = 2
+pub const rail = 3
+pub const highway = 4  // In Roads, with the milestones 7 and 8.
+pub const bridge = 5   // In Roads, with 9.
+pub const metro = 6    // In Rail, with 10.
+
+// The plan is complete at revision 10. At 14, Roads scores 50, Rail 20 and Connect 35.
+pub fn set_up() -> Office {
+  ada = log_in("ada")
+  (pia, lena) = (hire(ada, "pia", :planner), hire(ada, "lena", :lead))
+  expect add(pia, 0, "Connect", 1) == connect
+  expect add(pia, connect, "Roads", 1) == roads
+  expect add(pia, connect, "Rail", 1) == rail
+  expect add_project(pia, roads, "Highway", 2, "lena") == highway
+  expect add_project(pia, roads, "Bridge", 1, "lena") == bridge
+  expect add_project(pia, rail, "Metro", 1, "lena") == metro
+
+  reports: List<(Int, Int, Points)> = [
+    (highway, 7, 80),
+    (highway, 8, 40),
+    (bridge, 9, 30),
+    (metro, 10, 20),
+  ]
+  for (project, id, _) in reports { expect add(pia, project, "Milestone", 1) == id }
+  for (project, id, progress) in reports { _ = report(lena, project, id, progress) }
+  Office { ada, pia, lena, leo: hire(ada, "leo", :lead), eve: hire(ada, "eve", :executive) }
+}
+
+pub data NewPart is Json { name: Text, weight: Weight, milestones: List<Int> }
+
+// Returns the parts' ids.
+pub fn divide(planner: TestClient, project: Int, parts: List<NewPart>) -> List<Int> {
+  body = json.object().put("based_on", planner.get("/revisions").int_at("latest"))
+  reply = planner.post("/nodes/{project}/divide", body.put("parts", parts).finish())
+  json.decode<List<Int>>(reply.json_at("parts"))
+}
+
+pub fn divide_highway(planner: TestClient) -> List<Int> {
+  north = NewPart { name: "North", weight: 1.5, milestones: [7] }
+  divide(planner, highway, [north, NewPart { name: "South", weight: 0.5, milestones: [8] }])
+}
