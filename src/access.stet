@@ -36,6 +36,11 @@ pub fn lead_named(people: Members, name: Str) -> Person {
   fail error.with_field(error.bad_request("isn't a member who can lead a project"), "lead")
 }
 
+// A former lead's role may have been lowered since.
+pub fn can_lead(people: Members, person: Person) -> Bool {
+  people.get(person.id) is some(member) and member.role >= lead_rank
+}
+
 pub type Reader = HasRole<Text, executive_rank>
 pub type Lead = HasRole<Text, lead_rank>
 pub type Planner = HasRole<Text, planner_rank>

@@ -45,6 +45,17 @@ pub fn change_between(id: NodeId, before: Node, after: Node) -> Change {
   }
 }
 
+// Puts back the fields that this change altered, and leaves the node's others as they are.
+pub fn Change.undone_in(self, node: Node) -> Node {
+  Node {
+    ..node,
+    parent: @parent?.from else node.parent,
+    weight: @weight?.from else node.weight,
+    name: @name?.from else node.name,
+    lead: @lead?.from else node.lead,
+  }
+}
+
 fn shift<T: Equal + Copy>(from: T, to: T) -> Shift<T>? {
   if from == to { none } else { Shift { from, to } }
 }

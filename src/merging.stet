@@ -1,12 +1,12 @@
 // Merges a planner's edit with those that others have made since the planner last looked.
 import ./access { Person }
-import ./nodes { Name, Node, NodeId, Weight }
+import ./nodes { Field, Name, Node, NodeId, Weight }
 
 // The fields that a planner wants to set.
 pub data Wish { parent: NodeId?, weight: Weight?, name: Name?, lead: Person? }
 
 // The field that someone else has set to something else.
-pub type Conflict = parent | weight | name | lead
+pub type Conflict = Field
 
 // `seen` is the node as the planner saw it. Changes to different fields don't conflict.
 pub fn merge(seen: Node, current: Node, wish: Wish) -> Node {

@@ -41,5 +41,17 @@ pub data Node {
 
 pub fn Node.is_divided(self) -> Bool { not @parts.is_empty() }
 
+// The fields that a change can set.
+pub type Field = parent | weight | name | lead
+
+pub fn Node.agrees_on(self, field: Field, other: Node) -> Bool {
+  match field {
+    :parent => @parent == other.parent
+    :weight => @weight == other.weight
+    :name => @name == other.name
+    :lead => @lead == other.lead
+  }
+}
+
 pub const root_id: NodeId = 0
 pub const root = Node { level: :ministry, name: "Ministry", parent: none, weight: 1 }

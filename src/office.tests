@@ -113,6 +113,10 @@ pub fn reweight(planner: TestClient, id: Int, weight: Int, based_on: Int = first
   )
 }
 
+pub fn undo(planner: TestClient, revision: Int) -> Reply {
+  planner.post("/revisions/{revision}/undo", "")
+}
+
 // The ids of the parts that `divide_highway` makes, with their weights.
 pub const north_part = 11  // 2, led by Lena
 pub const south_part = 12  // 1, led by Leo

@@ -1,5 +1,5 @@
 // The edits that planners make. Each is either refused, or saved as one revision.
-part planning_lemmas
+part planning_lemmas, undoing
 
 import error
 import json { Json }
@@ -7,7 +7,7 @@ import server/members { Members }
 import ./access { Person }
 import ./edits { Addition, Division, Edit, Part, Revision, Stamp }
 import ./merging { Conflict, Wish }
-import ./nodes { Name, Node, NodeId, Weight }
+import ./nodes { Field, Name, Node, NodeId, Weight }
 import ./state { State }
 
 // The ministry's quota, which keeps a read of the whole tree to a few seconds.
@@ -101,10 +101,14 @@ pub fn change(
   wish = Wish { parent: asked.parent, weight: asked.weight, name: asked.name, lead }
   seen = node_as_seen(state, id, asked.based_on)
   merged = merging.merge(seen, current, wish) catch conflict { fail refusal(conflict) }
+  save_change(edit state, stamp, id, current, merged)
+}
+
+fn save_change(edit state: State, stamp: Stamp, id: NodeId, current: Node, wanted: Node) -> Saved {
   proof if state.is_valid() { state.has_no_node_yet(id) }
-  if merged == current { return Saved { revision: state.latest } }
-  action: Edit = :change(edits.change_between(id, current, merged))
-  changed = [(id, merged)]
+  if wanted == current { return Saved { revision: state.latest } }
+  action: Edit = :change(edits.change_between(id, current, wanted))
+  changed = [(id, wanted)]
   revision = state.save_plan(stamp, action, changed)
   proof if (old state).is_valid() {
     change_keeps_shape(old state, state, changed[0].0, changed[0].1)

@@ -1,0 +1,182 @@
+// Undoing a change, and what stops an undo.
+import json
+import server/scenarios { Reply, TestClient, kill, start }
+import ./access { Role }
+import ./office { Office, decide, edits_of, parts_of, points_at, report, score, undo, with_server }
+import ./reported_plan { bridge, connect, divide_highway, highway, rail, roads, set_up }
+
+with scenarios
+
+fn latest(reader: TestClient) -> Int { reader.get("/revisions").int_at("latest") }
+
+// Sets some fields, having seen the latest revision, and returns the revision that it made.
+fn change(planner: TestClient, id: Int, fields: Str) -> Int {
+  planner.patch("/nodes/{id}", "\{\"based_on\":{latest(planner)},{fields}}").int_at("revision")
+}
+
+fn plan_of(reader: TestClient, project: Int) -> Text {
+  shown = reader.get("/nodes/{project}")
+  (name, parent) = (shown.text_at("node.name"), shown.int_at("node.parent"))
+  weight = points_at(shown, "node.weight").text().without_trailing_zeros()
+  "{name} in {parent}, weighing {weight}, led by {shown.text_at("node.lead.name")}"
+}
+
+fn is_refused(reply: Reply, code: Str) -> Bool {
+  reply.status() == 409 and reply.text_at("error") == code
+}
+
+fn give_role(admin: TestClient, name: Str, role: Role) {
+  for member in json.parse(admin.get("/members").body).at("members").items() {
+    if member.at("name").text() != name { continue }
+    expect office.set_role(admin, member.at("id").text(), role).status() == 200
+  }
+}
+
+test "an undo puts back a move and a weight, in a revision of its own" {
+  with_server(() => {
+    Office { pia, eve, .. } = set_up()
+    expect change(pia, bridge, `"parent":3,"weight":3`) == 15
+    undone = undo(pia, 15)
+    expect undone.status() == 200 and undone.body == `{"revision":16}`
+    expect plan_of(eve, bridge) == "Bridge in {roads}, weighing 1, led by lena"
+    expect score(eve, connect) == 35
+    expect points_at(eve.get("/nodes/{connect}?revision=15"), "node.score") == 43.75
+
+    explained = eve.get("/nodes/{connect}/explanation?from=14")
+    expect parts_of(explained) == [0, 0, 0] and edits_of(explained) == [[], [15, 16], [15, 16]]
+  })
+}
+
+test "an undo keeps later progress, isn't work, and is logged as its planner's change" {
+  with_server(() => {
+    Office { ada, pia, lena, eve, .. } = set_up()
+    _ = change(pia, bridge, `"parent":3,"weight":3`)
+    expect report(lena, bridge, 9, 90).int_at("id") == 16
+    expect undo(ada, 15).int_at("revision") == 17
+
+    log = eve.get("/revisions?after=16")
+    expect log.text_at("revisions.0.author.name") == "ada"
+    expect log.json_at("revisions.0.edit")
+      == `{"type":"change","node":5,"parent":{"from":3,"to":2},"weight":{"from":3.0000,"to":1.0000}}`
+    expect [roads, connect].map(id => score(eve, id)) == [70, 45]
+    expect parts_of(eve.get("/nodes/{connect}/explanation?from=14")) == [10, 0, 0]
+    expect parts_of(eve.get("/nodes/{connect}/explanation?from=16")) == [0, -8.75, -12.5]
+  })
+}
+
+test "an undo leaves the other fields alone, and outlasts a restart" {
+  with_server(() => {
+    Office { ada, pia, eve, .. } = set_up()
+    expect change(pia, highway, `"weight":5`) == 15
+    expect change(ada, highway, `"name":"Motorway"`) == 16
+    expect undo(pia, 15).int_at("revision") == 17
+    kill()
+    start([])
+    expect plan_of(eve, highway) == "Motorway in {roads}, weighing 2, led by lena"
+    expect score(eve, roads) == 50
+
+    expect undo(pia, 16).int_at("revision") == 18
+    expect plan_of(eve, highway) == "Highway in {roads}, weighing 2, led by lena"
+  })
+}
+
+test "a second undo makes no revision, and an undo can be undone" {
+  with_server(() => {
+    Office { pia, eve, .. } = set_up()
+    expect change(pia, bridge, `"weight":2`) == 15
+    expect undo(pia, 15).int_at("revision") == 16
+    expect undo(pia, 15).int_at("revision") == 16 and latest(eve) == 16
+    expect undo(pia, 16).int_at("revision") == 17
+    expect plan_of(eve, bridge) == "Bridge in {roads}, weighing 2, led by lena"
+    expect score(eve, roads) == 45
+  })
+}
+
+test "a retry with the same key gets the first reply, and doesn't undo the change again" {
+  with_server(() => {
+    Office { pia, eve, .. } = set_up()
+    retrying = pia.with_header("idempotency-key", "once")
+    _ = change(pia, bridge, `"weight":2`)
+    expect undo(retrying, 15).int_at("revision") == 16
+    expect undo(pia, 16).int_at("revision") == 17
+    expect undo(retrying, 15).int_at("revision") == 16
+    expect is_refused(undo(retrying, 17), "key_reused")
+    expect latest(eve) == 17
+  })
+}
+
+test "a project isn't given back to someone who can no longer lead" {
+  with_server(() => {
+    Office { ada, pia, lena, leo, eve } = set_up()
+    expect change(pia, bridge, `"lead":"leo","weight":2`) == 15
+    give_role(ada, "lena", :executive)
+    expect is_refused(undo(pia, 15), "cannot_lead")
+    expect plan_of(eve, bridge) == "Bridge in {roads}, weighing 2, led by leo"
+
+    give_role(ada, "lena", :lead)
+    expect undo(pia, 15).int_at("revision") == 16
+    expect plan_of(eve, bridge) == "Bridge in {roads}, weighing 1, led by lena"
+    expect report(lena, bridge, 9, 50).text_at("status") == "applied"
+    expect report(leo, bridge, 9, 60).status() == 403
+  })
+}
+
+test "a lead's role doesn't matter to an undo that leaves them where they are" {
+  with_server(() => {
+    Office { ada, pia, eve, .. } = set_up()
+    expect change(pia, bridge, `"lead":"leo","weight":2`) == 15
+    expect change(pia, bridge, `"lead":"lena"`) == 16
+    expect change(pia, highway, `"weight":5`) == 17
+    give_role(ada, "lena", :applicant)
+    expect [15, 15, 17].map(revision => undo(pia, revision).int_at("revision")) == [18, 18, 19]
+    expect plan_of(eve, bridge) == "Bridge in {roads}, weighing 1, led by lena"
+  })
+}
+
+test "only a change can be undone, by a planner, and not once its project is divided" {
+  with_server(() => {
+    Office { pia, lena, eve, .. } = set_up()
+    expect change(pia, highway, `"parent":3`) == 15
+    _ = divide_highway(pia)
+    expect is_refused(undo(pia, 15), "divided")
+    for revision in [10, 14, 16] { expect is_refused(undo(pia, revision), "not_a_change") }
+    for revision in [-1, 0, 17, Int.max_value()] { expect undo(pia, revision).status() == 404 }
+    for revision in [0, 10, 14, 15, 16, 17] { expect undo(lena, revision).status() == 403 }
+    expect latest(eve) == 16
+
+    waiting = report(lena, highway, 7, 90).int_at("id")
+    expect decide(pia, waiting, "accept").status() == 200 and latest(eve) == 18
+    expect is_refused(undo(pia, 18), "not_a_change")
+  })
+}
+
+test "a milestone's change is undone in the part that it has gone to" {
+  with_server(() => {
+    Office { pia, eve, .. } = set_up()
+    expect change(pia, 7, `"weight":4`) == 15
+    parts = divide_highway(pia)
+    expect undo(pia, 15).int_at("revision") == 17
+    shown = eve.get("/nodes/7")
+    expect shown.int_at("node.parent") == parts[0] and points_at(shown, "node.weight") == 1
+    expect score(eve, 7) == 80
+  })
+}
+
+test "an undo doesn't overwrite another planner's later change, until that's undone" {
+  with_server(() => {
+    Office { ada, pia, eve, .. } = set_up()
+    trade = office.add(pia, connect, "Trade", 1)
+    made = change(pia, bridge, `"parent":3,"weight":5,"name":"Span","lead":"leo"`)
+    for field in ["\"parent\":{trade}", `"weight":7`, `"name":"Viaduct"`, `"lead":"pia"`] {
+      later = change(ada, bridge, field)
+      expect is_refused(undo(pia, made), "conflict") and latest(eve) == later
+      expect undo(ada, later).status() == 200
+      expect plan_of(eve, bridge) == "Span in {rail}, weighing 5, led by leo"
+    }
+
+    // Ada has already put this one back, so they agree.
+    _ = change(ada, bridge, `"weight":1`)
+    expect undo(pia, made).status() == 200
+    expect plan_of(eve, bridge) == "Bridge in {roads}, weighing 1, led by lena"
+  })
+}
