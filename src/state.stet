@@ -7,7 +7,7 @@ import server/store
 import ./access
 import ./edits { Edit, Entry, Revision, Stamp }
 import ./history
-import ./nodes { Level, Node, NodeId }
+import ./nodes { Field, Level, Node, NodeId }
 import ./reports { Reading, Report }
 import ./scores { Percent, Tree }
 
@@ -97,6 +97,18 @@ pub fn State.each_plan_change<T: Equal + Owned>(
     if value != previous { visit(row.key().1) }
     previous = value
   }
+}
+
+// The revision that gave a node's field the value that it has now.
+pub fn State.last_set_at(self, id: NodeId, field: Field) -> Revision {
+  current = @node_at(id, @latest) else panic("only a saved node's fields are set")
+  var since = @latest
+  for row in @versions.all().under(id).reversed() {
+    if not row.value().agrees_on(field, current) { break }
+    since = row.key().1
+  }
+
+  since
 }
 
 pub fn State.has_ever_held(self, parent: NodeId, child: NodeId) -> Bool {

@@ -1,5 +1,6 @@
 // Undoing a change, and what stops an undo.
 import json
+import tasks
 import server/scenarios { Reply, TestClient, kill, start }
 import ./access { Role }
 import ./office { Office, decide, edits_of, parts_of, points_at, report, score, undo, with_server }
@@ -177,6 +178,58 @@ test "an undo doesn't overwrite another planner's later change, until that's und
     // Ada has already put this one back, so they agree.
     _ = change(ada, bridge, `"weight":1`)
     expect undo(pia, made).status() == 200
+    expect plan_of(eve, bridge) == "Bridge in {roads}, weighing 1, led by lena"
+  })
+}
+
+test "an undo may overwrite its own planner's later change" {
+  with_server(() => {
+    Office { ada, pia, eve, .. } = set_up()
+    expect change(pia, bridge, `"weight":5`) == 15
+    expect change(ada, bridge, `"weight":7`) == 16
+
+    // Pia has changed the project since, but that doesn't show that she saw its weight.
+    expect pia.patch("/nodes/{bridge}", `{"based_on":15,"name":"Span"}`).status() == 200
+    expect is_refused(undo(pia, 15), "conflict")
+
+    expect change(pia, bridge, `"weight":9`) == 18
+    expect change(ada, bridge, `"parent":3`) == 19
+    expect is_refused(undo(ada, 15), "conflict")
+    expect undo(pia, 15).int_at("revision") == 20
+    expect plan_of(eve, bridge) == "Span in {rail}, weighing 1, led by lena"
+  })
+}
+
+test "an undo that's sent along with another planner's change never wipes it out" {
+  with_server(() => {
+    Office { ada, pia, eve, .. } = set_up()
+    expect change(pia, bridge, `"weight":5`) == 15
+    statuses = simulate(only: [], () => {
+      tasks.map_index(2, i => if i == 0 {
+        office.reweight(ada, bridge, 7, based_on: 15).status()
+      } else {
+        undo(pia, 15).status()
+      })
+    })
+
+    expect statuses == [200, 409] or statuses == [409, 200]
+    expect points_at(eve.get("/nodes/{bridge}"), "node.weight")
+      == if statuses[0] == 200 { 7 } else { 1 }
+    expect latest(eve) == 16
+  })
+}
+
+test "when two planners undo a change at once, whatever fails, it's undone once" {
+  with_server(() => {
+    Office { ada, pia, eve, .. } = set_up()
+    expect change(pia, bridge, `"weight":5`) == 15
+    planners = [ada, pia]
+    replies = simulate(() => tasks.map_index(2, i => undo(planners[i], 15)))
+    for reply in replies {
+      if reply.end is :status(200) { expect reply.int_at("revision") == 16 and latest(eve) == 16 }
+    }
+
+    expect undo(pia, 15).int_at("revision") == 16
     expect plan_of(eve, bridge) == "Bridge in {roads}, weighing 1, led by lena"
   })
 }

@@ -14,11 +14,15 @@ pub fn undo(edit state: State, stamp: Stamp, people: Members, revision: Revision
     fail error.conflict("Its former lead can no longer lead a project.", code: "cannot_lead")
   }
 
-  // An undo has no `based_on`. All that its planner is known to have seen is the change itself.
+  // An undo has no `based_on`. All that its planner is known to have seen is the change itself, and
+  // what they've set since.
   seen = state.node_at(made.node, revision) else panic("the change saved its node")
   for field in Field.all {
     if current.agrees_on(field, undone) or current.agrees_on(field, seen) { continue }
-    fail error.conflict("Its {field} has been changed again since.", code: "conflict")
+    last = state.log.get(state.last_set_at(made.node, field)) else panic("every revision is logged")
+    if last.stamp.author.id != stamp.author.id {
+      fail error.conflict("Someone else has changed its {field} since.", code: "conflict")
+    }
   }
 
   save_change(edit state, stamp, made.node, current, undone)
