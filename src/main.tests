@@ -98,7 +98,8 @@ fn set_up_team(name: Str) -> Customer {
   project = office.add_project(planner, program, name, 2, "{name}-lead")
   milestones = [1, 2, 3].map(weight => office.add(planner, project, name, weight))
   filed = office.report(lead, project, milestones[0], 10).int_at("id")
-  _ = office.reweight(planner, program, 2, based_on: filed)
+  reweighted = office.reweight(planner, program, 2, based_on: filed).int_at("revision")
+  expect office.undo(planner, reweighted).status() == 200
   reassigned = json.object().put("based_on", filed).put("lead", "{name}-lead")
   _ = planner.patch("/nodes/{project}", reassigned.finish())
   divide(planner, name, project, milestones)
@@ -108,12 +109,12 @@ fn set_up_team(name: Str) -> Customer {
   _ = executive.get("/nodes/{program}/contributions?from={filed}&by=project")
   _ = executive.get("/nodes/0/contributions?from={filed}&by=program&sort=work")
 
-  planners_only = "POST PATCH /nodes/* /reports/* except /nodes/:id/reports"
+  planners_only = "POST PATCH /nodes/* /reports/* /revisions/* except /nodes/:id/reports"
   Customer {
     people: [admin, planner, lead, executive, applicant],
     refused: [
       (applicant, "/* except /join /login /logout /password /healthz"),
-      (executive, "POST PATCH /nodes/* /reports/*"),
+      (executive, "POST PATCH /nodes/* /reports/* /revisions/*"),
       (executive, "/members/*"),
       (lead, planners_only),
       (lead, "/members/*"),

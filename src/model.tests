@@ -2,7 +2,7 @@
 // tree for each revision. The model is written from SPEC.md and NOTES.md, and shares no code.
 import json { Json }
 import sim
-import server/scenarios
+import server/scenarios { TestClient }
 import ./office { Office, edits_of, first_plan, parts_of, points_at, set_up, with_server }
 import ./scores { Points }
 
@@ -21,6 +21,7 @@ data Item {
 
 type Snapshot = List<Item>
 data Waiting { id: Int, milestone: Int, progress: Points, day: Int }
+data Change { node: Int, author: Text }
 
 // `shown` has the server's whole tree at some revisions, as it was when each was the latest.
 // `contributed` has the root's contributions up to each, in the same way.
@@ -28,7 +29,8 @@ type Model {
   now: Snapshot = [],
   past: List<Snapshot> = [],
   waiting: List<Waiting> = [],
-  wholes: Map<Int, Int> = Map(),  // The project that each part was divided from.
+  wholes: Map<Int, Int> = Map(),      // The project that each part was divided from.
+  changes: Map<Int, Change> = Map(),  // By revision.
   shown: Map<Int, Text> = Map(),
   contributed: Map<Int, Text> = Map(),
 }
@@ -91,6 +93,13 @@ fn Model.causes(self, top: Int, from: Int, to: Int) -> List<List<Int>> {
 }
 
 fn Model.save(edit self) { @past.push(@now) }
+
+fn Model.save_change(edit self, id: Int, wanted: Item, author: Str) {
+  if wanted == @now[id] { return }
+  @now[id] = wanted
+  @changes[@past.size] = Change { node: id, author }
+  @save()
+}
 
 fn Model.apply(edit self, report: Waiting) -> Str {
   if @now[report.milestone].dated > (report.day, report.id) { return "superseded" }
@@ -156,6 +165,10 @@ fn draw_lead() -> Text { sim.one_of<Text>(["lena", "leo"]) }
 
 fn is_heads() -> Bool { Sim.below(2) == 0 }
 
+fn draw_planner(staff: Office) -> (Text, TestClient) {
+  if is_heads() { ("pia", staff.pia) } else { ("ada", staff.ada) }
+}
+
 fn add(edit model: Model, staff: Office, parent: Int) {
   depth = model.now[parent].depth + 1
   lead = if depth == project { draw_lead() } else { none }
@@ -200,11 +213,73 @@ fn replan(edit model: Model, staff: Office, id: Int) {
     if seen.lead != current.lead and lead != current.lead { clashes = true }
   }
 
-  status = staff.pia.patch("/nodes/{id}", body.finish()).status()
+  (author, planner) = draw_planner(staff)
+  status = planner.patch("/nodes/{id}", body.finish()).status()
   expect status == if id >= model.past[based_on].size { 400 } else if clashes { 409 } else { 200 }
-  if status != 200 or wanted == current { return }
-  model.now[id] = wanted
-  model.save()
+  if status == 200 { model.save_change(id, wanted, author) }
+}
+
+fn fields_of(item: Item) -> List<Text> {
+  ["{item.parent else -1}", "{item.weight}", item.name, item.lead else ""]
+}
+
+// The node with the change's fields put back.
+fn Model.undone(self, id: Int, revision: Int) -> Item {
+  (was, made) = (@past[revision - 1][id], @past[revision][id])
+  var item = copy @now[id]
+  if was.parent != made.parent { item.parent = was.parent }
+  if was.weight != made.weight { item.weight = was.weight }
+  if was.name != made.name { item.name = was.name }
+  if was.lead != made.lead { item.lead = was.lead }
+  item
+}
+
+// The code of the error that an undo should get, if any.
+fn Model.undo_refusal(self, revision: Int, author: Str, demoted: Text?) -> Text? {
+  if revision == 0 or revision >= @past.size { return "not_found" }
+  id = @changes.get(revision)?.node else return "not_a_change"
+  if @now[id].parent is none { return "divided" }
+  wanted = @undone(id, revision)
+  if wanted.lead != @now[id].lead and wanted.lead == demoted { return "cannot_lead" }
+
+  for i, value in fields_of(@now[id]) {
+    if value == fields_of(wanted)[i] or value == fields_of(@past[revision][id])[i] { continue }
+    var last = @past.size - 1
+    while fields_of(@past[last - 1][id])[i] == value { last -= 1 }
+    if @changes[last].author != author { return "conflict" }
+  }
+
+  none
+}
+
+// Changes a node a few times, and then mostly tries to undo one of its changes. Now and then, a
+// lead is without that role meanwhile.
+fn undo(edit model: Model, staff: Office, id: Int) {
+  for _ in 0..1 + Sim.below(4) { replan(edit model, staff, id) }
+  own = model.changes.keys().filter(revision => model.changes[revision].node == id)
+  all = List.filled_by(model.past.size + 1, revision => revision)
+  for choices in [own, own, model.changes.keys(), all] {
+    if choices.is_empty() { continue }
+    (revision, (author, planner)) = (choices[Sim.below(choices.size)], draw_planner(staff))
+    demoted = if Sim.below(3) == 0 { draw_lead() } else { none }
+    if demoted is some(name) { office.give_role(staff.ada, name, :executive) }
+    reply = office.undo(planner, revision)
+    if demoted is some(name) { office.give_role(staff.ada, name, :lead) }
+
+    if model.undo_refusal(revision, author, demoted) is some(code) {
+      expect reply.text_at("error") == code
+      expect reply.status() == if code == "not_found" { 404 } else { 409 }
+      continue
+    }
+
+    (node, from) = (model.changes[revision].node, model.past.size - 1)
+    model.save_change(node, model.undone(node, revision), author)
+    expect reply.status() == 200 and reply.int_at("revision") == model.past.size - 1
+
+    // This would hold however the model had defined an undo.
+    explained = staff.eve.get("/nodes/0/explanation?from={from}")
+    expect parts_of(explained)[0] == 0 and edits_of(explained)[0].is_empty()
+  }
 }
 
 data Part is Json { name: Text, weight: Weight, lead: Text?, milestones: List<Int> }
@@ -580,15 +655,16 @@ fn check_log(model: Model, staff: Office) {
     entry = log.at("revisions").item(revision - 1)
     logged = entry.at("edit")
     is_report = logged.at("type").text() == "report"
+    planner = model.changes.get(revision)?.author else "pia"
     expect entry.at("author").at("name").text()
-      == if is_report { logged.at("lead").at("name").text() } else { "pia" }
+      == if is_report { logged.at("lead").at("name").text() } else { planner }
 
     replay(edit items, logged)
     expect items == model.past[revision].map(item => Item { ..item, dated: (0, 0) })
   }
 }
 
-type Action = add | replan | divide | report | accept | reject
+type Action = add | replan | undo | divide | report | accept | reject
 type Round = List<Action> where it.size <= 10
 
 test "the server agrees with a plain model" (rounds: [Round; 4]) with scenarios {
@@ -602,6 +678,8 @@ test "the server agrees with a plain model" (rounds: [Round; 4]) with scenarios 
         :replan => for _ in 0..2 {
           replan(edit model, staff, model.pick(sim.one_of([1, 2, project, project, milestone])))
         }
+        :undo =>
+          undo(edit model, staff, model.pick(sim.one_of([1, 2, project, project, milestone])))
         :divide => divide(edit model, staff)
         :report => report(edit model, staff)
         :accept | :reject => settle(edit model, staff, accepts: action is :accept)

@@ -22,6 +22,13 @@ pub fn set_role(admin: TestClient, member_id: Str, role: Role) -> Reply {
   admin.put("/members/{member_id}/role", "\{\"role\":\"{role}\"}")
 }
 
+pub fn give_role(admin: TestClient, name: Str, role: Role) {
+  for member in json.parse(admin.get("/members").body).at("members").items() {
+    if member.at("name").text() != name { continue }
+    expect set_role(admin, member.at("id").text(), role).status() == 200
+  }
+}
+
 pub fn hire(admin: TestClient, name: Str, role: Role) -> TestClient {
   joined = join(name)
   expect set_role(admin, joined.text_at("id"), role).status() == 200

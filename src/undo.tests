@@ -1,9 +1,8 @@
 // Undoing a change, and what stops an undo.
-import json
 import tasks
 import server/scenarios { Reply, TestClient, kill, start }
-import ./access { Role }
 import ./office { Office, decide, edits_of, parts_of, points_at, report, score, undo, with_server }
+import ./office { give_role }
 import ./reported_plan { bridge, connect, divide_highway, highway, rail, roads, set_up }
 
 with scenarios
@@ -24,13 +23,6 @@ fn plan_of(reader: TestClient, project: Int) -> Text {
 
 fn is_refused(reply: Reply, code: Str) -> Bool {
   reply.status() == 409 and reply.text_at("error") == code
-}
-
-fn give_role(admin: TestClient, name: Str, role: Role) {
-  for member in json.parse(admin.get("/members").body).at("members").items() {
-    if member.at("name").text() != name { continue }
-    expect office.set_role(admin, member.at("id").text(), role).status() == 200
-  }
 }
 
 test "an undo puts back a move and a weight, in a revision of its own" {
