@@ -29,6 +29,58 @@ pub fn find<V: Copy + Owned>(rows: History<V>, id: NodeId, revision: Revision) -
   row.value()
 }
 
+// Where the run of revisions starts that ends at `last`, and of whose rows the test is true.
+pub fn true_since<V: Copy + Owned>(
+  rows: History<V>,
+  id: NodeId,
+  last: Revision,
+  test: pure fn(V) -> Bool,
+) -> Revision {
+  claim result <= last + 1
+  claim every revision: Revision {
+    if result <= revision <= last { as_of(rows, id, revision) is some(value) and test(value) }
+  }
+
+  claim result == 0 or not (as_of(rows, id, result - 1) is some(value) and test(value))
+
+  var since = last + 1
+  for row in rows.all().under(id).through((id, last)).reversed() {
+    invariant 0 <= since <= last + 1
+    invariant every key, value in _rest.rows_left() {
+      key.0 == id and key.1 < since and identical(rows.row(key), some(value))
+    }
+
+    invariant every revision: Revision {
+      if revision < since and rows.row((id, revision)) is not none {
+        _rest.rows_left().has((id, revision))
+      }
+    }
+
+    invariant every revision: Revision {
+      if since <= revision <= last { as_of(rows, id, revision) is some(value) and test(value) }
+    }
+
+    spec at = row.key().1
+    prove row.key().0 == id and at < since
+    prove identical(rows.row((id, at)), some(row.value()))
+    prove every revision: Revision {
+      if at < revision < since { rows.row((id, revision)) is none }
+    }
+
+    prove every revision: Revision {
+      if at <= revision < since { identical(as_of(rows, id, revision), some(row.value())) }
+    } by {
+      if at <= revision < since { stays_in_force(rows, id, at, revision) }
+    }
+
+    if not test(row.value()) { return since }
+    since = row.key().1
+  }
+
+  proof if since > 0 { stays_in_force(rows, id, 0, since - 1) }
+  since
+}
+
 pub proof fn stays_in_force<V: Copy + Owned>(
   rows: History<V>,
   id: NodeId,

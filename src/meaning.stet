@@ -20,6 +20,21 @@ pub spec fn State.has_had_child(self, parent: NodeId, child: NodeId) -> Bool {
   }
 }
 
+// Whether the field has had its present value from this revision on, and didn't just before.
+pub spec fn State.is_last_set_at(self, id: NodeId, field: Field, since: Revision) -> Bool {
+  since <= @latest
+    and (since == 0 or not @has_present_value(id, field, since - 1))
+    and every revision: Revision {
+      if since <= revision <= @latest { @has_present_value(id, field, revision) }
+    }
+}
+
+spec fn State.has_present_value(self, id: NodeId, field: Field, revision: Revision) -> Bool {
+  @node_as_of(id, revision) is some(then)
+    and @current(id) is some(now)
+    and then.has_same(field, now)
+}
+
 pub spec fn State.reading_as_of(self, id: NodeId, revision: Revision) -> Reading? {
   history.as_of(@readings, id, revision)
 }

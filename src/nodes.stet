@@ -44,7 +44,19 @@ pub fn Node.is_divided(self) -> Bool { not @parts.is_empty() }
 // The fields that a change can set.
 pub type Field = parent | weight | name | lead
 
+// Whether taking that field from the other node would leave this one as it is.
+pub spec fn Node.has_same(self, field: Field, other: Node) -> Bool {
+  self == match field {
+    :parent => Node { ..self, parent: other.parent }
+    :weight => Node { ..self, weight: other.weight }
+    :name => Node { ..self, name: other.name }
+    :lead => Node { ..self, lead: other.lead }
+  }
+}
+
 pub fn Node.agrees_on(self, field: Field, other: Node) -> Bool {
+  claim result == @has_same(field, other)
+
   match field {
     :parent => @parent == other.parent
     :weight => @weight == other.weight

@@ -105,6 +105,8 @@ pub fn change(
 }
 
 fn save_change(edit state: State, stamp: Stamp, id: NodeId, current: Node, wanted: Node) -> Saved {
+  proved require state.current(id) == current and is_fair_change(state, id, wanted)
+
   proof if state.is_valid() { state.has_no_node_yet(id) }
   if wanted == current { return Saved { revision: state.latest } }
   action: Edit = :change(edits.change_between(id, current, wanted))

@@ -1,9 +1,10 @@
 // Why each of the planners' edits keeps the tree's shape.
 part of planning
 
-proof fn change_keeps_shape(before: State, after: State, id: NodeId, node: Node) {
-  require before.is_valid() and after.has_saved(before, [(id, node)]) and id != nodes.root_id
-  require before.current(id) is some(was)
+// The node is undivided and keeps its level. If it moves, that's to a parent one level above it.
+spec fn is_fair_change(before: State, id: NodeId, node: Node) -> Bool {
+  id != nodes.root_id
+    and before.current(id) is some(was)
     and was.parts.is_empty()
     and node.parts.is_empty()
     and node.level == was.level
@@ -12,6 +13,11 @@ proof fn change_keeps_shape(before: State, after: State, id: NodeId, node: Node)
         and node.parent is some(to)
         and before.current(to) is some(parent)
         and Int(node.level) == Int(parent.level) + 1))
+}
+
+proof fn change_keeps_shape(before: State, after: State, id: NodeId, node: Node) {
+  require before.is_valid() and after.has_saved(before, [(id, node)])
+  require is_fair_change(before, id, node)
   claim after.is_valid() and after.keeps_shape(before)
 
   prove every other: NodeId { before.is_in_place(other, before.latest) }

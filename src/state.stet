@@ -101,14 +101,10 @@ pub fn State.each_plan_change<T: Equal + Owned>(
 
 // The revision that gave a node's field the value that it has now.
 pub fn State.last_set_at(self, id: NodeId, field: Field) -> Revision {
-  current = @node_at(id, @latest) else panic("only a saved node's fields are set")
-  var since = @latest
-  for row in @versions.all().under(id).reversed() {
-    if not row.value().agrees_on(field, current) { break }
-    since = row.key().1
-  }
+  claim if @is_valid() and id != nodes.root_id { @is_last_set_at(id, field, result) }
 
-  since
+  current = @node_at(id, @latest) else panic("only a saved node's fields are set")
+  history.true_since(@versions, id, @latest, node => node.agrees_on(field, current))
 }
 
 pub fn State.has_ever_held(self, parent: NodeId, child: NodeId) -> Bool {
