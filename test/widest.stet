@@ -1,5 +1,6 @@
 // Fills the built server to its quota with projects that all have one parent. Then it reports on,
-// reweights and moves every one of them, and asks which made the root's score change.
+// reweights and moves every one of them, and asks which made the root's score change. Last, it
+// undoes all of those changes.
 import exec
 import json { Json }
 import settings
@@ -8,9 +9,12 @@ import web
 import ./largest { Filed, NewReport, Session, add, clients, count_rows, max_nodes }
 
 data Changes is Json { based_on: Int, parent: Int, weight: Int }
+data Saved is Json { revision: Int }
 
-fn change(api: web.Client, id: Int, changes: Changes) {
-  _ = api.request("/nodes/{id}", web.Request { method: "PATCH", body: :json(json.encode(changes)) })
+// Returns the revision that it made.
+fn change(api: web.Client, id: Int, changes: Changes) -> Int {
+  request = web.Request { method: "PATCH", body: :json(json.encode(changes)) }
+  json.decode<Saved>(api.request("/nodes/{id}", request).text()).revision
 }
 
 fn main() {
@@ -25,7 +29,7 @@ fn main() {
   milestones = add(api, projects, projects.size)
   planned = max_nodes
 
-  _ = tasks.map_index(projects.size, max_tasks: clients, i => {
+  changes = tasks.map_index(projects.size, max_tasks: clients, i => {
     report = NewReport { milestone: milestones[i], progress: 1 + i % 100 }
     _ = api.post_json<Filed>("/nodes/{projects[i]}/reports", json.encode(report))
     change(api, projects[i], Changes { based_on: planned, parent: programs[1], weight: 1 + i })
@@ -34,6 +38,19 @@ fn main() {
   explained = largest.explain(api, planned)
   for (by, count) in [("project", projects.size), ("program", 2), ("objective", 2)] {
     if count_rows(api, planned, by, explained) != count { panic("some rows aren't listed") }
+  }
+
+  began = Clock.monotonic()
+  _ = tasks.map_index(changes.size, max_tasks: clients, i => {
+    _ = api.request("/revisions/{changes[i]}/undo", web.Request { method: "POST" })
+  })
+
+  Console.print("undid {changes.size} changes in {Clock.monotonic() - began}")
+  undone = largest.explain(api, planned)
+  if undone.work != explained.work
+      or undone.weights.change != 0
+      or undone.reorganization.change != 0 {
+    panic("more than the work is left")
   }
 
   if exec.stop(server, :term, 10s) is not :exited(0) { panic("the server didn't stop cleanly") }
