@@ -77,6 +77,7 @@ before it. Anyone can join, as an applicant, who sees nothing until an admin giv
 | `PUT /members/:id/role` | admin | `role` |
 | `POST /nodes` | planner | `parent`, `name`, `weight`, and for a project its `lead`'s name |
 | `PATCH /nodes/:id` | planner | `based_on`, the revision that you saw, and any of `parent`, `weight`, `name` and `lead` |
+| `POST /revisions/:id/undo` | planner | No body. It takes back the change that made that revision |
 | `POST /nodes/:id/divide` | planner | `based_on`, and `parts`, each with `name`, `weight`, `milestones` and `lead?` |
 | `POST /nodes/:id/reports` | the project's lead | `milestone`, `progress`, `as_of?`. It gets 202 if it has to wait for a planner |
 | `POST /reports/:id/settle` | planner | `decision`, which is `accept` or `reject` |
@@ -98,6 +99,24 @@ Each further million reports takes about 250 MB, and adds about 7 seconds to a s
 Edits have no quota, and their history is never freed. A lead who sends reports in a loop can add
 250 MB in two minutes, and dividing a project of 10,000 milestones adds up to 5 MB. Once the disk is
 full, or three quarters of the memory (`STET_MEMORY`, or else all that there is), edits get 507.
+
+## Undoing a change
+
+A change is an edit that moved, reweighted or renamed a node, or gave it another lead. Any planner
+can undo one, however old it is. In the example above, `api /revisions/8/undo -X POST` gives Highway
+the weight 1 again, and replies `{"revision":10}`.
+
+Each field that the change altered goes back to the value that it had just before. The log and
+explanations show that as an ordinary change by whoever asked, so it can be undone in its turn. If
+the fields already have those values, no revision is made, and the reply has the latest.
+
+| A refused undo saves nothing, and gets | If |
+|-|-|
+| 404 | The revision is 0, or hasn't been made |
+| 409 `not_a_change` | It's an addition, a division, a report or a decision on a report |
+| 409 `divided` | The project has since been divided |
+| 409 `cannot_lead` | It would give the project back to someone who can no longer lead |
+| 409 `conflict` | It would overwrite a value that another planner has set since. Undo their change first, or send a `PATCH` |
 
 ## Contributions
 
@@ -202,6 +221,12 @@ src/meaning.stet.
   `based_on`. The merge only reports a conflict over a field that differs from then.
 - A division only gives a part a name or a lead other than the project's if the project's is the
   same as it was at `based_on`.
+- An undo sets each field that the log lists for its change to the old value that's listed, and
+  leaves alone the node's other fields and all other nodes. That the log lists the right fields and
+  values is only tested.
+- An undo makes at most one revision and changes no milestone's progress, so it shows no work. It
+  only replaces a value that's the same as the change left it, or that the undoing planner was the
+  last to set.
 
 **Where the proofs stop**
 - They take the server library on trust, including its store, its sign-in and its JSON. They start
@@ -218,15 +243,15 @@ The rules on the shape, on reports and on saved history are checked then too.
 
 **Only tested**
 - Against a plain model, on generated edits with any weights and progress: which edits an
-  explanation lists, page by page; that a valid addition, change or division is accepted; which
-  error a division gets; which part gets which name, lead and milestones; the lead that an addition
-  or a change saves; and that each entry in the log says what its edit did.
+  explanation lists, page by page; that a valid addition, change, division or undo is accepted;
+  which error a division or an undo gets; which part gets which name, lead and milestones; the lead
+  that an addition or a change saves; and that each entry in the log says what its edit did.
 - Against that model, which scores the whole tree again after each step: the rows of contributions,
   with their amounts, statuses, order and pages. On the same edits: that a row shows work only if
   one of its milestones' progress changed, that changing the plan never changes a row's work, and
   that the rows between two past revisions stay the same.
 - By examples: `depth`, the other lists' pages, the lists of reports, a clock that has been fast,
-  and recovering with a new `ADMIN_NAME`.
+  recovering with a new `ADMIN_NAME`, and that an undo gives no project to someone who can't lead.
 - On generated changes of role: that an admin can give any role to anyone else, and that it applies
   at once and outlasts a restart.
 - Each role's access, edits made at the same time, and that an acknowledged edit survives crashes
@@ -236,6 +261,7 @@ The rules on the shape, on reports and on saved history are checked then too.
 - That an explanation needs at most two bytes of memory for each edit in the history, besides the
   tree and the page.
 - That contributions come within 10 seconds on the largest tree, through the built server, even when
-  50,000 projects with one parent have all been reported on, reweighted and moved.
+  50,000 projects with one parent have all been reported on, reweighted and moved. Each of those
+  changes is then undone.
 - The largest tree and the largest division, through the built server. So is an explanation of five
   million reports, by slow/long_history.stet, which has to be run by hand.
