@@ -29,7 +29,7 @@ pub fn find<V: Copy + Owned>(rows: History<V>, id: NodeId, revision: Revision) -
   row.value()
 }
 
-// Where the run of revisions starts that ends at `last`, and of whose rows the test is true.
+// The first revision from which the row in force has passed the test without a break, up to `last`.
 pub fn true_since<V: Copy + Owned>(
   rows: History<V>,
   id: NodeId,
