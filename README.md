@@ -164,18 +164,18 @@ the leads have to report again then. Other milestones aren't affected.
 
 ## What's proved, and what's tested
 
-**Proved.** The scores and the parts of an explanation are compared with the plain definitions in
-src/meaning.stet.
+**Proved.** Scores and explanations are proved to match the plain definitions in src/meaning.stet.
+Below, "the plan" is the tree with its weights, names and leads, but not its progress.
 
 *Explanations*
 - The three parts add up exactly to the difference between the two scores.
 - Work is exactly the change in the score when only progress is taken from the second revision.
   Weights is the further change when its weights are taken too, and reorganization is the rest.
   So progress on anything that was added or moved in after the first revision is reorganization.
-- Changing the plan can't change work. Two histories that have the same plan and progress at the
-  first revision, and the same progress at the second, show the same work, whatever was moved,
-  reweighted, divided or added in between. No route saves progress except from an applied report.
-  A planner can still accept a report, or name themselves a project's lead and file one.
+- Moving, reweighting, dividing or adding anything between the two revisions never counts as work.
+  Work depends only on the plan at the first revision, and on the progress at each.
+- Only an applied report changes progress. Planners still have a say in that: they accept or reject
+  the reports on a divided project, and can name themselves a project's lead.
 - If no progress differs, work is 0. If the plan doesn't differ, all of the change is work.
 - Any node can be explained between any two revisions, if it exists at one of them.
 
@@ -188,8 +188,9 @@ src/meaning.stet.
 
 *Scores and the past*
 - A node is shown as it was at the revision that was asked for, with exactly the children that it
-  had, as far down as any are shown. Each score is the weighted mean of the level below, rounded
-  down. A mean is 100 only if all of the children that have weight are.
+  had. How far down the reply goes is only tested.
+- Each score above a milestone is the weighted mean of the level below, rounded down, or 0 if
+  nothing there has weight. It's 100 only if all of the children that have weight are.
 - No route edits or removes a saved node, progress or log entry, or adds one to a past revision.
   Whatever is saved later, a past revision has the same nodes, children, progress and scores, and
   an explanation between two of them has the same amounts.
@@ -200,46 +201,53 @@ src/meaning.stet.
 - A division's parts are new projects in the same program, and their weights add up to the
   project's. Each milestone goes to one of them and is otherwise unchanged. A milestone moves in no
   other way.
-- Reading a subtree and climbing to a node's ancestors both end. They test the levels as they go, so
-  that's true of any data.
+- Reading what's below a node, or climbing to what's above it, can't loop, whatever the data.
 
 *Reports*
-- A report is taken exactly when it's from the project's lead, isn't about the future, and is on a
-  milestone that the project has had. No route files one from anyone else, or on another milestone.
-- It waits exactly when its project has been divided, and then changes no progress. Otherwise it's
-  applied, wherever the project now is, unless the milestone has one about a later time.
+- A report is taken exactly when it's from the project's lead, is on a milestone that the project
+  has had, and isn't dated after the time that the server gives the request. That time is to the
+  millisecond, and no proof says that it's right.
+- No route files a report from anyone else, or on another milestone.
+- A report waits exactly when its project has been divided, and then changes no progress. Otherwise
+  it's applied, wherever the project now is, unless the milestone has one about a later time.
 - A report can be settled exactly when it's waiting, and only its status changes. If it's accepted,
   it's applied unless the milestone has one about a later time, or about the same time that came in
-  after it. Only an applied report changes progress, and only its own milestone's.
-- No route replaces a milestone's progress with one about an earlier time.
+  after it.
+- A report changes only its own milestone's progress. No route replaces that progress with one about
+  an earlier time.
 
-*Planners' edits*
+*Planners' edits, when they're accepted*
 - An addition saves one new node, with the parent, name and weight that were asked for. A division
   makes as many parts as were asked for, with those weights.
 - A change sets the parent, weight and name that were asked for, and leaves alone the fields that it
-  doesn't name and all other nodes. It only replaces a value that's the same as it was at
-  `based_on`. The merge only reports a conflict over a field that differs from then.
-- A division only gives a part a name or a lead other than the project's if the project's is the
-  same as it was at `based_on`.
-- An undo sets each field that the log lists for its change to the old value that's listed, and
-  leaves alone the node's other fields and all other nodes. That the log lists the right fields and
-  values is only tested.
-- An undo makes at most one revision and changes no milestone's progress, so it shows no work. It
-  only replaces a value that's the same as the change left it, or that the undoing planner was the
-  last to set.
+  doesn't name and all other nodes.
+- A change only replaces a value that's the same as it was at `based_on`. So does a division, when
+  it gives a part a new name or lead.
+- An undo puts back the old values that the log lists for its change, and leaves alone the node's
+  other fields and all other nodes. It makes at most one revision, and changes no milestone's
+  progress, so it shows no work.
+- An undo only replaces a value that's the same as the change left it, or that the log says the
+  undoing planner was the last to set.
+
+So a field that was changed, and then changed back, counts as untouched. Three things about these
+edits are only tested: that a valid one is accepted, with no false `conflict`; that the lead who was
+asked for is the one saved; and that the log has the right author, fields and old values, which an
+undo relies on.
 
 **Where the proofs stop**
 - They take the server library on trust, including its store, its sign-in and its JSON. They start
-  from a request that has been read and whose role has been let in, and end at the reply's record.
+  once a request has been read and its caller's role allowed, and end before the reply is written.
+  So a request that they say is taken can still be refused for a role, its size or a full server.
 - They're about calls that return, so they don't rule out a panic, or a request that's stopped for
   using over 256 MiB or 30 seconds. A division that listed a milestone twice is refused by a check
   that's only tested, and failing that, by a panic.
 - Most suppose that the saved data is valid (src/validity.stet). That's proved of a new store, and
   that every route keeps it so. Nothing checks data that an earlier build saved.
 
-**Checked on every change,** which is refused otherwise: only planners change the plan or settle
-reports. Only an admin changes a role, and is still an admin afterwards, so there's always one left.
-The rules on the shape, on reports and on saved history are checked then too.
+**Checked on every save, but not proved.** Only planners change the plan or settle reports. Only an
+admin changes a role, and is still an admin afterwards, so there's always one left. A request that
+would break one of these is refused. The proved rules on the shape, on reports and on saved history
+are checked then too.
 
 **Only tested**
 - Against a plain model, on generated edits with any weights and progress: which edits an
