@@ -106,6 +106,12 @@ pub fn score(reader: TestClient, id: Int) -> Points {
   points_at(reader.get("/nodes/{id}?depth=0"), "node.score")
 }
 
+pub fn latest(reader: TestClient) -> Int { reader.get("/revisions").int_at("latest") }
+
+pub fn lead_of(reader: TestClient, id: Int) -> Text {
+  reader.get("/nodes/{id}").text_at("node.lead.name")
+}
+
 pub fn move(planner: TestClient, id: Int, parent: Int, based_on: Int = first_plan) -> Reply {
   planner.patch(
     "/nodes/{id}",

@@ -1,6 +1,6 @@
 // A sample tree whose milestones have all been reported on. The tickets' cases start from it.
 import json { Json }
-import server/scenarios { TestClient }
+import server/scenarios { Reply, TestClient }
 import ./nodes { Weight }
 import ./office { Office, add, add_project, hire, log_in, report }
 import ./scores { Points }
@@ -34,13 +34,24 @@ pub fn set_up() -> Office {
   Office { ada, pia, lena, leo: hire(ada, "leo", :lead), eve: hire(ada, "eve", :executive) }
 }
 
-pub data NewPart is Json { name: Text, weight: Weight, milestones: List<Int> }
+pub data NewPart is Json { name: Text, weight: Weight, milestones: List<Int>, lead: Text? = none }
+
+fn send_division(planner: TestClient, project: Int, parts: List<NewPart>) -> Reply {
+  body = json.object().put("based_on", office.latest(planner)).put("parts", parts)
+  planner.post("/nodes/{project}/divide", body.finish())
+}
 
 // Returns the parts' ids.
 pub fn divide(planner: TestClient, project: Int, parts: List<NewPart>) -> List<Int> {
-  body = json.object().put("based_on", planner.get("/revisions").int_at("latest"))
-  reply = planner.post("/nodes/{project}/divide", body.put("parts", parts).finish())
-  json.decode<List<Int>>(reply.json_at("parts"))
+  json.decode<List<Int>>(send_division(planner, project, parts).json_at("parts"))
+}
+
+// Divides Highway into North and South, which weigh the same and name these leads.
+pub fn halve_highway(planner: TestClient, north_lead: Text?, south_lead: Text? = none) -> Reply {
+  send_division(planner, highway, [
+    NewPart { name: "North", weight: 1, milestones: [7], lead: north_lead },
+    NewPart { name: "South", weight: 1, milestones: [8], lead: south_lead },
+  ])
 }
 
 pub fn divide_highway(planner: TestClient) -> List<Int> {

@@ -2,7 +2,7 @@
 import json { Json }
 import tasks
 import server/scenarios { Reply, TestClient }
-import ./office { add, add_project, hire, with_server }
+import ./office { add, add_project, hire, latest, lead_of, with_server }
 
 with scenarios
 
@@ -35,12 +35,6 @@ const south = Part { name: "South", milestones: [6] }
 
 fn divide(planner: TestClient, based_on: Int?, parts: List<Part> = [north, south]) -> Reply {
   planner.post("/nodes/{highway}/divide", json.encode(Division { based_on, parts }))
-}
-
-fn latest(reader: TestClient) -> Int { reader.get("/revisions").int_at("latest") }
-
-fn lead_of(reader: TestClient, id: Int) -> Text {
-  reader.get("/nodes/{id}").text_at("node.lead.name")
 }
 
 fn is_conflict(reply: Reply) -> Bool {

@@ -2,12 +2,10 @@
 import tasks
 import server/scenarios { Reply, TestClient, kill, start }
 import ./office { Office, decide, edits_of, parts_of, points_at, report, score, undo, with_server }
-import ./office { give_role }
+import ./office { give_role, latest }
 import ./reported_plan { bridge, connect, divide_highway, highway, rail, roads, set_up }
 
 with scenarios
-
-fn latest(reader: TestClient) -> Int { reader.get("/revisions").int_at("latest") }
 
 // Sets some fields, having seen the latest revision, and returns the revision that it made.
 fn change(planner: TestClient, id: Int, fields: Str) -> Int {

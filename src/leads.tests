@@ -1,0 +1,87 @@
+// Who can be named as a project's lead.
+import json
+import server/scenarios { Reply, TestClient, anonymous, as_user, start }
+import ./access { Role }
+import ./office { Office, hire, latest, lead_of, report, score, with_server }
+import ./reported_plan { bridge, halve_highway, rail, roads, set_up }
+
+with scenarios
+
+fn give(planner: TestClient, project: Int, lead: Str) -> Reply {
+  body = json.object().put("based_on", latest(planner)).put("lead", lead)
+  planner.patch("/nodes/{project}", body.finish())
+}
+
+test "someone who joined under an email address can lead, once they have the role" {
+  with_server(() => {
+    Office { ada, pia, lena, .. } = set_up()
+    mia = as_user("mia").with_login(office.join("mia@example.org"))
+    expect give(pia, bridge, "mia@example.org").status() == 400
+
+    office.give_role(ada, "mia@example.org", :lead)
+    given = give(pia, bridge, "mia@example.org")
+    expect given.status() == 200 and given.int_at("revision") == 15
+    expect report(mia, bridge, 9, 90).text_at("status") == "applied"
+    expect score(pia, roads) == 70
+    expect report(lena, bridge, 9, 10).status() == 403
+  })
+}
+
+test "a saved lead whose address was never confirmed can be named in an addition and a division" {
+  with_server(() => {
+    Office { ada, pia, .. } = set_up()
+    _ = hire(ada, "mia@roads", :lead)
+    start([])
+
+    added = pia.post("/nodes", `{"parent":3,"name":"Tram","weight":1,"lead":"mia@roads"}`)
+    divided = halve_highway(pia, "MIA@roads")
+    expect added.status() == 201 and divided.status() == 201
+    expect lead_of(pia, added.int_at("id")) == "mia@roads"
+    expect lead_of(pia, divided.int_at("parts.0")) == "mia@roads"
+  })
+}
+
+// A part of a name, and how a planner might type it.
+table Piece | joined: Str    | typed: Str {
+  plain     | "mia"          | "MIA"
+  accented  | "Éva"          | "éVA"
+  cyrillic  | "Юля"          | "юЛЯ"
+  at        | "@"            | "@"
+  domain    | "@example.org" | "@Example.ORG"
+  tag       | "+1"           | "+1"
+  spaced    | "de la"        | "De La"
+  quoted    | "\"o'k\""      | "\"O'K\""
+}
+
+type Pieces = List<Piece> where 1 <= it.size <= 4
+
+test "a member can be given a project by name exactly when they're a lead or above" (
+  pieces: Pieces,
+  role: Role,
+) {
+  with_server(() => {
+    Office { ada, pia, .. } = set_up()
+    name = pieces.map(piece => piece.joined).join("")
+    login = json.object().put("name", name).put("password", "quite a long one")
+    member = as_user("member").with_login(anonymous().post("/join", login.finish()))
+    office.give_role(ada, name, role)  // This finds them in the list of members.
+
+    typed = each(name, pieces.map(piece => piece.typed).join(""))
+    tram = json.object().put("parent", rail).put("name", "Tram").put("weight", 1)
+    added = pia.post("/nodes", tram.put("lead", typed).finish())
+    (given, divided) = (give(pia, bridge, typed), halve_highway(pia, typed))
+    if role is :applicant | :executive {
+      for refused in [added, given, divided] {
+        expect refused.status() == 400 and refused.text_at("field") == "lead"
+      }
+
+      return
+    }
+
+    (new, part) = (added.int_at("id"), divided.int_at("parts.0"))
+    for (project, milestone) in [(new, office.add(pia, new, "Track", 1)), (bridge, 9), (part, 7)] {
+      expect lead_of(pia, project) == name
+      expect report(member, project, milestone, 90).text_at("status") == "applied"
+    }
+  })
+}
