@@ -31,6 +31,8 @@
     amounts.
 15. An undo never appears as work completed, and never changes a milestone's progress.
 16. An undo alters only the node and the fields that its change altered.
+17. Every member who's listed as a lead or above can be given a project by their listed name, and
+    can then report on it.
 
 ## Other rules
 

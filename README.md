@@ -67,6 +67,10 @@ edit makes the next revision.
 
 The roles are `applicant`, `executive`, `lead`, `planner` and `admin`, and each includes those
 before it. Anyone can join, as an applicant, who sees nothing until an admin gives them a role.
+**Names and email addresses aren't verified, and two can look alike.** So before giving a role, an
+admin should ask the newcomer for their `id`, which is in the reply when they join or log in.
+
+A project's `lead` is the name, ignoring case, of any member whose role is `lead` or above.
 
 | Route | Who | Body or query (`?` marks what's optional) |
 |-|-|-|
@@ -262,6 +266,8 @@ are checked then too.
   recovering with a new `ADMIN_NAME`, and that an undo gives no project to someone who can't lead.
 - On generated changes of role: that an admin can give any role to anyone else, and that it applies
   at once and outlasts a restart.
+- On generated names, including email addresses: that a member can be given a project by name
+  exactly when they're a lead or above, and can then report on it.
 - Each role's access, edits made at the same time, and that an acknowledged edit survives crashes
   and disk faults.
 - That generated requests get no 500. Only `stet test --thorough` runs enough of them to be likely

@@ -10,3 +10,6 @@ limits src/main.stet
   only src/planning may use src/state.State.save_plan
   only src/reporting may use src/state.State.save_report
   only src/accounts may use members.allowed_by_app
+  only src/access may use members.Members.any_by_name
+  // It doesn't find a member who joined under an email address.
+  nobody may use members.Members.by_name

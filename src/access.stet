@@ -27,16 +27,18 @@ pub fn role_of(rank: Int) -> Role {
 
 pub data Person { id: Text, name: Text }
 
+// This ignores case. It also finds an email address that nobody has confirmed, since a name grants
+// nothing here until an admin gives its member a role.
+pub fn member_named(people: Members, name: Str) -> Person? {
+  people.any_by_name(name).map(member => Person { id: member.id, name: member.name })
+}
+
 // Finds the member whom a planner has named as a project's lead.
 pub fn lead_named(people: Members, name: Str) -> Person {
-  if people.by_name(name) is some(member) and member.role >= lead_rank {
-    return Person { id: member.id, name: member.name }
-  }
-
+  if member_named(people, name) is some(person) and can_lead(people, person) { return person }
   fail error.with_field(error.bad_request("isn't a member who can lead a project"), "lead")
 }
 
-// A former lead's role may have been lowered since.
 pub fn can_lead(people: Members, person: Person) -> Bool {
   people.get(person.id) is some(member) and member.role >= lead_rank
 }

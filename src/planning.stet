@@ -127,7 +127,7 @@ pub data Divided is Json { revision: Revision, parts: List<NodeId> }
 // Who would lead this part, whatever their role is. It's none if the part names no real member.
 fn NewPart.lead_in(self, project: Node, people: Members) -> Person? {
   name = @lead else return project.lead
-  people.by_name(name).map(member => Person { id: member.id, name: member.name })
+  access.member_named(people, name)
 }
 
 // Replaces a project by new ones, which share out its weight and its milestones. The milestones
