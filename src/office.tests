@@ -112,6 +112,10 @@ pub fn lead_of(reader: TestClient, id: Int) -> Text {
   reader.get("/nodes/{id}").text_at("node.lead.name")
 }
 
+pub fn is_conflict(reply: Reply) -> Bool {
+  reply.status() == 409 and reply.text_at("error") == "conflict"
+}
+
 pub fn move(planner: TestClient, id: Int, parent: Int, based_on: Int = first_plan) -> Reply {
   planner.patch(
     "/nodes/{id}",
@@ -143,8 +147,10 @@ pub fn divide_highway(planner: TestClient) -> Reply {
   )
 }
 
-pub fn decide(planner: TestClient, report_id: Int, decision: Str) -> Reply {
-  planner.post("/reports/{report_id}/settle", json.object().put("decision", decision).finish())
+pub fn decide(planner: TestClient, report_id: Int, decision: Str, based_on: Int? = none) -> Reply {
+  var body = json.object().put("decision", decision)
+  if based_on is some(revision) { body = body.put("based_on", revision) }
+  planner.post("/reports/{report_id}/settle", body.finish())
 }
 
 // The revisions that an explanation lists under work, weights and reorganization.

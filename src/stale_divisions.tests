@@ -2,7 +2,7 @@
 import json { Json }
 import tasks
 import server/scenarios { Reply, TestClient }
-import ./office { add, add_project, hire, latest, lead_of, with_server }
+import ./office { add, add_project, hire, is_conflict, latest, lead_of, with_server }
 
 with scenarios
 
@@ -35,10 +35,6 @@ const south = Part { name: "South", milestones: [6] }
 
 fn divide(planner: TestClient, based_on: Int?, parts: List<Part> = [north, south]) -> Reply {
   planner.post("/nodes/{highway}/divide", json.encode(Division { based_on, parts }))
-}
-
-fn is_conflict(reply: Reply) -> Bool {
-  reply.status() == 409 and reply.text_at("error") == "conflict"
 }
 
 test "a division can't put back a lead whom another planner has replaced" {

@@ -1,0 +1,126 @@
+// Decisions on a waiting report, when its milestone has been reported on since the division.
+import json
+import tasks
+import server/scenarios
+import ./office { Office, decide, is_conflict, latest, report, score, with_server }
+import ./reported_plan { NewPart, halve_highway, highway, roads }
+
+with scenarios
+
+const north = 11  // The part that has milestone 7.
+
+// At revision 15, Lena's Highway is divided, and both parts go to Leo.
+fn set_up() -> Office {
+  staff = reported_plan.set_up()
+  expect halve_highway(staff.pia, "leo", "leo").int_at("revision") == 15
+  staff
+}
+
+test "a waiting report only replaces the new lead's progress once the planner has seen that" {
+  with_server(() => {
+    Office { pia, lena, leo, .. } = set_up()
+    expect report(leo, north, 7, 90).int_at("id") == 16
+    expect report(lena, highway, 7, 10).status() == 202
+    for based_on in [none, some(0), some(15)] {
+      refused = decide(pia, 17, "accept", based_on)
+      expect is_conflict(refused)
+      expect refused.text_at("message")
+        == "It would replace the progress 90.000000, which took effect at revision 16 and was reported by leo."
+    }
+
+    ahead = decide(pia, 17, "accept", based_on: 18)
+    expect ahead.status() == 400 and ahead.text_at("field") == "based_on"
+    expect pia.get("/reports/17").text_at("status") == "waiting"
+    expect latest(pia) == 17 and score(pia, roads) == 53.333333
+
+    expect decide(pia, 17, "accept", based_on: 16).text_at("status") == "applied"
+    expect latest(pia) == 18 and score(pia, roads) == 26.666666
+  })
+}
+
+test "there's no conflict if a report is rejected or superseded, or replaces its author's own" {
+  with_server(() => {
+    Office { pia, lena, leo, .. } = set_up()
+    _ = report(leo, north, 7, 90)
+    late = `{"milestone":7,"progress":10,"as_of":"2026-12-01T00:00:00Z"}`
+    expect lena.post("/nodes/{highway}/reports", late).int_at("id") == 17
+    expect report(lena, highway, 8, 50).int_at("id") == 18
+    expect report(lena, highway, 8, 60).int_at("id") == 19
+    expect report(lena, highway, 7, 5).int_at("id") == 20
+
+    for (id, decision, status) in [
+      (17, "accept", "superseded"),
+      (18, "accept", "applied"),
+      (19, "accept", "applied"),
+      (20, "reject", "rejected"),
+    ] {
+      decided = decide(pia, id, decision)
+      expect decided.status() == 200 and decided.text_at("status") == status
+    }
+
+    expect score(pia, roads) == 60
+  })
+}
+
+test "a decision's other refusals come before a conflict" {
+  with_server(() => {
+    Office { pia, lena, leo, .. } = set_up()
+    _ = report(leo, north, 7, 90)
+    _ = report(lena, highway, 7, 10)
+    decision = each("accept", "reject")
+    expect decide(leo, 17, decision).status() == 403
+    expect decide(pia, 99, decision, based_on: 99).status() == 404
+    expect decide(pia, 11, decision, based_on: 99).text_at("error") == "not_waiting"
+    expect decide(pia, 17, decision, based_on: each(-1, 99)).text_at("field") == "based_on"
+  })
+}
+
+test "progress that waited took effect when it was accepted, and not when it came in" {
+  with_server(() => {
+    Office { ada, pia, lena, .. } = reported_plan.set_up()
+    mia = office.hire(ada, "mía@roads", :lead)
+    extra = office.add(pia, highway, "Signs", 1)
+    parts = reported_plan.divide(pia, highway, [
+      NewPart { name: "North", weight: 1, milestones: [7, extra], lead: "mía@roads" },
+      NewPart { name: "South", weight: 1, milestones: [8] },
+    ])
+
+    _ = reported_plan.divide(pia, parts[0], [
+      NewPart { name: "Paving", weight: 1, milestones: [7] },
+      NewPart { name: "Signs", weight: 0, milestones: [extra] },
+    ])
+
+    expect report(mia, parts[0], 7, 90).int_at("id") == 18
+    expect report(lena, highway, 7, 10).int_at("id") == 19
+
+    // This replaces Lena's 80, which is from before the division.
+    expect is_conflict(decide(ada, 18, "accept", based_on: 10))
+    expect decide(ada, 18, "accept").text_at("status") == "applied"
+
+    refused = decide(pia, 19, "accept", based_on: 19)
+    expect is_conflict(refused)
+    expect refused.text_at("message").ends_with("at revision 20 and was reported by mía@roads.")
+    expect decide(pia, 19, "accept", based_on: 20).text_at("status") == "applied"
+  })
+}
+
+test "an acceptance that races the new lead's report never replaces it" {
+  with_server(() => {
+    Office { pia, lena, leo, .. } = set_up()
+    expect report(lena, highway, 7, 10).int_at("id") == 16
+    earlier = pia.get("/reports/11").text_at("as_of")
+    body = json.object().put("milestone", 7).put("progress", 90).put("as_of", earlier).finish()
+    replies = simulate(only: [], () => {
+      tasks.map_index(2, i => if i == 0 {
+        leo.post("/nodes/{north}/reports", body)
+      } else {
+        decide(pia, 16, "accept", based_on: 16)
+      })
+    })
+
+    came_first = replies[0].int_at("id") == 17
+    expect replies[0].text_at("status") == if came_first { "applied" } else { "superseded" }
+    expect replies[1].status() == if came_first { 409 } else { 200 }
+    expect score(pia, 7) == if came_first { 90 } else { 10 }
+  })
+}
