@@ -10,6 +10,14 @@ pub spec fn State.current(self, id: NodeId) -> Node? { @node_as_of(id, @latest) 
 
 pub spec fn State.parts_of(self, id: NodeId) -> [NodeId] { @current(id)?.parts else [] }
 
+pub spec fn State.is_divided_since(self, id: NodeId, since: Revision) -> Bool {
+  every revision: Revision {
+    if since <= revision <= @latest {
+      @node_as_of(id, revision) is some(node) and node.parts.size > 0
+    }
+  }
+}
+
 pub spec fn State.parent_as_of(self, id: NodeId, revision: Revision) -> NodeId? {
   @node_as_of(id, revision)?.parent
 }
@@ -37,6 +45,13 @@ spec fn State.has_present_value(self, id: NodeId, field: Field, revision: Revisi
 
 pub spec fn State.reading_as_of(self, id: NodeId, revision: Revision) -> Reading? {
   history.as_of(@readings, id, revision)
+}
+
+// Whether the same report has decided the milestone's progress from this revision on.
+pub spec fn State.has_reading_since(self, id: NodeId, since: Revision) -> Bool {
+  every revision: Revision {
+    if since <= revision <= @latest { @reading_as_of(id, revision) == @reading_as_of(id, @latest) }
+  }
 }
 
 pub spec fn State.progress_as_of(self, id: NodeId, revision: Revision) -> Percent {

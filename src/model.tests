@@ -20,7 +20,7 @@ data Item {
 }
 
 type Snapshot = List<Item>
-data Waiting { id: Int, milestone: Int, progress: Points, day: Int }
+data Waiting { id: Int, home: Int, milestone: Int, progress: Points, day: Int }
 data Change { node: Int, author: Text }
 
 // `shown` has the server's whole tree at some revisions, as it was when each was the latest.
@@ -31,6 +31,7 @@ type Model {
   waiting: List<Waiting> = [],
   wholes: Map<Int, Int> = Map(),      // The project that each part was divided from.
   changes: Map<Int, Change> = Map(),  // By revision.
+  reporters: Map<Int, Text> = Map(),  // The author of each report, by its id.
   shown: Map<Int, Text> = Map(),
   contributed: Map<Int, Text> = Map(),
 }
@@ -354,12 +355,12 @@ fn divide(edit model: Model, staff: Office) {
 }
 
 // The lead sends it to the project that had the milestone at some revision, perhaps long ago.
-fn report(edit model: Model, staff: Office) {
-  id = model.pick(milestone)
+fn report(edit model: Model, staff: Office, id: Int) {
   homes = model.past.filter_map(items => items.get(id)?.parent)
   home = homes[Sim.below(homes.size)]
   sent = Waiting {
     id: model.past.size,
+    home,
     milestone: id,
     progress: draw_progress(),
     day: 1 + Sim.below(3),
@@ -373,6 +374,7 @@ fn report(edit model: Model, staff: Office) {
 
   expect office.report(other, home, id, sent.progress, sent.day).status() == 403
   reply = office.report(lead, home, id, sent.progress, sent.day)
+  model.reporters[sent.id] = lead.name
   if model.now[home].parent is none {
     expect reply.text_at("status") == "waiting"
     model.waiting.push(sent)
@@ -383,12 +385,47 @@ fn report(edit model: Model, staff: Office) {
   model.save()
 }
 
+// If accepting this report is a conflict, returns what the message has to give.
+fn Model.conflict(self, held: Waiting, based_on: Int?) -> List<Text>? {
+  item = @now[held.milestone]
+  author = try @reporters.get(item.dated.1)
+  if item.dated > (held.day, held.id) or author == @reporters[held.id] { return none }
+  divided = @past.find_where(items => items.get(held.home) is some(home) and home.parent is none)
+  seen = based_on else divided else panic("only a report on a divided project waits")
+  since = @past.find_where(items => items.get(held.milestone)?.dated == item.dated)
+    else panic("the latest revision has it")
+  if since <= seen { return none }
+  ["progress {item.progress}", "by {author}", "revision {since} "]
+}
+
+// A planner who is refused looks again.
 fn settle(edit model: Model, staff: Office, accepts: Bool) {
   if model.waiting.is_empty() { return }
   held = model.waiting.remove(Sim.below(model.waiting.size))
-  reply = office.decide(staff.pia, held.id, if accepts { "accept" } else { "reject" })
-  expect reply.text_at("status") == if accepts { model.apply(held) } else { "rejected" }
-  model.save()
+  (recent, any_one) = (model.draw_based_on(), Sim.below(model.past.size))
+  drawn = sim.one_of<Int?>([none, none, recent, any_one, model.past.size])
+  for based_on in [drawn, some(model.past.size - 1)] {
+    reply = office.decide(staff.pia, held.id, if accepts { "accept" } else { "reject" }, based_on)
+    if based_on == model.past.size {
+      expect reply.status() == 400 and reply.text_at("field") == "based_on"
+    } else if accepts and model.conflict(held, based_on) is some(facts) {
+      expect office.is_conflict(reply)
+      expect facts.all(fact => reply.text_at("message").contains(fact))
+    } else {
+      expect reply.text_at("status") == if accepts { model.apply(held) } else { "rejected" }
+      return model.save()
+    }
+  }
+}
+
+// A milestone's old and new leads all report on it, while a planner accepts some of what waits.
+fn contest(edit model: Model, staff: Office) {
+  divide(edit model, staff)
+  id = children(model.now, model.now.size - 1).first() else return
+  for _ in 0..3 {
+    for _ in 0..2 { report(edit model, staff, id) }
+    settle(edit model, staff, accepts: true)
+  }
 }
 
 fn check_explanation(model: Model, staff: Office, id: Int, from: Int, to: Int) {
@@ -664,7 +701,7 @@ fn check_log(model: Model, staff: Office) {
   }
 }
 
-type Action = add | replan | undo | divide | report | accept | reject
+type Action = add | replan | undo | divide | report | accept | reject | contest
 type Round = List<Action> where it.size <= 10
 
 test "the server agrees with a plain model" (rounds: [Round; 4]) with scenarios {
@@ -681,8 +718,9 @@ test "the server agrees with a plain model" (rounds: [Round; 4]) with scenarios 
         :undo =>
           undo(edit model, staff, model.pick(sim.one_of([1, 2, project, project, milestone])))
         :divide => divide(edit model, staff)
-        :report => report(edit model, staff)
+        :report => report(edit model, staff, model.pick(milestone))
         :accept | :reject => settle(edit model, staff, accepts: action is :accept)
+        :contest => contest(edit model, staff)
       }
 
       check_tree(edit model, staff)

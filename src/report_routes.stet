@@ -7,7 +7,7 @@ import ./access { Lead, Planner, Reader }
 import ./edits { Revision }
 import ./nodes { NodeId }
 import ./paging { PageSize }
-import ./reporting { Decision, NewReport }
+import ./reporting { NewReport, Settlement }
 import ./reports { Report, Status }
 import ./state { database }
 
@@ -25,11 +25,9 @@ fn submit(lead: Lead, request: Request, id: NodeId, new: NewReport) -> Response 
   })
 }
 
-data Settlement is Json { decision: Decision }
-
 fn settle(planner: Planner, request: Request, id: Revision, asked: Settlement) -> Response {
   database.write(request, planner.caller, (state, tx) => {
-    http.json_of(200, reporting.settle(edit state, edits.stamp(tx), id, asked.decision))
+    http.json_of(200, reporting.settle(edit state, edits.stamp(tx), id, asked))
   })
 }
 

@@ -93,19 +93,33 @@ pub fn submit(edit state: State, stamp: Stamp, project_id: NodeId, new: NewRepor
 
 pub type Decision = accept | reject
 
+// `based_on` is the revision that the planner was looking at.
+pub data Settlement is Json { decision: Decision, based_on: Revision? }
+
+// Whether the milestone's progress is from someone other than this report's author, and isn't what
+// it has been since `based_on`, or without that, for as long as the project has been divided.
+spec fn has_unseen_progress(state: State, report: Report, based_on: Revision?) -> Bool {
+  state.reading_as_of(report.milestone, state.latest) is some(held)
+    and state.reports.row(held.report)?.lead.id != report.lead.id
+    and any seen: Revision {
+      (based_on == seen or (based_on is none and state.is_divided_since(report.project, seen)))
+        and not state.has_reading_since(report.milestone, seen)
+    }
+}
+
 // An accepted report goes to its milestone, in whichever part now has that. It doesn't overwrite
 // what that part's lead has reported about a later time.
-pub fn settle(edit state: State, stamp: Stamp, id: Revision, decision: Decision) -> Report {
+pub fn settle(edit state: State, stamp: Stamp, id: Revision, asked: Settlement) -> Report {
   spec before = old state
   claim succeeds == (before.reports.row(id)?.status == :waiting)
   claim if succeeds {
     before.reports.row(id) == Report { ..result, status: :waiting }
   }
 
-  claim if succeeds { (result.status is :rejected) == (decision is :reject) }
+  claim if succeeds { (result.status is :rejected) == (asked.decision is :reject) }
 
   // It loses to a report about a later time, or about the same time that came in after it.
-  claim if succeeds and decision is :accept {
+  claim if succeeds and asked.decision is :accept {
     result.status
       == if before.reading_as_of(result.milestone, before.latest) is some(held)
           and (held.as_of > result.as_of
@@ -114,6 +128,12 @@ pub fn settle(edit state: State, stamp: Stamp, id: Revision, decision: Decision)
             } else {
               :applied
             }
+  }
+
+  // What another lead has reported stays, unless the planner has seen it.
+  claim if succeeds and before.is_valid() and has_unseen_progress(before, result, asked.based_on) {
+    state.reading_as_of(result.milestone, state.latest)
+      == before.reading_as_of(result.milestone, before.latest)
   }
 
   claim if succeeds and before.is_valid() { result.id == id and state.has_taken(before, result) }
@@ -125,7 +145,7 @@ pub fn settle(edit state: State, stamp: Stamp, id: Revision, decision: Decision)
   }
 
   current = state.reading_at(report.milestone, state.latest)
-  report.status = match decision {
+  report.status = match asked.decision {
     :accept => reports.status_against(current, report.as_of, report.id)
     :reject => :rejected
   }
