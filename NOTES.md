@@ -33,6 +33,8 @@
 16. An undo alters only the node and the fields that its change altered.
 17. Every member who's listed as a lead or above can be given a project by their listed name, and
     can then report on it.
+18. Accepting one lead's waiting report never replaces what another has reported since the division,
+    unless the planner has seen it.
 
 ## Other rules
 
@@ -86,6 +88,13 @@
 - A late report takes effect at the revision that applies it. Earlier revisions aren't restated.
 - Only a project's current lead reports on it, even about a time before they took over. A former
   lead gets 403. A divided project keeps the lead that it had, and every report on it waits.
+- Progress takes effect at the revision that applies its report, which for one that waited is the
+  decision. A report that repeats a figure takes effect anew, and can be a conflict like any other.
+- A decision's `based_on` may be any revision so far. If it's before the division, progress from
+  before the division can be a conflict too.
+- A decision's refusals come in this order: 404, `not_waiting`, 400 for a `based_on` after the
+  latest revision, even when rejecting, and `conflict`.
+- A conflict's message puts the author's name in quotes, with escapes, unless it's a plain word.
 
 **Explanations**
 - Work and weights are measured on the tree at `from`. So a project that has since moved away still

@@ -84,7 +84,7 @@ A project's `lead` is the name, ignoring case, of any member whose role is `lead
 | `POST /revisions/:id/undo` | planner | No body. It takes back the change that made that revision |
 | `POST /nodes/:id/divide` | planner | `based_on`, and `parts`, each with `name`, `weight`, `milestones` and `lead?` |
 | `POST /nodes/:id/reports` | the project's lead | `milestone`, `progress`, `as_of?`. It gets 202 if it has to wait for a planner |
-| `POST /reports/:id/settle` | planner | `decision`, which is `accept` or `reject` |
+| `POST /reports/:id/settle` | planner | `decision`, which is `accept` or `reject`, and `based_on?` |
 | `GET /reports`, `GET /reports/:id` | executive | `status?`, which is `applied`, `superseded`, `waiting` or `rejected` |
 | `GET /nodes/:id` | executive | `revision?`, `depth?`. It shows the node and what's below it, with scores |
 | `GET /nodes/:id/explanation` | executive | `from`, `to?` |
@@ -103,6 +103,17 @@ Each further million reports takes about 250 MB, and adds about 7 seconds to a s
 Edits have no quota, and their history is never freed. A lead who sends reports in a loop can add
 250 MB in two minutes, and dividing a project of 10,000 milestones adds up to 5 MB. Once the disk is
 full, or three quarters of the memory (`STET_MEMORY`, or else all that there is), edits get 507.
+
+## Settling a waiting report
+
+A decision's `based_on` is the revision that you saw. Left out, it's the revision that divided the
+report's project. One after the latest gets 400.
+
+Accepting gets 409 `conflict`, and saves nothing, if it would replace progress that took effect
+after `based_on` and was reported by someone other than the waiting report's author. The message
+gives that progress, its author and the revision at which it took effect. To replace it anyway,
+accept again with that revision as `based_on`. Rejecting is never a conflict, and nor is accepting a
+report that's then `superseded`.
 
 ## Undoing a change
 
@@ -214,9 +225,11 @@ Below, "the plan" is the tree with its weights, names and leads, but not its pro
 - No route files a report from anyone else, or on another milestone.
 - A report waits exactly when its project has been divided, and then changes no progress. Otherwise
   it's applied, wherever the project now is, unless the milestone has one about a later time.
-- A report can be settled exactly when it's waiting, and only its status changes. If it's accepted,
-  it's applied unless the milestone has one about a later time, or about the same time that came in
-  after it.
+- Only a waiting report can be settled, and only its status changes. If it's accepted, it's applied
+  unless the milestone has one about a later time, or about the same time that came in after it.
+- Accepting it only replaces someone else's report if that has been in effect since `based_on`, or
+  without one, since the division. A decision on a waiting report is refused exactly when it would
+  break that, or `based_on` is after the latest revision. Which error it gets is only tested.
 - A report changes only its own milestone's progress. No route replaces that progress with one about
   an earlier time.
 
@@ -256,8 +269,9 @@ are checked then too.
 **Only tested**
 - Against a plain model, on generated edits with any weights and progress: which edits an
   explanation lists, page by page; that a valid addition, change, division or undo is accepted;
-  which error a division or an undo gets; which part gets which name, lead and milestones; the lead
-  that an addition or a change saves; and that each entry in the log says what its edit did.
+  which error a division, an undo or a decision gets, and what a decision's conflict says; which
+  part gets which name, lead and milestones; the lead that an addition or a change saves; and that
+  each entry in the log says what its edit did.
 - Against that model, which scores the whole tree again after each step: the rows of contributions,
   with their amounts, statuses, order and pages. On the same edits: that a row shows work only if
   one of its milestones' progress changed, that changing the plan never changes a row's work, and

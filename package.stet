@@ -9,6 +9,7 @@ limits src/main.stet
   nobody may use saved_state.Tx.skip_proof
   only src/planning may use src/state.State.save_plan
   only src/reporting may use src/state.State.save_report
+  only src/reporting may use error.any_text
   only src/accounts may use members.allowed_by_app
   only src/access may use members.Members.any_by_name
   // It doesn't find a member who joined under an email address.

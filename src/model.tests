@@ -395,7 +395,7 @@ fn Model.conflict(self, held: Waiting, based_on: Int?) -> List<Text>? {
   since = @past.find_where(items => items.get(held.milestone)?.dated == item.dated)
     else panic("the latest revision has it")
   if since <= seen { return none }
-  ["progress {item.progress}", "by {author}", "revision {since} "]
+  ["progress {item.progress}", author, "revision {since}."]
 }
 
 // A planner who is refused looks again.

@@ -93,8 +93,15 @@ pub fn submit(edit state: State, stamp: Stamp, project_id: NodeId, new: NewRepor
 
 pub type Decision = accept | reject
 
-// `based_on` is the revision that the planner was looking at.
+// `based_on` is the revision that the planner was looking at. If it's left out, it's the one that
+// divided the report's project.
 pub data Settlement is Json { decision: Decision, based_on: Revision? }
+
+// A report loses to one about a later time, or about the same time that came in after it.
+spec fn has_lost(state: State, report: Report) -> Bool {
+  state.reading_as_of(report.milestone, state.latest) is some(held)
+    and (held.as_of > report.as_of or (held.as_of == report.as_of and held.report > report.id))
+}
 
 // Whether the milestone's progress is from someone other than this report's author, and isn't what
 // it has been since `based_on`, or without that, for as long as the project has been divided.
@@ -108,26 +115,29 @@ spec fn has_unseen_progress(state: State, report: Report, based_on: Revision?) -
 }
 
 // An accepted report goes to its milestone, in whichever part now has that. It doesn't overwrite
-// what that part's lead has reported about a later time.
+// what that part's lead has reported about a later time, or what the planner hasn't seen.
 pub fn settle(edit state: State, stamp: Stamp, id: Revision, asked: Settlement) -> Report {
   spec before = old state
-  claim succeeds == (before.reports.row(id)?.status == :waiting)
+
+  // A decision on a waiting report is only refused for its `based_on`.
+  claim if before.is_valid()
+      and before.reports.row(id) is some(report)
+      and report.status is :waiting {
+    fails
+      == ((asked.based_on else 0) > before.latest
+        or (asked.decision is :accept
+          and not has_lost(before, report)
+          and has_unseen_progress(before, report, asked.based_on)))
+  }
+
   claim if succeeds {
     before.reports.row(id) == Report { ..result, status: :waiting }
   }
 
   claim if succeeds { (result.status is :rejected) == (asked.decision is :reject) }
 
-  // It loses to a report about a later time, or about the same time that came in after it.
   claim if succeeds and asked.decision is :accept {
-    result.status
-      == if before.reading_as_of(result.milestone, before.latest) is some(held)
-          and (held.as_of > result.as_of
-            or (held.as_of == result.as_of and held.report > result.id)) {
-              :superseded
-            } else {
-              :applied
-            }
+    result.status == if has_lost(before, result) { :superseded } else { :applied }
   }
 
   // What another lead has reported stays, unless the planner has seen it.
@@ -144,12 +154,32 @@ pub fn settle(edit state: State, stamp: Stamp, id: Revision, asked: Settlement) 
     fail error.conflict("The report is already {report.status}.", code: "not_waiting")
   }
 
+  if asked.based_on is some(seen) { state.check_revision("based_on", seen) }
   current = state.reading_at(report.milestone, state.latest)
   report.status = match asked.decision {
     :accept => reports.status_against(current, report.as_of, report.id)
     :reject => :rejected
   }
 
+  if report.status is :applied { check_seen(state, report, asked.based_on) }
   state.save_report(stamp, report)
   report
+}
+
+// Refuses to replace progress that someone else has reported since the planner looked.
+fn check_seen(state: State, report: Report, based_on: Revision?) {
+  claim if state.is_valid() { fails == has_unseen_progress(state, report, based_on) }
+
+  held = state.reading_at(report.milestone, state.latest) else return
+  author = state.reports.get(held.report)?.lead else panic("progress comes from a report")
+  since = state.last_applied_at(report.milestone)
+  seen = based_on else state.divided_at(report.project)
+  if author.id == report.lead.id or since <= seen { return }
+
+  // The name is safe to show, since a planner may list the members, and a LogLine escapes it.
+  message = error.any_text(
+    "The progress {held.progress}, reported by {author.name}, took effect at revision {since}."
+  )
+
+  fail error.conflict(message, code: "conflict")
 }

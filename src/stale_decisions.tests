@@ -25,7 +25,7 @@ test "a waiting report only replaces the new lead's progress once the planner ha
       refused = decide(pia, 17, "accept", based_on)
       expect is_conflict(refused)
       expect refused.text_at("message")
-        == "It would replace the progress 90.000000, which took effect at revision 16 and was reported by leo."
+        == "The progress 90.000000, reported by leo, took effect at revision 16."
     }
 
     ahead = decide(pia, 17, "accept", based_on: 18)
@@ -78,10 +78,11 @@ test "a decision's other refusals come before a conflict" {
 test "progress that waited took effect when it was accepted, and not when it came in" {
   with_server(() => {
     Office { ada, pia, lena, .. } = reported_plan.set_up()
-    mia = office.hire(ada, "mía@roads", :lead)
+    name = "mía@roads"
+    mia = office.hire(ada, name, :lead)
     extra = office.add(pia, highway, "Signs", 1)
     parts = reported_plan.divide(pia, highway, [
-      NewPart { name: "North", weight: 1, milestones: [7, extra], lead: "mía@roads" },
+      NewPart { name: "North", weight: 1, milestones: [7, extra], lead: name },
       NewPart { name: "South", weight: 1, milestones: [8] },
     ])
 
@@ -99,7 +100,8 @@ test "progress that waited took effect when it was accepted, and not when it cam
 
     refused = decide(pia, 19, "accept", based_on: 19)
     expect is_conflict(refused)
-    expect refused.text_at("message").ends_with("at revision 20 and was reported by mía@roads.")
+    expect refused.text_at("message")
+      == `The progress 90.000000, reported by "mía@roads", took effect at revision 20.`
     expect decide(pia, 19, "accept", based_on: 20).text_at("status") == "applied"
   })
 }

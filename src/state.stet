@@ -107,6 +107,23 @@ pub fn State.last_set_at(self, id: NodeId, field: Field) -> Revision {
   history.true_since(@versions, id, @latest, node => node.agrees_on(field, current))
 }
 
+// The revision that divided a project.
+pub fn State.divided_at(self, id: NodeId) -> Revision {
+  claim if @is_valid() {
+    every since: Revision { @is_divided_since(id, since) == (since >= result) }
+  }
+
+  history.true_since(@versions, id, @latest, node => node.is_divided())
+}
+
+// The revision at which the report that now decides a milestone's progress took effect.
+pub fn State.last_applied_at(self, id: NodeId) -> Revision {
+  claim every since: Revision { @has_reading_since(id, since) == (since >= result) }
+
+  current = @reading_at(id, @latest) else panic("the milestone has been reported on")
+  history.true_since(@readings, id, @latest, reading => reading == current)
+}
+
 pub fn State.has_ever_held(self, parent: NodeId, child: NodeId) -> Bool {
   @placements.has((parent, child))
 }
