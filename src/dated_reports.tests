@@ -1,0 +1,61 @@
+// Reports that are dated at about the server's own time.
+import json
+import server/scenarios { Reply, TestClient, move_clock, start }
+import ./office { score, with_server }
+import ./reported_plan { highway, set_up }
+
+with scenarios
+
+// Returns the time that the next edits will all be given. The store's time stands still when the
+// clock is set back by under a minute.
+fn stop_time(lena: TestClient) -> Moment {
+  move_clock(3h)
+  filed = office.report(lena, highway, 8, 40)
+  move_clock(-30s)
+  as_of_in(filed)
+}
+
+fn as_of_in(reply: Reply) -> Moment { json.decode<Moment>(reply.json_at("as_of")) }
+
+fn report(lena: TestClient, progress: Int, as_of: Moment?) -> Reply {
+  var body = json.object().put("milestone", 7).put("progress", progress)
+  if as_of is some(moment) { body = body.put("as_of", moment) }
+  lena.post("/nodes/{highway}/reports", body.finish())
+}
+
+fn is_too_far_ahead(reply: Reply) -> Bool {
+  reply.status() == 400 and reply.text_at("field") == "as_of"
+}
+
+test "a report may be dated up to 2 seconds ahead, and keeps that time" {
+  with_server(() => {
+    lena = set_up().lena
+    now = stop_time(lena)
+    for (progress, ahead, status) in [
+      (81, 900us, "applied"),
+      (82, 2s, "applied"),
+      (83, 1s, "superseded"),
+    ] {
+      filed = report(lena, progress, now + ahead)
+      expect filed.status() == 201 and filed.text_at("status") == status
+      expect as_of_in(filed) == now + ahead
+    }
+
+    for ahead in [2s + 1us, 2s + 1ms] { expect is_too_far_ahead(report(lena, 84, now + ahead)) }
+    expect score(lena, 7) == 82
+
+    start([])
+    expect as_of_in(lena.get("/reports/16")) == now + 900us
+  })
+}
+
+test "an undated report is superseded by one that's dated ahead, until that time comes" {
+  with_server(() => {
+    lena = set_up().lena
+    now = as_of_in(report(lena, 81, none))
+    expect report(lena, 82, now + 2s).status() == 201
+    expect report(lena, 83, none).text_at("status") == "superseded"
+    scenarios.wait(2s)
+    expect report(lena, 84, none).text_at("status") == "applied"
+  })
+}
