@@ -59,3 +59,27 @@ test "an undated report is superseded by one that's dated ahead, until that time
     expect report(lena, 84, none).text_at("status") == "applied"
   })
 }
+
+// The sender's clock is this far from the server's time, or from 2 seconds after it.
+data Dating { micros: Int where -3_000_000 <= it <= 3_000_000, from_limit: Bool }
+type Datings = List<Dating?> where it.size <= 12
+
+test "a report is taken unless it's over 2 seconds ahead, and the latest decides" (sent: Datings) {
+  with_server(() => {
+    lena = set_up().lena
+    now = stop_time(lena)
+    var newest = as_of_in(lena.get("/reports/11"))
+    for progress, dating in sent {
+      as_of = dating.map(it => now + 1us * it.micros + if it.from_limit { 2s } else { 0s })
+      (reply, about) = (report(lena, progress, as_of), as_of else now)
+      if about - now > 2s {
+        expect is_too_far_ahead(reply)
+        continue
+      }
+
+      expect reply.status() == 201 and as_of_in(reply) == about
+      expect reply.text_at("status") == if about < newest { "superseded" } else { "applied" }
+      newest = max(newest, about)
+    }
+  })
+}

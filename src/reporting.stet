@@ -27,13 +27,14 @@ pub fn submit(edit state: State, stamp: Stamp, project_id: NodeId, new: NewRepor
   }
 
   // It's taken from the project's lead, on any milestone that the project has had, however late.
+  // `stamp.at` is rounded down to the millisecond, so a time after it may already have passed.
   claim if before.is_valid() {
     succeeds
       == (before.current(project_id) is some(named)
         and named.level is :project
         and named.lead?.id == stamp.author.id
         and before.has_had_child(project_id, new.milestone)
-        and (new.as_of else stamp.at) <= stamp.at)
+        and (new.as_of else stamp.at) <= stamp.at + 2s)
   }
 
   // Unless it waits, the milestone is still that project's, and only a later time beats it.
