@@ -35,6 +35,7 @@
     can then report on it.
 18. Accepting one lead's waiting report never replaces what another has reported since the division,
     unless the planner has seen it.
+19. A report about a time that has passed is never refused as being in the future.
 
 ## Other rules
 
@@ -79,8 +80,10 @@
 - A change to a milestone can still be undone after its project is divided. It stays in its part.
 
 **Reports**
-- A report gives a milestone's whole progress, which may go down, as of a time. That's now if it's
-  left out, and can't be in the future. A report's id is the revision at which it came in.
+- A report gives a milestone's whole progress, which may go down, as of a time. If that's left out,
+  it's the server's time. A report's id is the revision at which it came in.
+- An `as_of` is kept to the microsecond. The server's time is in whole milliseconds, both for dating
+  a report and for the limit of 2 seconds after it.
 - The report about the latest time decides, and on a tie the one that came in last. One that has
   already lost when it comes in, or is accepted, is kept as `superseded`. One that was `applied`
   keeps that status when a newer one comes.

@@ -104,6 +104,12 @@ Edits have no quota, and their history is never freed. A lead who sends reports 
 250 MB in two minutes, and dividing a project of 10,000 milestones adds up to 5 MB. Once the disk is
 full, or three quarters of the memory (`STET_MEMORY`, or else all that there is), edits get 507.
 
+## Dating a report
+
+A report's `as_of` may be up to and including 2 seconds after the server's time, and is kept as it
+was sent. A later one gets 400. If a report is dated ahead, an undated one on that milestone is
+`superseded` until that time comes.
+
 ## Settling a waiting report
 
 A decision's `based_on` is the revision that you saw. Left out, it's the revision that divided the
@@ -173,9 +179,9 @@ reserve lets that through when edits already get 507. What they saved stays, so 
 has to be restarted with more memory or disk.
 
 **The clock has been fast.** A report without `as_of` is dated by the server's clock, and one with
-it may be as late as that clock says. Once the clock is put right, new reports on those milestones
-are `superseded` until that date comes, and nobody can override it. They aren't applied later, so
-the leads have to report again then. Other milestones aren't affected.
+it may be 2 seconds later still. Once the clock is put right, new reports on those milestones are
+`superseded` until that date comes, and nobody can override it. They aren't applied later, so the
+leads have to report again then. Other milestones aren't affected.
 
 ## What's proved, and what's tested
 
@@ -220,8 +226,8 @@ Below, "the plan" is the tree with its weights, names and leads, but not its pro
 
 *Reports*
 - A report is taken exactly when it's from the project's lead, is on a milestone that the project
-  has had, and isn't dated after the time that the server gives the request. That time is to the
-  millisecond, and no proof says that it's right.
+  has had, and isn't dated more than 2 seconds after the time that the server gives the request.
+  That time is to the millisecond, and no proof says that it's right.
 - No route files a report from anyone else, or on another milestone.
 - A report waits exactly when its project has been divided, and then changes no progress. Otherwise
   it's applied, wherever the project now is, unless the milestone has one about a later time.
@@ -282,6 +288,7 @@ are checked then too.
   at once and outlasts a restart.
 - On generated names, including email addresses: that a member can be given a project by name
   exactly when they're a lead or above, and can then report on it.
+- On generated dates near the server's time: that an `as_of` is read and shown to the microsecond.
 - Each role's access, edits made at the same time, and that an acknowledged edit survives crashes
   and disk faults.
 - That generated requests get no 500. Only `stet test --thorough` runs enough of them to be likely

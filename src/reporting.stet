@@ -8,6 +8,10 @@ import ./reports { Report }
 import ./scores { Percent }
 import ./state { State }
 
+// How far ahead a report may be dated. A lead's clock may be a little fast, and the server's time
+// is rounded down to the millisecond.
+const max_clock_skew = 2s
+
 pub data NewReport is Json { milestone: NodeId, progress: Percent, as_of: Moment? }
 
 pub fn submit(edit state: State, stamp: Stamp, project_id: NodeId, new: NewReport) -> Report {
@@ -27,7 +31,6 @@ pub fn submit(edit state: State, stamp: Stamp, project_id: NodeId, new: NewRepor
   }
 
   // It's taken from the project's lead, on any milestone that the project has had, however late.
-  // `stamp.at` is rounded down to the millisecond, so a time after it may already have passed.
   claim if before.is_valid() {
     succeeds
       == (before.current(project_id) is some(named)
@@ -70,9 +73,9 @@ pub fn submit(edit state: State, stamp: Stamp, project_id: NodeId, new: NewRepor
     fail error.with_field(error.bad_request("isn't one of this project's"), "milestone")
   }
 
-  // A report dated ahead would supersede every true one until that date.
+  // A report dated ahead supersedes every true one until that date.
   as_of = new.as_of else stamp.at
-  if as_of > stamp.at {
+  if as_of > stamp.at + max_clock_skew {
     fail error.with_field(error.bad_request("is in the future"), "as_of")
   }
 
