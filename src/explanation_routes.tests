@@ -168,7 +168,7 @@ fn make_edit(edit state: State, kind: Endless) {
   match kind {
     :report => {
       new = NewReport { milestone: 5, progress: Percent.units(state.latest), as_of: none }
-      _ = reporting.submit(edit state, stamp, 4, new)
+      _ = reporting.submit(edit state, stamp, stamp.at, 4, new)
     }
     :reweight => save(edit state, 4, Node { ..project, weight: Weight.units(state.latest) })
     :move =>

@@ -20,7 +20,8 @@ pub fn add_routes(edit router: http.Router<Text>) {
 
 fn submit(lead: Lead, request: Request, id: NodeId, new: NewReport) -> Response {
   database.write(request, lead.caller, (state, tx) => {
-    report = reporting.submit(edit state, edits.stamp(tx), id, new)
+    now = max(Clock.now(), tx.now)  // The store's time is the later if the clock was just set back.
+    report = reporting.submit(edit state, edits.stamp(tx), now, id, new)
     http.json_of(if report.status is :waiting { 202 } else { 201 }, report)
   })
 }

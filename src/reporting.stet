@@ -14,7 +14,16 @@ const max_clock_skew = 2s
 
 pub data NewReport is Json { milestone: NodeId, progress: Percent, as_of: Moment? }
 
-pub fn submit(edit state: State, stamp: Stamp, project_id: NodeId, new: NewReport) -> Report {
+// `now` is the server's exact time, which `stamp` only has to the millisecond.
+pub fn submit(
+  edit state: State,
+  stamp: Stamp,
+  now: Moment,
+  project_id: NodeId,
+  new: NewReport,
+) -> Report {
+  proved require now >= stamp.at
+
   spec before = old state
   spec held = before.reading_as_of(new.milestone, before.latest)
 
@@ -37,7 +46,7 @@ pub fn submit(edit state: State, stamp: Stamp, project_id: NodeId, new: NewRepor
         and named.level is :project
         and named.lead?.id == stamp.author.id
         and before.has_had_child(project_id, new.milestone)
-        and (new.as_of else stamp.at) <= stamp.at + 2s)
+        and (new.as_of else now) <= now + 2s)
   }
 
   // Unless it waits, the milestone is still that project's, and only a later time beats it.
@@ -49,6 +58,11 @@ pub fn submit(edit state: State, stamp: Stamp, project_id: NodeId, new: NewRepor
         } else {
           :applied
         }
+  }
+
+  // An undated report only loses to one about a time that's still to come.
+  claim if succeeds and before.is_valid() and new.as_of is none and result.status is not :waiting {
+    (result.status is :superseded) == (held is some(reading) and reading.as_of > now)
   }
 
   // What's saved is what the lead said, and nothing else changes.
