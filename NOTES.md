@@ -82,8 +82,8 @@
 **Reports**
 - A report gives a milestone's whole progress, which may go down, as of a time. If that's left out,
   it's the server's time. A report's id is the revision at which it came in.
-- An `as_of` is kept to the microsecond. The server's time is in whole milliseconds, both for dating
-  a report and for the limit of 2 seconds after it.
+- An `as_of` is kept to the microsecond. An undated report's is rounded down to the millisecond,
+  unless that alone would make it lose to its milestone's present progress.
 - The report about the latest time decides, and on a tie the one that came in last. One that has
   already lost when it comes in, or is accepted, is kept as `superseded`. One that was `applied`
   keeps that status when a newer one comes.

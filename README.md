@@ -227,10 +227,11 @@ Below, "the plan" is the tree with its weights, names and leads, but not its pro
 *Reports*
 - A report is taken exactly when it's from the project's lead, is on a milestone that the project
   has had, and isn't dated more than 2 seconds after the time that the server gives the request.
-  That time is to the millisecond, and no proof says that it's right.
+  No proof says that this time is right.
 - No route files a report from anyone else, or on another milestone.
 - A report waits exactly when its project has been divided, and then changes no progress. Otherwise
-  it's applied, wherever the project now is, unless the milestone has one about a later time.
+  it's applied, wherever the project now is, unless the milestone has one about a later time. For
+  one that's undated, that has to be a time that's still to come.
 - Only a waiting report can be settled, and only its status changes. If it's accepted, it's applied
   unless the milestone has one about a later time, or about the same time that came in after it.
 - Accepting it only replaces someone else's report if that has been in effect since `based_on`, or
@@ -289,6 +290,7 @@ are checked then too.
 - On generated names, including email addresses: that a member can be given a project by name
   exactly when they're a lead or above, and can then report on it.
 - On generated dates near the server's time: that an `as_of` is read and shown to the microsecond.
+  Through the built server: that reports are judged by its exact time, even within a millisecond.
 - Each role's access, edits made at the same time, and that an acknowledged edit survives crashes
   and disk faults.
 - That generated requests get no 500. Only `stet test --thorough` runs enough of them to be likely

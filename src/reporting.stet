@@ -4,12 +4,11 @@ import error
 import json { Json }
 import ./edits { Revision, Stamp }
 import ./nodes { NodeId }
-import ./reports { Report }
+import ./reports { Reading, Report }
 import ./scores { Percent }
 import ./state { State }
 
-// How far ahead a report may be dated. A lead's clock may be a little fast, and the server's time
-// is rounded down to the millisecond.
+// How far ahead a report may be dated, since a lead's clock may be a little fast.
 const max_clock_skew = 2s
 
 pub data NewReport is Json { milestone: NodeId, progress: Percent, as_of: Moment? }
@@ -69,7 +68,7 @@ pub fn submit(
   claim if succeeds and before.is_valid() {
     (result.id, result.project, result.lead) == (state.latest, project_id, stamp.author)
       and (result.milestone, result.progress) == (new.milestone, new.progress)
-      and result.as_of == (new.as_of else stamp.at)
+      and (result.as_of == new.as_of or (new.as_of is none and stamp.at <= result.as_of <= now))
       and state.has_taken(before, result)
   }
 
@@ -88,13 +87,13 @@ pub fn submit(
   }
 
   // A report dated ahead supersedes every true one until that date.
-  as_of = new.as_of else stamp.at
-  if as_of > stamp.at + max_clock_skew {
+  if new.as_of is some(sent) and sent > now + max_clock_skew {
     fail error.with_field(error.bad_request("is in the future"), "as_of")
   }
 
   id = state.latest + 1
   current = state.reading_at(new.milestone, state.latest)
+  as_of = new.as_of else default_date(current, stamp, now)
   report = Report {
     id,
     project: project_id,
@@ -107,6 +106,11 @@ pub fn submit(
 
   state.save_report(stamp, report)
   report
+}
+
+// An undated report has its edit's time, unless that was rounded down past the report before it.
+fn default_date(current: Reading?, stamp: Stamp, now: Moment) -> Moment {
+  if current is some(held) and stamp.at < held.as_of <= now { now } else { stamp.at }
 }
 
 pub type Decision = accept | reject
