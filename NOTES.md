@@ -122,6 +122,10 @@
   milestone in one of its projects is ignored, and a project of its that was divided just leaves.
 - The parts of a project that wasn't below the node at `from` are rows of their own.
 
+**Queries**
+- A query's names are case-sensitive. An unknown one is refused even if it has no value, and ahead
+  of any other fault in the query or the body's fields. Of several, the first is named.
+
 **People**
 - Everyone but an applicant may read the whole tree, the reports and the log. A planner may lead a
   project and report on it, since the log shows that.

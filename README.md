@@ -85,7 +85,8 @@ A project's `lead` is the name, ignoring case, of any member whose role is `lead
 | `POST /nodes/:id/divide` | planner | `based_on`, and `parts`, each with `name`, `weight`, `milestones` and `lead?` |
 | `POST /nodes/:id/reports` | the project's lead | `milestone`, `progress`, `as_of?`. It gets 202 if it has to wait for a planner |
 | `POST /reports/:id/settle` | planner | `decision`, which is `accept` or `reject`, and `based_on?` |
-| `GET /reports`, `GET /reports/:id` | executive | `status?`, which is `applied`, `superseded`, `waiting` or `rejected` |
+| `GET /reports` | executive | `status?`, which is `applied`, `superseded`, `waiting` or `rejected` |
+| `GET /reports/:id` | executive | |
 | `GET /nodes/:id` | executive | `revision?`, `depth?`. It shows the node and what's below it, with scores |
 | `GET /nodes/:id/explanation` | executive | `from`, `to?` |
 | `GET /nodes/:id/contributions` | executive | `from`, `to?`, `by?`, `sort?`. `from` can't be later than `to` |
@@ -95,6 +96,9 @@ A project's `lead` is the name, ignoring case, of any member whose role is `lead
 A list, including an explanation's edits, takes `limit` (200, up to 1,000). If the reply has `next`,
 pass that as `after`, along with the same `to`. Send an `Idempotency-Key` header with an edit, and a
 retry within a day won't make it twice. An error has an `error` code and a `message`.
+
+On a route that needs a token, a query name that it doesn't take gets 400 `unknown_name`, with that
+name as `field`. A missing token or too low a role is refused first.
 
 The tree may have 100,000 nodes. At that size, explaining the root takes 2 to 4 seconds, and with
 200,000 reports the server uses about 400 MB. All of its history is kept, in memory and on disk.
@@ -291,6 +295,7 @@ are checked then too.
   exactly when they're a lead or above, and can then report on it.
 - On generated dates near the server's time: that an `as_of` is read and shown to the microsecond.
   Through the built server: that reports are judged by its exact time, even within a millisecond.
+- On every route that needs a token: that a query's unknown names are refused, and its own aren't.
 - Each role's access, edits made at the same time, and that an acknowledged edit survives crashes
   and disk faults.
 - That generated requests get no 500. Only `stet test --thorough` runs enough of them to be likely

@@ -14,3 +14,5 @@ limits src/main.stet
   only src/access may use members.Members.any_by_name
   // It doesn't find a member who joined under an email address.
   nobody may use members.Members.by_name
+  // A route that needs a token takes an access.Caller, which also checks its query.
+  nobody may use http.SignedIn.admit, http.Staff.admit, verbs.HasRole.admit

@@ -2,8 +2,10 @@
 // who may see nothing.
 import error
 import json { Json }
+import server/http { SignedIn, Staff }
 import server/members { Members }
-import server/verbs { HasRole }
+import server/verbs
+import ./queries
 
 // The server library saves a role as its rank, so a rank can't be changed.
 pub const executive_rank = 1
@@ -43,6 +45,23 @@ pub fn can_lead(people: Members, person: Person) -> Bool {
   people.get(person.id) is some(member) and member.role >= lead_rank
 }
 
-pub type Reader = HasRole<Text, executive_rank>
-pub type Lead = HasRole<Text, lead_rank>
-pub type Planner = HasRole<Text, planner_rank>
+// A route's caller, who has at least this rank, and whose query has no names but Q's.
+pub check Caller<B, least, Q> { pub caller: B }
+
+pub Caller<B: http.Verified<Text>, least, Q: http.Query> is verbs.Caller<Text> {
+  role = least
+  checks = []
+  never_refuses = true
+
+  fn enter(_by: B, request: http.Request) { queries.check_names<Q>(request) }
+
+  fn admit(take by: B, _given: (), edit _tx: verbs.NoDatabase) -> Caller<B, least, Q> {
+    Caller { caller: by }
+  }
+}
+
+pub type Applicant = Caller<SignedIn<Text>, 0, queries.Empty>
+pub type Reader<Q = queries.Empty> = Caller<SignedIn<Text>, executive_rank, Q>
+pub type Lead = Caller<SignedIn<Text>, lead_rank, queries.Empty>
+pub type Planner<Q = queries.Empty> = Caller<SignedIn<Text>, planner_rank, Q>
+pub type Admin = Caller<Staff<Text>, admin_rank, queries.Empty>

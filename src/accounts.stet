@@ -2,10 +2,10 @@
 import error
 import json { Json }
 import server/account { Password }
-import server/http { Anyone, NoLimit, Request, Response, SignedIn, Staff }
+import server/http { Anyone, NoLimit, Request, Response }
 import server/members
 import server/verbs { Verbs }
-import ./access { Planner, Role }
+import ./access { Admin, Applicant, Planner, Role }
 import ./paging { PageSize }
 import ./state { database }
 
@@ -31,17 +31,22 @@ fn log_in(_: Anyone<NoLimit>, request: Request) -> Response {
   members.log_in_by_name(request, database)
 }
 
-fn log_out(caller: SignedIn<Text>, request: Request) -> Response {
-  members.log_out(request, caller, database)
+fn log_out(applicant: Applicant, request: Request) -> Response {
+  members.log_out(request, applicant.caller, database)
 }
 
 data NewPassword is Json { old_password: Password, password: Password }
 
 // This ends all of the caller's sessions, and the reply has a new token.
-fn change_password(caller: SignedIn<Text>, request: Request, new: NewPassword) -> Response {
-  members.new_password(request, caller, new.old_password, new.password, database, (_, member) => {
-    member.to_response()
-  })
+fn change_password(applicant: Applicant, request: Request, new: NewPassword) -> Response {
+  members.new_password(
+    request,
+    applicant.caller,
+    new.old_password,
+    new.password,
+    database,
+    (_, member) => { member.to_response() },
+  )
 }
 
 data MemberView is Json { id: Text, name: Text, role: Role }
@@ -53,7 +58,7 @@ fn view(member: members.Member) -> MemberView {
 }
 
 // Planners need this list to choose a project's lead.
-fn list(_: Planner, wanted: WantedMembers) -> MemberPage {
+fn list(_: Planner<WantedMembers>, wanted: WantedMembers) -> MemberPage {
   page = database.members().list(wanted.after, wanted.limit)
   MemberPage { members: page.items.map(view), next: page.next }
 }
@@ -62,8 +67,8 @@ data NewRole is Json { role: Role }
 
 // An admin can't change their own role, so the last admin can't be lost. If two demote each other
 // at once, the library refuses the second write, since its caller's role has been lowered.
-fn set_role(admin: Staff<Text>, request: Request, id: Str, new: NewRole) -> Response {
-  database.write(request, admin, (_, tx) => {
+fn set_role(admin: Admin, request: Request, id: Str, new: NewRole) -> Response {
+  database.write(request, admin.caller, (_, tx) => {
     if id == tx.user_id {
       fail error.forbidden("An admin can't change their own role.", code: "outranked")
     }

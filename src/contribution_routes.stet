@@ -64,7 +64,7 @@ data Page is Json {
   next: NodeId?,
 }
 
-fn list(_: Reader, request: Request, id: NodeId, wanted: Wanted) -> Page {
+fn list(_: Reader<Wanted>, request: Request, id: NodeId, wanted: Wanted) -> Page {
   database.read(request, state => page_of(state, id, wanted))
 }
 

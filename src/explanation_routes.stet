@@ -45,7 +45,7 @@ pub data Explanation is Json {
   next: Revision?,
 }
 
-fn explain(_: Reader, request: Request, id: NodeId, wanted: Wanted) -> Explanation {
+fn explain(_: Reader<Wanted>, request: Request, id: NodeId, wanted: Wanted) -> Explanation {
   database.read(request, state => explanation(state, id, wanted))
 }
 

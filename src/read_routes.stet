@@ -33,7 +33,7 @@ data NodeView is Json {
 
 data NodeReply is Json { revision: Revision, node: NodeView }
 
-fn show_node(_: Reader, request: Request, id: NodeId, wanted: WantedNode) -> Response {
+fn show_node(_: Reader<WantedNode>, request: Request, id: NodeId, wanted: WantedNode) -> Response {
   body = database.read(request, state => {
     reply = node_reply(state, id, wanted)
     json.encode_deep(reply) catch _ { panic("the tree has five levels") }
@@ -100,7 +100,11 @@ fn view(state: State, tree: Tree, revision: Revision, depth: Size) -> NodeView {
 data WantedRevisions is http.Query { after: Revision = 0, limit: PageSize = paging.usual_size }
 data RevisionPage is Json { latest: Revision, revisions: List<EntryView>, next: Revision? }
 
-fn list_revisions(_: Reader, request: Request, wanted: WantedRevisions) -> RevisionPage {
+fn list_revisions(
+  _: Reader<WantedRevisions>,
+  request: Request,
+  wanted: WantedRevisions,
+) -> RevisionPage {
   database.read(request, state => {
     rows = state.log.all().after(wanted.after).limit(wanted.limit + 1)
     var revisions = rows.map(row => row.value().view(row.key()))

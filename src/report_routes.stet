@@ -40,7 +40,7 @@ data WantedReports is http.Query {
 
 data ReportPage is Json { reports: List<Report>, next: Revision? }
 
-fn list(_: Reader, request: Request, wanted: WantedReports) -> ReportPage {
+fn list(_: Reader<WantedReports>, request: Request, wanted: WantedReports) -> ReportPage {
   database.read(request, state => {
     var found = if wanted.status is some(status) {
       rows = state.reports.all_with_key(it => it.status, status.name)
