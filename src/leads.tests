@@ -85,3 +85,23 @@ test "a member can be given a project by name exactly when they're a lead or abo
     }
   })
 }
+
+test "naming a project's present lead is the same as naming none, even once she's an executive" {
+  with_server(() => {
+    Office { ada, pia, lena, .. } = set_up()
+    office.give_role(ada, "lena", :executive)
+    changed = pia.patch("/nodes/{bridge}", `{"based_on":14,"weight":2,"lead":"lena"}`)
+    expect changed.status() == 200 and changed.int_at("revision") == 15
+    expect pia.get("/revisions?after=14").json_at("revisions.0.edit")
+      == `{"type":"change","node":5,"weight":{"from":1.0000,"to":2.0000}}`
+    expect score(pia, roads) == 45
+
+    name = each("lena", "LENA")
+    expect give(pia, bridge, name).int_at("revision") == 15 and latest(pia) == 15
+    expect pia.post("/nodes", `{"parent":3,"name":"Tram","weight":1,"lead":"lena"}`).status() == 400
+
+    expect halve_highway(pia, name).status() == 201
+    expect lead_of(pia, 11) == "lena" and lead_of(pia, 12) == "lena"
+    expect report(lena, 11, 7, 10).status() == 403
+  })
+}
