@@ -2,7 +2,7 @@
 // tree for each revision. The model is written from SPEC.md and NOTES.md, and shares no code.
 import json { Json }
 import sim
-import server/scenarios { TestClient }
+import server/scenarios { Reply, TestClient }
 import ./office { Office, edits_of, first_plan, parts_of, points_at, set_up, with_server }
 import ./scores { Points }
 
@@ -170,6 +170,21 @@ fn draw_planner(staff: Office) -> (Text, TestClient) {
   if is_heads() { ("pia", staff.pia) } else { ("ada", staff.ada) }
 }
 
+// Now and then, a lead is without that role while a request is sent. Returns which, if any.
+fn with_demotion(staff: Office, send: fn() -> Reply) -> (Reply, Text?) {
+  if Sim.below(3) != 0 { return (send(), none) }
+  name = draw_lead()
+  office.give_role(staff.ada, name, if is_heads() { :executive } else { :applicant })
+  reply = send()
+  office.give_role(staff.ada, name, :lead)
+  (reply, name)
+}
+
+// Whether this would give a project to someone who can't lead, and doesn't have it already.
+fn is_unfit(named: Text?, present: Text?, demoted: Text?) -> Bool {
+  named is not none and named == demoted and named != present
+}
+
 fn add(edit model: Model, staff: Office, parent: Int) {
   depth = model.now[parent].depth + 1
   lead = if depth == project { draw_lead() } else { none }
@@ -215,9 +230,11 @@ fn replan(edit model: Model, staff: Office, id: Int) {
   }
 
   (author, planner) = draw_planner(staff)
-  status = planner.patch("/nodes/{id}", body.finish()).status()
-  expect status == if id >= model.past[based_on].size { 400 } else if clashes { 409 } else { 200 }
-  if status == 200 { model.save_change(id, wanted, author) }
+  sent = body.finish()
+  (reply, demoted) = with_demotion(staff, () => planner.patch("/nodes/{id}", sent))
+  is_bad = id >= model.past[based_on].size or is_unfit(wanted.lead, current.lead, demoted)
+  expect reply.status() == if is_bad { 400 } else if clashes { 409 } else { 200 }
+  if reply.status() == 200 { model.save_change(id, wanted, author) }
 }
 
 fn fields_of(item: Item) -> List<Text> {
@@ -241,7 +258,7 @@ fn Model.undo_refusal(self, revision: Int, author: Str, demoted: Text?) -> Text?
   id = @changes.get(revision)?.node else return "not_a_change"
   if @now[id].parent is none { return "divided" }
   wanted = @undone(id, revision)
-  if wanted.lead != @now[id].lead and wanted.lead == demoted { return "cannot_lead" }
+  if is_unfit(wanted.lead, @now[id].lead, demoted) { return "cannot_lead" }
 
   for i, value in fields_of(@now[id]) {
     if value == fields_of(wanted)[i] or value == fields_of(@past[revision][id])[i] { continue }
@@ -262,11 +279,7 @@ fn undo(edit model: Model, staff: Office, id: Int) {
   for choices in [own, own, model.changes.keys(), all] {
     if choices.is_empty() { continue }
     (revision, (author, planner)) = (choices[Sim.below(choices.size)], draw_planner(staff))
-    demoted = if Sim.below(3) == 0 { draw_lead() } else { none }
-    if demoted is some(name) { office.give_role(staff.ada, name, :executive) }
-    reply = office.undo(planner, revision)
-    if demoted is some(name) { office.give_role(staff.ada, name, :lead) }
-
+    (reply, demoted) = with_demotion(staff, () => office.undo(planner, revision))
     if model.undo_refusal(revision, author, demoted) is some(code) {
       expect reply.text_at("error") == code
       expect reply.status() == if code == "not_found" { 404 } else { 409 }
@@ -287,7 +300,7 @@ data Part is Json { name: Text, weight: Weight, lead: Text?, milestones: List<In
 type Slip = nothing | extra_weight | lost_milestone | repeated_milestone
 
 // The code of the error that a division should get, if any.
-fn Model.refusal(self, id: Int, based_on: Int, parts: [Part], slip: Slip) -> Text? {
+fn Model.refusal(self, id: Int, based_on: Int, parts: [Part], slip: Slip, demoted: Text?) -> Text? {
   seen = @past[based_on].get(id) else return "bad_request"
   if parts[0].milestones.is_empty() or parts[0].weight > 1_000_000_000 { return "bad_request" }
   current = @now[id]
@@ -296,8 +309,9 @@ fn Model.refusal(self, id: Int, based_on: Int, parts: [Part], slip: Slip) -> Tex
     return "conflict"
   }
 
+  has_unfit_lead = parts.any(part => is_unfit(part.lead, current.lead, demoted))
   match slip {
-    :nothing => none
+    :nothing => if has_unfit_lead { "bad_request" } else { none }
     :extra_weight => "weights_differ"
     :lost_milestone | :repeated_milestone => "milestones_differ"
   }
@@ -331,9 +345,9 @@ fn divide(edit model: Model, staff: Office) {
   }
 
   is_saved = [model.draw_based_on(), model.past.size - 1].any(based_on => {
-    body = json.object().put("based_on", based_on).put("parts", parts)
-    reply = staff.pia.post("/nodes/{id}/divide", body.finish())
-    if model.refusal(id, based_on, parts, slip) is some(code) {
+    body = json.object().put("based_on", based_on).put("parts", parts).finish()
+    (reply, demoted) = with_demotion(staff, () => staff.pia.post("/nodes/{id}/divide", body))
+    if model.refusal(id, based_on, parts, slip, demoted) is some(code) {
       expect reply.text_at("error") == code
       expect reply.status() == if code == "bad_request" { 400 } else { 409 }
       return false
