@@ -58,7 +58,7 @@
 - A division gets 409 `conflict`, and none of it is saved, if the project's name differs from its
   name at `based_on`. So it does if the lead differs and a part names anyone but the present lead,
   even someone who couldn't lead. A move or a report is no conflict. A part that names no lead gets
-  the present one.
+  the present one, even if they can no longer lead, and so can't report on it.
 - A division's refusals come in this order: `divided`, 400 for `based_on` or `parts`, `conflict`,
   `weights_differ`, `milestones_differ`, and 400 for `lead`.
 - A division has two or more parts, each with a milestone. Their weights add up to the project's,

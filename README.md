@@ -70,7 +70,8 @@ before it. Anyone can join, as an applicant, who sees nothing until an admin giv
 **Names and email addresses aren't verified, and two can look alike.** So before giving a role, an
 admin should ask the newcomer for their `id`, which is in the reply when they join or log in.
 
-A project's `lead` is the name, ignoring case, of any member whose role is `lead` or above.
+A project's `lead` is the name, ignoring case, of any member whose role is `lead` or above. In a
+change or a division's part, naming the present lead is the same as naming none, whatever their role.
 
 | Route | Who | Body or query (`?` marks what's optional) |
 |-|-|-|
@@ -281,14 +282,15 @@ are checked then too.
 - Against a plain model, on generated edits with any weights and progress: which edits an
   explanation lists, page by page; that a valid addition, change, division or undo is accepted;
   which error a division, an undo or a decision gets, and what a decision's conflict says; which
-  part gets which name, lead and milestones; the lead that an addition or a change saves; and that
-  each entry in the log says what its edit did.
+  part gets which name, lead and milestones; the lead that an addition or a change saves; that no
+  change, division or undo gives a project to a new lead who lacks that role; and that each entry in
+  the log says what its edit did.
 - Against that model, which scores the whole tree again after each step: the rows of contributions,
   with their amounts, statuses, order and pages. On the same edits: that a row shows work only if
   one of its milestones' progress changed, that changing the plan never changes a row's work, and
   that the rows between two past revisions stay the same.
 - By examples: `depth`, the other lists' pages, the lists of reports, a clock that has been fast,
-  recovering with a new `ADMIN_NAME`, and that an undo gives no project to someone who can't lead.
+  and recovering with a new `ADMIN_NAME`.
 - On generated changes of role: that an admin can give any role to anyone else, and that it applies
   at once and outlasts a restart.
 - On generated names, including email addresses: that a member can be given a project by name

@@ -35,9 +35,14 @@ pub fn member_named(people: Members, name: Str) -> Person? {
   people.any_by_name(name).map(member => Person { id: member.id, name: member.name })
 }
 
-// Finds the member whom a planner has named as a project's lead.
-pub fn lead_named(people: Members, name: Str) -> Person {
-  if member_named(people, name) is some(person) and can_lead(people, person) { return person }
+// Finds the member whom a planner has named as a project's lead. Its present lead may keep it,
+// whatever their role is.
+pub fn lead_named(people: Members, name: Str, present: Person?) -> Person {
+  if member_named(people, name) is some(person)
+      and (person == present or can_lead(people, person)) {
+    return person
+  }
+
   fail error.with_field(error.bad_request("isn't a member who can lead a project"), "lead")
 }
 

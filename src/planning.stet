@@ -37,7 +37,7 @@ pub fn add(edit state: State, stamp: Stamp, people: Members, new: NewNode) -> Ad
     fail error.with_field(error.bad_request("is needed for a project, and only for one"), "lead")
   }
 
-  lead = new.lead.map(name => access.lead_named(people, name))
+  lead = new.lead.map(name => access.lead_named(people, name, present: none))
   id = allot_id(edit state)
   node = Node { level, name: new.name, parent: new.parent, weight: new.weight, lead }
   addition = Addition {
@@ -97,7 +97,7 @@ pub fn change(
     fail error.with_field(error.bad_request("is only for a project"), "lead")
   }
 
-  lead = asked.lead.map(name => access.lead_named(people, name))
+  lead = asked.lead.map(name => access.lead_named(people, name, current.lead))
   wish = Wish { parent: asked.parent, weight: asked.weight, name: asked.name, lead }
   seen = node_as_seen(state, id, asked.based_on)
   merged = merging.merge(seen, current, wish) catch conflict { fail refusal(conflict) }
@@ -186,7 +186,8 @@ pub fn divide(
       every (saved, node) in changed { milestones.has(saved) or node.lead == project.lead }
     }
 
-    if lead_name is some(given) { _ = access.lead_named(people, given) }  // It checks their role.
+    // This checks a new lead's role.
+    if lead_name is some(given) { _ = access.lead_named(people, given, project.lead) }
     lead = leads[at]
     part_id = allot_id(edit state)
     parts.push(Part { node: part_id, name, weight, lead, milestones: held })
