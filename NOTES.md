@@ -2,10 +2,7 @@
 
 ## Open questions about the spec
 
-- Pia gives a project the weight 5, Ada then gives it 7, and Pia undoes her change. Should that wipe
-  out Ada's 7? The ticket says that any planner may undo any change, but an undo has no `based_on`,
-  so nothing shows that Pia has seen the 7, and rule 7 forbids overwriting it unseen. For now rule 7
-  wins, and the undo gets 409 `conflict`. Pia can undo Ada's change first, or send a change.
+None.
 
 ## Rules that must always hold
 
@@ -17,7 +14,7 @@
 6. Only a project's lead reports on it, and only on its milestones. Only planners change the plan
    or settle a report, and a report is settled once.
 7. No planner overwrites another's change without having seen it, whether by a change, a division
-   or an undo.
+   or an undo. A field that was changed and then changed back counts as untouched.
 8. A parent is one level above its child, and nothing hangs under a divided project.
 9. A division keeps all of the project's weight, and each of its milestones once. A milestone leaves
    its project in no other way.
