@@ -71,7 +71,8 @@ before it. Anyone can join, as an applicant, who sees nothing until an admin giv
 admin should ask the newcomer for their `id`, which is in the reply when they join or log in.
 
 A project's `lead` is the name, ignoring case, of any member whose role is `lead` or above. In a
-change or a division's part, naming the present lead is the same as naming none, whatever their role.
+change or a division's part, naming the present lead is the same as naming none, whatever their
+role.
 
 | Route | Who | Body or query (`?` marks what's optional) |
 |-|-|-|

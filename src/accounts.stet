@@ -39,14 +39,10 @@ data NewPassword is Json { old_password: Password, password: Password }
 
 // This ends all of the caller's sessions, and the reply has a new token.
 fn change_password(applicant: Applicant, request: Request, new: NewPassword) -> Response {
-  members.new_password(
-    request,
-    applicant.caller,
-    new.old_password,
-    new.password,
-    database,
-    (_, member) => { member.to_response() },
-  )
+  caller = applicant.caller
+  members.new_password(request, caller, new.old_password, new.password, database, (_, member) => {
+    member.to_response()
+  })
 }
 
 data MemberView is Json { id: Text, name: Text, role: Role }
