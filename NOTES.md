@@ -6,11 +6,15 @@ None.
 
 ## Rules that must always hold
 
-1. The parts of an explanation add up exactly to the score's change.
-2. Moving, dividing or reweighting a project never appears as work completed.
+1. The parts of an explanation add up exactly to the score's change. For any `by`, a node's
+   contributions add up exactly to each of those parts.
+2. Only a change in a milestone's progress appears as work completed, and in contributions only in
+   that milestone's own row. Moving, dividing, adding or reweighting anything, or undoing a change,
+   alters no progress and no amount of work.
 3. A late report follows its project, and never overwrites a report about a later time.
 4. A report on a divided project changes no score until a planner accepts it.
-5. An edit that was acknowledged is never lost, and a past revision never changes.
+5. An edit that was acknowledged is never lost, and the past never changes. A past revision always
+   reads the same, and two of them always have the same amounts and rows of contributions.
 6. Only a project's lead reports on it, and only on its milestones. Only planners change the plan
    or settle a report, and a report is settled once.
 7. No planner overwrites another's change without having seen it, whether by a change, a division
@@ -20,19 +24,12 @@ None.
    its project in no other way.
 10. There's always at least one admin, even when admins demote each other at the same moment.
 11. Only an admin changes anyone's role.
-12. For any `by`, the work, weights and reorganization of a node's contributions each add up exactly
-    to that part of its explanation.
-13. A row of contributions shows work only if the progress of one of its own milestones changed.
-    Moving, dividing, adding or reweighting anything in between never changes a row's work.
-14. The same request for contributions between two past revisions always gets the same rows and
-    amounts.
-15. An undo never appears as work completed, and never changes a milestone's progress.
-16. An undo alters only the node and the fields that its change altered.
-17. Every member who's listed as a lead or above can be given a project by their listed name, and
+12. An undo alters only the node and the fields that its change altered.
+13. Every member who's listed as a lead or above can be given a project by their listed name, and
     can then report on it.
-18. Accepting one lead's waiting report never replaces what another has reported since the division,
+14. Accepting one lead's waiting report never replaces what another has reported since the division,
     unless the planner has seen it.
-19. A report about a time that has passed is never refused as being in the future.
+15. A report about a time that has passed is never refused as being in the future.
 
 ## Other rules
 
@@ -58,18 +55,15 @@ None.
   the present one, even if they can no longer lead, and so can't report on it.
 - A division's refusals come in this order: `divided`, 400 for `based_on` or `parts`, `conflict`,
   `weights_differ`, `milestones_differ`, and 400 for `lead`.
-- A division has two or more parts, each with a milestone. Their weights add up to the project's,
-  and each milestone goes to exactly one. They're new projects, in the program where it now is.
-- A division hands out whole milestones, each with its progress. So a planner accepts or rejects a
-  waiting report, and doesn't share it out.
+- A division has two or more parts, each with a milestone. They're new projects, in the program
+  where the project now is. A milestone goes whole to its part, with its progress.
 - A request's body has up to 64 KiB, so a project with more than about 10,000 milestones can't be
   divided.
 - A divided project can't be changed. It shows `divided_into`, has no children and scores 0.
 
 **Undoing**
-- An undo gets 409 `conflict`, and none of it is saved, if a field that it would alter now differs
-  from what the change made it, and someone else was the last to change that field. A planner's own
-  later changes are no conflict, and nor is one that has since been put back.
+- An undo is a `conflict` if a field that it would alter now differs from what the change made it,
+  and someone else was the last to change that field. A planner's own later changes are no conflict.
 - It only gets `cannot_lead` if it would alter the lead. A lead who already has the project back
   keeps it, whatever their role is.
 - Its refusals come in this order: 404, `not_a_change`, `divided`, `cannot_lead` and `conflict`. A
@@ -80,18 +74,19 @@ None.
 - A report gives a milestone's whole progress, which may go down, as of a time. If that's left out,
   it's the server's time. A report's id is the revision at which it came in.
 - An `as_of` is kept to the microsecond. An undated report's is rounded down to the millisecond,
-  unless that alone would make it lose to its milestone's present progress.
+  unless that alone would make it lose to its milestone's present progress. Reports that are waiting
+  aren't looked at. So of two waiting reports within one millisecond, an undated one can count as
+  earlier than a dated one that came first.
 - The report about the latest time decides, and on a tie the one that came in last. One that has
   already lost when it comes in, or is accepted, is kept as `superseded`. One that was `applied`
   keeps that status when a newer one comes.
-- Nothing overrides a report about a later time, even one that a fast clock dated.
-- A late report takes effect at the revision that applies it. Earlier revisions aren't restated.
 - Only a project's current lead reports on it, even about a time before they took over. A former
-  lead gets 403. A divided project keeps the lead that it had, and every report on it waits.
+  lead gets 403. A divided project keeps the lead that it had.
 - Progress takes effect at the revision that applies its report, which for one that waited is the
-  decision. A report that repeats a figure takes effect anew, and can be a conflict like any other.
-- A decision's `based_on` may be any revision so far. If it's before the division, progress from
-  before the division can be a conflict too.
+  decision. Earlier revisions aren't restated, however late the report is. One that repeats a figure
+  takes effect anew, and can be a conflict like any other.
+- A decision's `based_on` may be before the division. Progress from before the division can then be
+  a conflict too.
 - A decision's refusals come in this order: 404, `not_waiting`, 400 for a `based_on` after the
   latest revision, even when rejecting, and `conflict`.
 - A conflict's message puts the author's name in quotes, with escapes, unless it's a plain word.
@@ -124,11 +119,8 @@ None.
   of any other fault in the query or the body's fields. Of several, the first is named.
 
 **People**
-- Everyone but an applicant may read the whole tree, the reports and the log. A planner may lead a
-  project and report on it, since the log shows that.
-- Edits have no quota. Only nodes have one.
 - An admin may give any role to any other member, including an admin. It applies from that member's
   next request, on the sessions that they have. Setting one's own role gets 403 `outranked`.
-- An account can't be deleted. To shut someone out, make them an applicant. Their projects then take
-  no reports until a planner names another lead.
+- An account can't be deleted. The projects of a lead who has been shut out take no reports until a
+  planner names another lead.
 - A forgotten password can't be reset. Join under a new name, and be given the role again.
