@@ -1,6 +1,6 @@
 import tasks
 import server/scenarios { TestClient, anonymous, as_user, start }
-import ./office { Office, hire, with_server }
+import ./office { Office, change, hire, with_server }
 
 with scenarios
 
@@ -50,7 +50,7 @@ test "an admin who has left can be shut out, and the log still names him" {
   with_server(() => {
     Office { ada, pia, .. } = office.set_up()
     pat = hire(ada, "pat", :admin)
-    renamed = pat.patch("/nodes/{office.rail}", `{"based_on":10,"name":"Railways"}`)
+    renamed = change(pat, office.rail, name: "Railways")
     expect renamed.int_at("revision") == 11
 
     expect office.set_role(ada, id_of(pia, "pat"), :applicant).status() == 200

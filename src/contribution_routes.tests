@@ -1,8 +1,7 @@
 import server/scenarios { Reply, TestClient, kill, start }
-import ./office { Office, add, add_project, decide, hire, log_in, move, report, reweight }
-import ./office { with_server }
+import ./office { Office, add, change, decide, hire, is_bad_field, report, with_server }
 import ./reported_plan { NewPart, divide, divide_highway, set_up }
-import ./reported_plan { bridge, connect, highway, metro, rail, roads }
+import ./reported_plan { bridge, connect, highway, rail, roads }
 
 with scenarios
 
@@ -52,8 +51,8 @@ test "work is shared out among the projects, or the programs" {
 test "a program's own weight is a row beside the projects" {
   with_server(() => {
     Office { pia, eve, .. } = set_up()
-    _ = reweight(pia, bridge, 2)
-    _ = reweight(pia, rail, 3)
+    _ = change(pia, bridge, weight: 2)
+    _ = change(pia, rail, weight: 3)
     expect rows_of(ask(eve, connect, "from=14"))
       == ["Rail stayed (0, -6.25, 0)", "Bridge stayed (0, -2.5, 0)"]
     expect rows_of(ask(eve, connect, "from=14&by=program"))
@@ -64,7 +63,7 @@ test "a program's own weight is a row beside the projects" {
 test "a project that changed programs has moved, moved out or moved in" {
   with_server(() => {
     Office { pia, lena, eve, .. } = set_up()
-    _ = move(pia, bridge, rail)
+    _ = change(pia, bridge, parent: rail)
     _ = report(lena, bridge, 9, 90)
     expect rows_of(ask(eve, connect, "from=14")) == ["Bridge moved (10, 0, 12.5)"]
     expect rows_of(ask(eve, roads, "from=14")) == ["Bridge moved_out (20, 0, -10)"]
@@ -77,9 +76,9 @@ test "a project that changed programs has moved, moved out or moved in" {
 test "a project that arrives inside a new program counts in the program's row" {
   with_server(() => {
     staff = set_up()
-    add_reported(staff, add_project(staff.pia, roads, "Tunnel", 2, "lena"), 10)
+    add_reported(staff, add(staff.pia, roads, "Tunnel", 2, lead: "lena"), 10)
     ports = add(staff.pia, connect, "Ports", 2)
-    add_reported(staff, add_project(staff.pia, ports, "Dock", 1, "lena"), 5)
+    add_reported(staff, add(staff.pia, ports, "Dock", 1, lead: "lena"), 5)
     expect rows_of(ask(staff.eve, connect, "from=14"))
       == ["Ports added (0, 0, -11)", "Tunnel added (0, 0, -8)"]
     expect rows_of(ask(staff.eve, ports, "from=14")) == ["Dock added (0, 0, 5)"]
@@ -105,7 +104,7 @@ test "a part of a part is in the whole's row, but only where the whole was" {
     north = divide_highway(pia)[0]
     ramp = NewPart { name: "Ramp", weight: 0.5, milestones: [add(pia, north, "Milestone", 1)] }
     pass = divide(pia, north, [ramp, NewPart { name: "Pass", weight: 1, milestones: [7] }])[1]
-    _ = move(pia, pass, rail, based_on: 17)
+    _ = change(pia, pass, parent: rail)
 
     // Roads ends at 25, and Rail at 50.
     expect rows_of(ask(eve, connect, "from=14")) == ["Highway divided (0, 0, 2.5)"]
@@ -118,9 +117,9 @@ test "a program that leaves takes its projects along, and what it gains plays no
   with_server(() => {
     staff = set_up()
     Office { pia, eve, .. } = staff
-    _ = move(pia, roads, add(pia, 0, "Trade", 1))
+    _ = change(pia, roads, parent: add(pia, 0, "Trade", 1))
     add_reported(staff, bridge, 100)
-    add_reported(staff, add_project(pia, roads, "Tunnel", 2, "lena"), 10)
+    add_reported(staff, add(pia, roads, "Tunnel", 2, lead: "lena"), 10)
     expect rows_of(ask(eve, connect, "from=14")) == ["Roads moved_out (0, 0, -15)"]
 
     // The parts were never in Connect, so Highway's step leaves Roads with just Bridge, at 30.
@@ -141,7 +140,7 @@ test "rounding leaves nothing over, and past rows outlast later edits and a rest
     expect rows_of(first) == ["Highway stayed (66.666666, 0, 0)", "Bridge stayed (33.333334, 0, 0)"]
     expect amounts_at(first, "total") == "(100, 0, 0)"
 
-    changed = pia.patch("/nodes/{highway}", `{"based_on":17,"name":"Motorway","parent":3}`)
+    changed = change(pia, highway, parent: rail, name: "Motorway")
     expect changed.status() == 200
     kill()
     start([])
@@ -169,8 +168,8 @@ test "a page and the other rows add up to the total" {
 test "rows that tie are in order of id" {
   with_server(() => {
     Office { pia, eve, .. } = set_up()
-    _ = reweight(pia, bridge, 2)
-    _ = reweight(pia, rail, 3)
+    _ = change(pia, bridge, weight: 2)
+    _ = change(pia, rail, weight: 3)
     expect rows_of(ask(eve, connect, "from=14&sort=work"))
       == ["Rail stayed (0, -6.25, 0)", "Bridge stayed (0, -2.5, 0)"]
   })
@@ -179,7 +178,7 @@ test "rows that tie are in order of id" {
 test "rows can be sorted by one part" {
   with_server(() => {
     Office { pia, lena, eve, .. } = set_up()
-    _ = move(pia, bridge, rail)
+    _ = change(pia, bridge, parent: rail)
     _ = report(lena, bridge, 9, 90)
     expect rows_of(ask(eve, connect, "from=14&by=program&sort=work"))
       == ["Roads stayed (10, 0, -5)", "Rail stayed (0, 0, 17.5)"]
@@ -209,7 +208,7 @@ test "contributions need revisions in order, a node, a level below it and an exe
       (7, "from=10", "by"),
     ] {
       reply = ask(eve, id, query)
-      expect reply.status() == 400 and reply.text_at("field") == field
+      expect is_bad_field(reply, field)
     }
 
     expect ask(eve, 99, "from=10").status() == 404

@@ -1,8 +1,8 @@
 // Reports that are dated at about the server's own time.
 import json
 import server/scenarios { Reply, TestClient, move_clock, start }
-import ./office { score, with_server }
-import ./reported_plan { highway, set_up }
+import ./office { is_bad_field, score, with_server }
+import ./reported_plan { set_up, highway }
 
 with scenarios
 
@@ -23,10 +23,6 @@ fn report(lena: TestClient, progress: Int, as_of: Moment?) -> Reply {
   lena.post("/nodes/{highway}/reports", body.finish())
 }
 
-fn is_too_far_ahead(reply: Reply) -> Bool {
-  reply.status() == 400 and reply.text_at("field") == "as_of"
-}
-
 test "a report may be dated up to 2 seconds ahead, and keeps that time" {
   with_server(() => {
     lena = set_up().lena
@@ -41,7 +37,10 @@ test "a report may be dated up to 2 seconds ahead, and keeps that time" {
       expect as_of_in(filed) == now + ahead
     }
 
-    for ahead in [2s + 1us, 2s + 1ms] { expect is_too_far_ahead(report(lena, 84, now + ahead)) }
+    for ahead in [2s + 1us, 2s + 1ms] {
+      expect is_bad_field(report(lena, 84, now + ahead), "as_of")
+    }
+
     expect score(lena, 7) == 82
 
     start([])
@@ -73,7 +72,7 @@ test "a report is taken unless it's over 2 seconds ahead, and the latest decides
       as_of = dating.map(it => now + 1us * it.micros + if it.from_limit { 2s } else { 0s })
       (reply, about) = (report(lena, progress, as_of), as_of else now)
       if about - now > 2s {
-        expect is_too_far_ahead(reply)
+        expect is_bad_field(reply, "as_of")
         continue
       }
 

@@ -5,11 +5,10 @@ import ./access { Person }
 import ./edits { Stamp }
 import ./nodes { Level, Node, Weight }
 import ./reporting { NewReport }
-import ./office { Office, decide, divide_highway, move, parts_of, points_at, report, reweight }
-import ./office { edits_of, set_up, with_server }
-import ./office {
-  bridge, connect, deck, first_plan, highway, north, north_part, rail, roads, south,
-}
+import ./office { Office, change, decide, divide_highway, edits_of, parts_of, points_at, report }
+import ./office { set_up, with_server }
+import ./office { bridge, connect, deck, first_plan, highway, north, north_part, rail, roads }
+import ./office { south }
 
 with scenarios
 
@@ -20,8 +19,8 @@ fn since(reader: TestClient, id: Int, from: Int) -> Reply {
 test "work comes first and reorganization last, whatever order the edits came in" {
   with_server(() => {
     Office { pia, lena, eve, .. } = set_up()
-    _ = move(pia, bridge, rail)
-    _ = reweight(pia, highway, 1)
+    _ = change(pia, bridge, parent: rail)
+    _ = change(pia, highway, weight: 1)
     _ = report(lena, highway, north, 80)
 
     // Roads goes to 30 by the report, to 20 by the weight, and to 40 by losing the bridge.
@@ -44,8 +43,8 @@ test "moving, reweighting and dividing a project are never work" {
     from = report(lena, highway, north, 80).int_at("id")
     _ = divide_highway(pia)
     expect parts_of(since(eve, roads, from)) == [0, 0, 10]
-    _ = reweight(pia, roads, 3)
-    _ = move(pia, north_part, rail, based_on: from + 1)
+    _ = change(pia, roads, weight: 3)
+    _ = change(pia, north_part, parent: rail)
     expect parts_of(since(eve, connect, from)) == [0, 7.5, -9.166667]
     for id in 0..=12 { expect points_at(since(eve, id, from), "work.change") == 0 }
   })
@@ -67,7 +66,7 @@ test "work on a divided project is work once a planner has accepted it" {
 test "work on a project that changed programs counts for the one that had it at the start" {
   with_server(() => {
     Office { pia, leo, eve, .. } = set_up()
-    _ = move(pia, bridge, rail)
+    _ = change(pia, bridge, parent: rail)
     _ = report(leo, bridge, deck, 100)
     expect parts_of(since(eve, roads, first_plan)) == [25, 0, -25]
     expect parts_of(since(eve, rail, first_plan)) == [0, 0, 50]
@@ -94,12 +93,12 @@ test "edits that had no bearing on a score aren't listed" {
     _ = report(lena, highway, north, 50, day: 10)     // The same again.
     _ = report(lena, highway, north, 20, day: 2)      // Superseded.
     _ = report(leo, office.metro, office.tunnel, 30)  // In another program.
-    _ = reweight(pia, roads, 2)                       // The program's own weight.
-    _ = pia.patch("/nodes/{highway}", `{"based_on":10,"name":"Motorway"}`)
+    _ = change(pia, roads, weight: 2)                 // The program's own weight.
+    _ = change(pia, highway, name: "Motorway")
     expect edits_of(since(eve, roads, first_plan)) == [[11], [], []]
 
-    _ = move(pia, highway, rail)  // 17
-    _ = divide_highway(pia)       // It had already left.
+    _ = change(pia, highway, parent: rail)  // 17
+    _ = divide_highway(pia)                 // It had already left.
     expect edits_of(since(eve, roads, first_plan)) == [[11], [], [17]]
   })
 }
@@ -108,7 +107,7 @@ test "the edits come a page at a time, and one that does two things is in both p
   with_server(() => {
     Office { pia, lena, eve, .. } = set_up()
     _ = report(lena, highway, north, 10)
-    _ = pia.patch("/nodes/{bridge}", `{"based_on":10,"parent":8,"weight":5}`)
+    _ = change(pia, bridge, parent: rail, weight: 5)
     _ = report(lena, highway, north, 20)
 
     first = eve.get("/nodes/0/explanation?from=10&limit=2")
@@ -124,12 +123,12 @@ test "the move that took a project away is listed, even after a division or anot
   with_server(() => {
     Office { pia, eve, .. } = set_up()
     _ = divide_highway(pia)
-    _ = move(pia, north_part, rail, based_on: 11)
+    _ = change(pia, north_part, parent: rail)
     expect edits_of(since(eve, roads, first_plan)) == [[], [], [11, 12]]
 
     ports = office.add(pia, office.add(pia, 0, "Trade", 1), "Ports", 1)
-    _ = move(pia, bridge, rail)
-    _ = move(pia, bridge, ports, based_on: 15)
+    _ = change(pia, bridge, parent: rail)
+    _ = change(pia, bridge, parent: ports)
     expect edits_of(since(eve, connect, 14)) == [[], [], [15, 16]]
   })
 }

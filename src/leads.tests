@@ -1,25 +1,20 @@
 // Who can be named as a project's lead.
 import json
-import server/scenarios { Reply, TestClient, anonymous, as_user, start }
+import server/scenarios { anonymous, as_user, start }
 import ./access { Role }
-import ./office { Office, hire, latest, lead_of, report, score, with_server }
-import ./reported_plan { bridge, halve_highway, rail, roads, set_up }
+import ./office { Office, change, hire, is_bad_field, latest, lead_of, report, score, with_server }
+import ./reported_plan { halve_highway, set_up, bridge, rail, roads }
 
 with scenarios
-
-fn give(planner: TestClient, project: Int, lead: Str) -> Reply {
-  body = json.object().put("based_on", latest(planner)).put("lead", lead)
-  planner.patch("/nodes/{project}", body.finish())
-}
 
 test "someone who joined under an email address can lead, once they have the role" {
   with_server(() => {
     Office { ada, pia, lena, .. } = set_up()
     mia = as_user("mia").with_login(office.join("mia@example.org"))
-    expect give(pia, bridge, "mia@example.org").status() == 400
+    expect change(pia, bridge, lead: "mia@example.org").status() == 400
 
     office.give_role(ada, "mia@example.org", :lead)
-    given = give(pia, bridge, "mia@example.org")
+    given = change(pia, bridge, lead: "mia@example.org")
     expect given.status() == 200 and given.int_at("revision") == 15
     expect report(mia, bridge, 9, 90).text_at("status") == "applied"
     expect score(pia, roads) == 70
@@ -69,11 +64,9 @@ test "a member can be given a project by name exactly when they're a lead or abo
     typed = each(name, pieces.map(piece => piece.typed).join(""))
     tram = json.object().put("parent", rail).put("name", "Tram").put("weight", 1)
     added = pia.post("/nodes", tram.put("lead", typed).finish())
-    (given, divided) = (give(pia, bridge, typed), halve_highway(pia, typed))
+    (given, divided) = (change(pia, bridge, lead: typed), halve_highway(pia, typed))
     if role is :applicant | :executive {
-      for refused in [added, given, divided] {
-        expect refused.status() == 400 and refused.text_at("field") == "lead"
-      }
+      for refused in [added, given, divided] { expect is_bad_field(refused, "lead") }
 
       return
     }
@@ -90,14 +83,14 @@ test "naming a project's present lead is the same as naming none, even once she'
   with_server(() => {
     Office { ada, pia, lena, .. } = set_up()
     office.give_role(ada, "lena", :executive)
-    changed = pia.patch("/nodes/{bridge}", `{"based_on":14,"weight":2,"lead":"lena"}`)
+    changed = change(pia, bridge, weight: 2, lead: "lena")
     expect changed.status() == 200 and changed.int_at("revision") == 15
     expect pia.get("/revisions?after=14").json_at("revisions.0.edit")
       == `{"type":"change","node":5,"weight":{"from":1.0000,"to":2.0000}}`
     expect score(pia, roads) == 45
 
     name = each("lena", "LENA")
-    expect give(pia, bridge, name).int_at("revision") == 15 and latest(pia) == 15
+    expect change(pia, bridge, lead: name).int_at("revision") == 15 and latest(pia) == 15
     expect pia.post("/nodes", `{"parent":3,"name":"Tram","weight":1,"lead":"lena"}`).status() == 400
 
     expect halve_highway(pia, name).status() == 201

@@ -14,7 +14,7 @@ fn send_edit(staff: Office, i: Int) -> Reply {
   client = [staff.leo, staff.pia, staff.ada][i].with_header("idempotency-key", "key-{i}")
   match i {
     0 => office.report(client, bridge, deck, 40)
-    1 => office.move(client, bridge, rail)
+    1 => office.change(client, bridge, parent: rail, based_on: first_plan)
     else => office.divide_highway(client)
   }
 }
@@ -46,7 +46,7 @@ test "an explanation and a waiting report are the same after later edits and a p
     power_loss()
     start([])
     expect office.decide(staff.pia, waiting, "accept").text_at("status") == "applied"
-    expect office.reweight(staff.pia, bridge, 9).status() == 200
+    expect office.change(staff.pia, bridge, weight: 9).status() == 200
     expect staff.eve.get(path).body == explained
   })
 }
@@ -66,7 +66,7 @@ fn divide(planner: TestClient, name: Str, project: Int, milestones: [Int]) {
 // The search copies the set-up's requests, but can't work out new milestones for a division, and a
 // project can only be divided once. So this shows it one, and then restores the data from before.
 fn show_a_division(planner: TestClient, name: Str, program: Int) {
-  project = office.add_project(planner, program, name, 2, "{name}-lead")
+  project = office.add(planner, program, name, 2, lead: "{name}-lead")
   milestones = [1, 2].map(weight => office.add(planner, project, name, weight))
   kill()
   backup = main_host().edit_disk(disk => copy disk.files)
@@ -95,13 +95,12 @@ fn set_up_team(name: Str) -> Customer {
   program = office.add(planner, office.add(planner, 0, name, 1), name, 1)
   show_a_division(planner, name, program)
 
-  project = office.add_project(planner, program, name, 2, "{name}-lead")
+  project = office.add(planner, program, name, 2, lead: "{name}-lead")
   milestones = [1, 2, 3].map(weight => office.add(planner, project, name, weight))
   filed = office.report(lead, project, milestones[0], 10).int_at("id")
-  reweighted = office.reweight(planner, program, 2, based_on: filed).int_at("revision")
+  reweighted = office.change(planner, program, weight: 2, based_on: filed).int_at("revision")
   expect office.undo(planner, reweighted).status() == 200
-  reassigned = json.object().put("based_on", filed).put("lead", "{name}-lead")
-  _ = planner.patch("/nodes/{project}", reassigned.finish())
+  _ = office.change(planner, project, lead: "{name}-lead", based_on: filed)
   divide(planner, name, project, milestones)
   waiting = milestones.map(id => office.report(lead, project, id, 20).int_at("id"))
   _ = office.decide(planner, waiting[0], "accept")

@@ -3,7 +3,8 @@
 import json { Json }
 import sim
 import server/scenarios { Reply, TestClient }
-import ./office { Office, edits_of, first_plan, parts_of, points_at, set_up, with_server }
+import ./office { Office, edits_of, is_bad_field, parts_of, points_at, set_up, with_server }
+import ./office { first_plan }
 import ./scores { Points }
 
 type Weight = Decimal(4)
@@ -421,9 +422,9 @@ fn settle(edit model: Model, staff: Office, accepts: Bool) {
   for based_on in [drawn, some(model.past.size - 1)] {
     reply = office.decide(staff.pia, held.id, if accepts { "accept" } else { "reject" }, based_on)
     if based_on == model.past.size {
-      expect reply.status() == 400 and reply.text_at("field") == "based_on"
+      expect is_bad_field(reply, "based_on")
     } else if accepts and model.conflict(held, based_on) is some(facts) {
-      expect office.is_conflict(reply)
+      expect office.is_refused(reply, "conflict")
       expect facts.all(fact => reply.text_at("message").contains(fact))
     } else {
       expect reply.text_at("status") == if accepts { model.apply(held) } else { "rejected" }

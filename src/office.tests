@@ -1,8 +1,9 @@
 // Helpers for the tests that run the real server on a simulated network, disk and clock.
-import json
+import json { Json }
 import server/scenarios { Reply, TestClient, anonymous, as_user }
 import ./access { Role }
 import ./main
+import ./nodes { Weight }
 import ./scores { Points }
 
 pub fn with_server(scene: fn()) {
@@ -35,15 +36,11 @@ pub fn hire(admin: TestClient, name: Str, role: Role) -> TestClient {
   as_user(name).with_login(joined)
 }
 
-// Adds a node other than a project, and returns its id.
-pub fn add(planner: TestClient, parent: Int, name: Str, weight: Int) -> Int {
-  body = json.object().put("parent", parent).put("name", name).put("weight", weight)
+// Returns the new node's id. Only a project has a lead.
+pub fn add(planner: TestClient, parent: Int, name: Str, weight: Int, lead: Text? = none) -> Int {
+  var body = json.object().put("parent", parent).put("name", name).put("weight", weight)
+  if lead is some(named) { body = body.put("lead", named) }
   planner.post("/nodes", body.finish()).int_at("id")
-}
-
-pub fn add_project(planner: TestClient, parent: Int, name: Str, weight: Int, lead: Str) -> Int {
-  body = json.object().put("parent", parent).put("name", name).put("weight", weight)
-  planner.post("/nodes", body.put("lead", lead).finish()).int_at("id")
 }
 
 // The ids of the sample tree that `set_up` makes, with each node's weight.
@@ -73,13 +70,13 @@ pub fn set_up() -> Office {
   (lena, leo) = (hire(ada, "lena", :lead), hire(ada, "leo", :lead))
   expect add(pia, 0, "Connect the regions", 1) == connect
   expect add(pia, connect, "Roads", 1) == roads
-  expect add_project(pia, roads, "Highway", 3, "lena") == highway
+  expect add(pia, roads, "Highway", 3, lead: "lena") == highway
   expect add(pia, highway, "North section", 1) == north
   expect add(pia, highway, "South section", 1) == south
-  expect add_project(pia, roads, "Bridge", 1, "leo") == bridge
+  expect add(pia, roads, "Bridge", 1, lead: "leo") == bridge
   expect add(pia, bridge, "Deck", 1) == deck
   expect add(pia, connect, "Rail", 1) == rail
-  expect add_project(pia, rail, "Metro", 1, "leo") == metro
+  expect add(pia, rail, "Metro", 1, lead: "leo") == metro
   expect add(pia, metro, "Tunnel", 1) == tunnel
   Office { ada, pia, lena, leo, eve: hire(ada, "eve", :executive) }
 }
@@ -112,22 +109,28 @@ pub fn lead_of(reader: TestClient, id: Int) -> Text {
   reader.get("/nodes/{id}").text_at("node.lead.name")
 }
 
-pub fn is_conflict(reply: Reply) -> Bool {
-  reply.status() == 409 and reply.text_at("error") == "conflict"
+pub fn is_refused(reply: Reply, code: Str) -> Bool {
+  reply.status() == 409 and reply.text_at("error") == code
 }
 
-pub fn move(planner: TestClient, id: Int, parent: Int, based_on: Int = first_plan) -> Reply {
-  planner.patch(
-    "/nodes/{id}",
-    json.object().put("based_on", based_on).put("parent", parent).finish(),
-  )
+pub fn is_bad_field(reply: Reply, field: Str) -> Bool {
+  reply.status() == 400 and reply.text_at("field") == field
 }
 
-pub fn reweight(planner: TestClient, id: Int, weight: Int, based_on: Int = first_plan) -> Reply {
-  planner.patch(
-    "/nodes/{id}",
-    json.object().put("based_on", based_on).put("weight", weight).finish(),
-  )
+data Changes is Json { based_on: Int, parent: Int?, weight: Weight?, name: Text?, lead: Text? }
+
+// Sets the fields that are given. Without `based_on`, the planner has seen the latest revision.
+pub fn change(
+  planner: TestClient,
+  id: Int,
+  parent: Int? = none,
+  weight: Weight? = none,
+  name: Text? = none,
+  lead: Text? = none,
+  based_on: Int? = none,
+) -> Reply {
+  changes = Changes { based_on: based_on else latest(planner), parent, weight, name, lead }
+  planner.patch("/nodes/{id}", json.encode(changes))
 }
 
 pub fn undo(planner: TestClient, revision: Int) -> Reply {

@@ -1,9 +1,9 @@
 import json
 import tasks
 import server/scenarios { anonymous, kill, start }
-import ./office {
-  Office, divide_highway, log_in, move, report, reweight, score, set_up, with_server,
-}
+import ./nodes { Weight }
+import ./office { Office, divide_highway, is_bad_field, is_refused, log_in, report, score, set_up }
+import ./office { with_server }
 import ./office { connect, first_plan, highway, metro, north, north_part, rail, roads, south_part }
 
 with scenarios
@@ -38,7 +38,7 @@ test "a project needs a lead who has that role, and nothing else takes one" {
       `{"parent":1,"name":"Ports","weight":1,"lead":"lena"}`,
     ] {
       refused = pia.post("/nodes", body)
-      expect refused.status() == 400 and refused.text_at("field") == "lead"
+      expect is_bad_field(refused, "lead")
     }
   })
 }
@@ -47,8 +47,8 @@ test "a report, a move and a new weight from the same revision all take effect" 
   with_server(() => {
     Office { ada, pia, lena, eve, .. } = set_up()
     expect report(lena, highway, north, 80).status() == 201
-    expect move(pia, highway, rail).status() == 200
-    expect reweight(ada, highway, 4).status() == 200
+    expect office.change(pia, highway, parent: rail, based_on: first_plan).status() == 200
+    expect office.change(ada, highway, weight: 4, based_on: first_plan).status() == 200
     expect [roads, rail, connect].map(id => score(eve, id)) == [0, 32, 16]
     expect eve.get("/revisions?after=11").json_at("revisions.0.edit")
       == `{"type":"change","node":3,"parent":{"from":2,"to":8}}`
@@ -59,13 +59,14 @@ test "a report, a move and a new weight from the same revision all take effect" 
 test "a change to a field that someone else has just changed is refused whole" {
   with_server(() => {
     Office { ada, pia, eve, .. } = set_up()
-    seen = reweight(ada, highway, 5).int_at("revision")
-    refused = pia.patch("/nodes/{highway}", `{"based_on":10,"weight":7,"parent":8}`)
-    expect refused.status() == 409 and refused.text_at("error") == "conflict"
+    seen = office.change(ada, highway, weight: 5, based_on: first_plan).int_at("revision")
+    refused = office.change(pia, highway, parent: rail, weight: 7, based_on: first_plan)
+    expect is_refused(refused, "conflict")
     expect eve.get("/nodes/{highway}").int_at("node.parent") == roads
 
-    expect reweight(pia, highway, 5).int_at("revision") == seen  // They agree, so nothing changes.
-    expect reweight(pia, highway, 7, based_on: seen).int_at("revision") == seen + 1
+    // They agree, so nothing changes.
+    expect office.change(pia, highway, weight: 5, based_on: first_plan).int_at("revision") == seen
+    expect office.change(pia, highway, weight: 7, based_on: seen).int_at("revision") == seen + 1
   })
 }
 
@@ -74,7 +75,9 @@ test "when two planners set one weight at once, only one succeeds" {
     Office { ada, pia, eve, .. } = set_up()
     planners = [ada, pia]
     statuses = simulate(only: [], () => {
-      tasks.map_index(2, i => reweight(planners[i], highway, 5 + i).status())
+      tasks.map_index(2, i => {
+        office.change(planners[i], highway, weight: Weight(5 + i), based_on: first_plan).status()
+      })
     })
 
     winner = statuses.find(200) else panic("neither succeeded")
@@ -93,14 +96,16 @@ test "a change that makes no sense is refused" {
       (north, metro),
       (highway, 99),
     ] {
-      expect move(pia, id, parent).text_at("field") == "parent"
+      expect office.change(pia, id, parent).text_at("field") == "parent"
     }
 
-    expect reweight(pia, 0, 2).text_at("error") == "is_root"
-    expect reweight(pia, 99, 2).status() == 404
-    expect reweight(pia, highway, 2, based_on: first_plan + 1).text_at("field") == "based_on"
-    expect reweight(pia, highway, 2, based_on: 0).text_at("field") == "based_on"
-    expect pia.patch("/nodes/{roads}", `{"based_on":10,"lead":"lena"}`).text_at("field") == "lead"
+    expect office.change(pia, 0, weight: 2).text_at("error") == "is_root"
+    expect office.change(pia, 99, weight: 2).status() == 404
+    for based_on in [0, first_plan + 1] {
+      expect is_bad_field(office.change(pia, highway, weight: 2, based_on: based_on), "based_on")
+    }
+
+    expect office.change(pia, roads, lead: "lena").text_at("field") == "lead"
     expect pia.patch("/nodes/{north}", `{"based_on":10,"progress":100}`).status() == 400
     expect eve.get("/nodes/0").int_at("revision") == first_plan
   })
@@ -110,7 +115,7 @@ test "a division replaces a project where it now is, and its milestones keep the
   with_server(() => {
     Office { pia, lena, eve, .. } = set_up()
     _ = report(lena, highway, north, 80)
-    _ = move(pia, highway, rail)
+    _ = office.change(pia, highway, parent: rail)
     expect divide_highway(pia).json_at("parts") == "[{north_part},{south_part}]"
     expect [north_part, south_part, rail].map(id => score(eve, id)) == [80, 0, 40]
     expect eve.get("/nodes/{north_part}").text_at("node.lead.name") == "lena"
@@ -118,7 +123,7 @@ test "a division replaces a project where it now is, and its milestones keep the
     expect eve.get("/nodes/{highway}").json_at("node.divided_into") == "[11,12]"
 
     expect divide_highway(pia).text_at("error") == "divided"
-    expect reweight(pia, highway, 2).text_at("error") == "divided"
+    expect office.change(pia, highway, weight: 2).text_at("error") == "divided"
     expect pia.post("/nodes", `{"parent":3,"name":"Signs","weight":1}`).text_at("error")
       == "divided"
   })

@@ -1,6 +1,6 @@
 import tasks
 import server/scenarios
-import ./office { Office, decide, divide_highway, move, report, score, set_up, with_server }
+import ./office { Office, change, decide, divide_highway, report, score, set_up, with_server }
 import ./office { bridge, connect, deck, first_plan, highway, north, north_part, rail, roads }
 import ./office { south, south_part }
 import ./scores { Points }
@@ -54,7 +54,7 @@ test "a report can't be about the future, or outside 0 to 100" {
 test "a late report follows its project to a new program" {
   with_server(() => {
     Office { pia, lena, eve, .. } = set_up()
-    _ = move(pia, highway, rail)
+    _ = change(pia, highway, parent: rail)
     expect report(lena, highway, north, 80, day: 1).text_at("status") == "applied"
     expect score(eve, roads) == 0 and score(eve, rail) == 30
   })
@@ -63,7 +63,7 @@ test "a late report follows its project to a new program" {
 test "a project's reports pass to its new lead" {
   with_server(() => {
     Office { pia, lena, leo, .. } = set_up()
-    expect pia.patch("/nodes/{highway}", `{"based_on":10,"lead":"leo"}`).status() == 200
+    expect change(pia, highway, lead: "leo").status() == 200
     expect report(lena, highway, north, 10).status() == 403
     expect report(leo, highway, north, 10).status() == 201
   })
@@ -80,7 +80,7 @@ test "a report on a divided project waits until a planner accepts it" {
     for lead in [lena, leo] { expect decide(lead, id, "accept").status() == 403 }
 
     // It follows the part that has its milestone, even if that has moved since.
-    _ = move(pia, south_part, rail, based_on: id)
+    _ = change(pia, south_part, parent: rail)
     expect decide(pia, id, "accept").text_at("status") == "applied"
     expect score(eve, south_part) == 60 and score(eve, rail) == 30
     expect lena.get("/reports/{id}").text_at("status") == "applied"

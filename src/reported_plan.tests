@@ -2,7 +2,7 @@
 import json { Json }
 import server/scenarios { Reply, TestClient }
 import ./nodes { Weight }
-import ./office { Office, add, add_project, hire, log_in, report }
+import ./office { Office, add, hire, log_in, report }
 import ./scores { Points }
 
 pub const connect = 1
@@ -19,9 +19,9 @@ pub fn set_up() -> Office {
   expect add(pia, 0, "Connect", 1) == connect
   expect add(pia, connect, "Roads", 1) == roads
   expect add(pia, connect, "Rail", 1) == rail
-  expect add_project(pia, roads, "Highway", 2, "lena") == highway
-  expect add_project(pia, roads, "Bridge", 1, "lena") == bridge
-  expect add_project(pia, rail, "Metro", 1, "lena") == metro
+  expect add(pia, roads, "Highway", 2, lead: "lena") == highway
+  expect add(pia, roads, "Bridge", 1, lead: "lena") == bridge
+  expect add(pia, rail, "Metro", 1, lead: "lena") == metro
 
   reports: List<(Int, Int, Points)> = [
     (highway, 7, 80),

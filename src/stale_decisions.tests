@@ -2,7 +2,7 @@
 import json
 import tasks
 import server/scenarios
-import ./office { Office, decide, is_conflict, latest, report, score, with_server }
+import ./office { Office, decide, is_bad_field, is_refused, latest, report, score, with_server }
 import ./reported_plan { NewPart, halve_highway, highway, roads }
 
 with scenarios
@@ -23,13 +23,13 @@ test "a waiting report only replaces the new lead's progress once the planner ha
     expect report(lena, highway, 7, 10).status() == 202
     for based_on in [none, some(0), some(15)] {
       refused = decide(pia, 17, "accept", based_on)
-      expect is_conflict(refused)
+      expect is_refused(refused, "conflict")
       expect refused.text_at("message")
         == "The progress 90.000000, reported by leo, took effect at revision 16."
     }
 
     ahead = decide(pia, 17, "accept", based_on: 18)
-    expect ahead.status() == 400 and ahead.text_at("field") == "based_on"
+    expect is_bad_field(ahead, "based_on")
     expect pia.get("/reports/17").text_at("status") == "waiting"
     expect latest(pia) == 17 and score(pia, roads) == 53.333333
 
@@ -95,11 +95,11 @@ test "progress that waited took effect when it was accepted, and not when it cam
     expect report(lena, highway, 7, 10).int_at("id") == 19
 
     // This replaces Lena's 80, which is from before the division.
-    expect is_conflict(decide(ada, 18, "accept", based_on: 10))
+    expect is_refused(decide(ada, 18, "accept", based_on: 10), "conflict")
     expect decide(ada, 18, "accept").text_at("status") == "applied"
 
     refused = decide(pia, 19, "accept", based_on: 19)
-    expect is_conflict(refused)
+    expect is_refused(refused, "conflict")
     expect refused.text_at("message")
       == `The progress 90.000000, reported by "mía@roads", took effect at revision 20.`
     expect decide(pia, 19, "accept", based_on: 20).text_at("status") == "applied"

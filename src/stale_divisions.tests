@@ -2,7 +2,7 @@
 import json { Json }
 import tasks
 import server/scenarios { Reply, TestClient }
-import ./office { add, add_project, hire, is_conflict, latest, lead_of, with_server }
+import ./office { add, change, hire, is_bad_field, is_refused, latest, lead_of, with_server }
 
 with scenarios
 
@@ -21,7 +21,7 @@ fn set_up() -> Staff {
   objective = add(pia, 0, "Connect the regions", 1)
   expect add(pia, objective, "Roads", 1) == roads
   expect add(pia, objective, "Rail", 1) == rail
-  expect add_project(pia, roads, "Highway", 2, "lena") == highway
+  expect add(pia, roads, "Highway", 2, lead: "lena") == highway
   expect add(pia, highway, "North section", 1) == 5
   expect add(pia, highway, "South section", 1) == 6
   Staff { ada, pia, pat, leo }
@@ -40,9 +40,9 @@ fn divide(planner: TestClient, based_on: Int?, parts: List<Part> = [north, south
 test "a division can't put back a lead whom another planner has replaced" {
   with_server(() => {
     Staff { pia, pat, .. } = set_up()
-    expect pat.patch("/nodes/{highway}", `{"based_on":6,"lead":"leo"}`).status() == 200
+    expect change(pat, highway, lead: "leo", based_on: 6).status() == 200
     parts = [Part { ..north, lead: "lena" }, south]
-    expect is_conflict(divide(pia, 6, parts))
+    expect is_refused(divide(pia, 6, parts), "conflict")
     expect latest(pia) == 7
 
     divided = divide(pia, 7, parts)
@@ -55,7 +55,7 @@ test "a division can't put back a lead whom another planner has replaced" {
 test "a move, a report and a new lead whom it agrees with don't stop a division" {
   with_server(() => {
     Staff { pia, pat, leo, .. } = set_up()
-    expect pat.patch("/nodes/{highway}", `{"based_on":6,"lead":"leo","parent":3}`).status() == 200
+    expect change(pat, highway, parent: rail, lead: "leo", based_on: 6).status() == 200
     expect office.report(leo, highway, 5, 40).status() == 201
 
     divided = divide(pia, 6, [Part { ..north, lead: "leo" }, south])
@@ -71,10 +71,10 @@ test "a move, a report and a new lead whom it agrees with don't stop a division"
 test "a division is refused while its project has a name that the planner hasn't seen" {
   with_server(() => {
     Staff { pia, pat, .. } = set_up()
-    expect pat.patch("/nodes/{highway}", `{"based_on":6,"name":"Motorway"}`).status() == 200
-    expect is_conflict(divide(pia, 6))
+    expect change(pat, highway, name: "Motorway", based_on: 6).status() == 200
+    expect is_refused(divide(pia, 6), "conflict")
 
-    expect pat.patch("/nodes/{highway}", `{"based_on":7,"name":"Highway"}`).status() == 200
+    expect change(pat, highway, name: "Highway", based_on: 7).status() == 200
     divided = divide(pia, 6)
     expect divided.status() == 201 and divided.int_at("revision") == 9
   })
@@ -83,7 +83,7 @@ test "a division is refused while its project has a name that the planner hasn't
 test "a new lead is no conflict for parts that name nobody, or spell that lead's name another way" {
   with_server(() => {
     Staff { pia, pat, .. } = set_up()
-    expect pat.patch("/nodes/{highway}", `{"based_on":6,"lead":"leo"}`).status() == 200
+    expect change(pat, highway, lead: "leo", based_on: 6).status() == 200
     expect divide(pia, 6, [north, Part { ..south, lead: each<Text?>(none, "Leo") }]).status() == 201
     expect lead_of(pia, 7) == "leo" and lead_of(pia, 8) == "leo"
   })
@@ -93,10 +93,10 @@ test "naming a replaced lead is a conflict even if they can no longer lead" {
   with_server(() => {
     Staff { ada, pia, pat, .. } = set_up()
     lena_id = pia.get("/nodes/{highway}").text_at("node.lead.id")
-    expect pat.patch("/nodes/{highway}", `{"based_on":6,"lead":"leo"}`).status() == 200
+    expect change(pat, highway, lead: "leo", based_on: 6).status() == 200
     expect office.set_role(ada, lena_id, :applicant).status() == 200
     parts = [north, Part { ..south, lead: each("lena", "nobody") }]
-    expect is_conflict(divide(pia, 6, parts))
+    expect is_refused(divide(pia, 6, parts), "conflict")
     expect divide(pia, 7, parts).text_at("field") == "lead"
   })
 }
@@ -104,10 +104,10 @@ test "naming a replaced lead is a conflict even if they can no longer lead" {
 test "a conflict comes after `divided`, and before the weights and the milestones" {
   with_server(() => {
     Staff { pia, pat, .. } = set_up()
-    expect pat.patch("/nodes/{highway}", `{"based_on":6,"name":"Motorway"}`).status() == 200
+    expect change(pat, highway, name: "Motorway", based_on: 6).status() == 200
     expect divide(pia, 6, [north]).text_at("field") == "parts"
-    expect is_conflict(divide(pia, 6, [north, Part { ..south, weight: 2 }]))
-    expect is_conflict(divide(pia, 6, [north, north]))
+    expect is_refused(divide(pia, 6, [north, Part { ..south, weight: 2 }]), "conflict")
+    expect is_refused(divide(pia, 6, [north, north]), "conflict")
 
     expect divide(pat, 7).status() == 201
     expect divide(pia, 6).text_at("error") == "divided"
@@ -119,7 +119,7 @@ test "of a division and a new lead that are sent at once, only one is saved" {
     Staff { pia, pat, .. } = set_up()
     statuses = simulate(only: [], () => {
       tasks.map_index(2, i => if i == 0 {
-        pat.patch("/nodes/{highway}", `{"based_on":6,"lead":"leo"}`).status()
+        change(pat, highway, lead: "leo", based_on: 6).status()
       } else {
         divide(pia, 6, [Part { ..north, lead: "lena" }, south]).status()
       })
@@ -135,7 +135,7 @@ test "a division has to be based on a revision that had its project" {
     pia = set_up().pia
     for based_on in [none, some(3), some(7)] {
       refused = divide(pia, based_on)
-      expect refused.status() == 400 and refused.text_at("field") == "based_on"
+      expect is_bad_field(refused, "based_on")
     }
 
     expect latest(pia) == first_plan

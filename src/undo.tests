@@ -1,16 +1,12 @@
 // Undoing a change, and what stops an undo.
 import tasks
-import server/scenarios { Reply, TestClient, kill, start }
-import ./office { Office, decide, edits_of, parts_of, points_at, report, score, undo, with_server }
-import ./office { give_role, latest }
-import ./reported_plan { bridge, connect, divide_highway, highway, rail, roads, set_up }
+import server/scenarios { TestClient, kill, start }
+import ./nodes { Field }
+import ./office { Office, change, decide, edits_of, give_role, is_refused, latest, parts_of }
+import ./office { points_at, report, score, undo, with_server }
+import ./reported_plan { divide_highway, set_up, bridge, connect, highway, rail, roads }
 
 with scenarios
-
-// Sets some fields, having seen the latest revision, and returns the revision that it made.
-fn change(planner: TestClient, id: Int, fields: Str) -> Int {
-  planner.patch("/nodes/{id}", "\{\"based_on\":{latest(planner)},{fields}}").int_at("revision")
-}
 
 fn plan_of(reader: TestClient, project: Int) -> Text {
   shown = reader.get("/nodes/{project}")
@@ -19,14 +15,10 @@ fn plan_of(reader: TestClient, project: Int) -> Text {
   "{name} in {parent}, weighing {weight}, led by {shown.text_at("node.lead.name")}"
 }
 
-fn is_refused(reply: Reply, code: Str) -> Bool {
-  reply.status() == 409 and reply.text_at("error") == code
-}
-
 test "an undo puts back a move and a weight, in a revision of its own" {
   with_server(() => {
     Office { pia, eve, .. } = set_up()
-    expect change(pia, bridge, `"parent":3,"weight":3`) == 15
+    expect change(pia, bridge, parent: rail, weight: 3).int_at("revision") == 15
     undone = undo(pia, 15)
     expect undone.status() == 200 and undone.body == `{"revision":16}`
     expect plan_of(eve, bridge) == "Bridge in {roads}, weighing 1, led by lena"
@@ -41,7 +33,7 @@ test "an undo puts back a move and a weight, in a revision of its own" {
 test "an undo keeps later progress, isn't work, and is logged as its planner's change" {
   with_server(() => {
     Office { ada, pia, lena, eve, .. } = set_up()
-    _ = change(pia, bridge, `"parent":3,"weight":3`)
+    expect change(pia, bridge, parent: rail, weight: 3).status() == 200
     expect report(lena, bridge, 9, 90).int_at("id") == 16
     expect undo(ada, 15).int_at("revision") == 17
 
@@ -58,8 +50,8 @@ test "an undo keeps later progress, isn't work, and is logged as its planner's c
 test "an undo leaves the other fields alone, and outlasts a restart" {
   with_server(() => {
     Office { ada, pia, eve, .. } = set_up()
-    expect change(pia, highway, `"weight":5`) == 15
-    expect change(ada, highway, `"name":"Motorway"`) == 16
+    expect change(pia, highway, weight: 5).int_at("revision") == 15
+    expect change(ada, highway, name: "Motorway").int_at("revision") == 16
     expect undo(pia, 15).int_at("revision") == 17
     kill()
     start([])
@@ -74,7 +66,7 @@ test "an undo leaves the other fields alone, and outlasts a restart" {
 test "a second undo makes no revision, and an undo can be undone" {
   with_server(() => {
     Office { pia, eve, .. } = set_up()
-    expect change(pia, bridge, `"weight":2`) == 15
+    expect change(pia, bridge, weight: 2).int_at("revision") == 15
     expect undo(pia, 15).int_at("revision") == 16
     expect undo(pia, 15).int_at("revision") == 16 and latest(eve) == 16
     expect undo(pia, 16).int_at("revision") == 17
@@ -87,7 +79,7 @@ test "a retry with the same key gets the first reply, and doesn't undo the chang
   with_server(() => {
     Office { pia, eve, .. } = set_up()
     retrying = pia.with_header("idempotency-key", "once")
-    _ = change(pia, bridge, `"weight":2`)
+    expect change(pia, bridge, weight: 2).status() == 200
     expect undo(retrying, 15).int_at("revision") == 16
     expect undo(pia, 16).int_at("revision") == 17
     expect undo(retrying, 15).int_at("revision") == 16
@@ -99,7 +91,7 @@ test "a retry with the same key gets the first reply, and doesn't undo the chang
 test "a project isn't given back to someone who can no longer lead" {
   with_server(() => {
     Office { ada, pia, lena, leo, eve } = set_up()
-    expect change(pia, bridge, `"lead":"leo","weight":2`) == 15
+    expect change(pia, bridge, weight: 2, lead: "leo").int_at("revision") == 15
     give_role(ada, "lena", :executive)
     expect is_refused(undo(pia, 15), "cannot_lead")
     expect plan_of(eve, bridge) == "Bridge in {roads}, weighing 2, led by leo"
@@ -115,9 +107,9 @@ test "a project isn't given back to someone who can no longer lead" {
 test "a lead's role doesn't matter to an undo that leaves them where they are" {
   with_server(() => {
     Office { ada, pia, eve, .. } = set_up()
-    expect change(pia, bridge, `"lead":"leo","weight":2`) == 15
-    expect change(pia, bridge, `"lead":"lena"`) == 16
-    expect change(pia, highway, `"weight":5`) == 17
+    expect change(pia, bridge, weight: 2, lead: "leo").int_at("revision") == 15
+    expect change(pia, bridge, lead: "lena").int_at("revision") == 16
+    expect change(pia, highway, weight: 5).int_at("revision") == 17
     give_role(ada, "lena", :applicant)
     expect [15, 15, 17].map(revision => undo(pia, revision).int_at("revision")) == [18, 18, 19]
     expect plan_of(eve, bridge) == "Bridge in {roads}, weighing 1, led by lena"
@@ -127,7 +119,7 @@ test "a lead's role doesn't matter to an undo that leaves them where they are" {
 test "only a change can be undone, by a planner, and not once its project is divided" {
   with_server(() => {
     Office { pia, lena, eve, .. } = set_up()
-    expect change(pia, highway, `"parent":3`) == 15
+    expect change(pia, highway, parent: rail).int_at("revision") == 15
     _ = divide_highway(pia)
     expect is_refused(undo(pia, 15), "divided")
     for revision in [10, 14, 16] { expect is_refused(undo(pia, revision), "not_a_change") }
@@ -144,7 +136,7 @@ test "only a change can be undone, by a planner, and not once its project is div
 test "a milestone's change is undone in the part that it has gone to" {
   with_server(() => {
     Office { pia, eve, .. } = set_up()
-    expect change(pia, 7, `"weight":4`) == 15
+    expect change(pia, 7, weight: 4).int_at("revision") == 15
     parts = divide_highway(pia)
     expect undo(pia, 15).int_at("revision") == 17
     shown = eve.get("/nodes/7")
@@ -157,16 +149,24 @@ test "an undo doesn't overwrite another planner's later change, until that's und
   with_server(() => {
     Office { ada, pia, eve, .. } = set_up()
     trade = office.add(pia, connect, "Trade", 1)
-    made = change(pia, bridge, `"parent":3,"weight":5,"name":"Span","lead":"leo"`)
-    for field in ["\"parent\":{trade}", `"weight":7`, `"name":"Viaduct"`, `"lead":"pia"`] {
-      later = change(ada, bridge, field)
+    made =
+      change(pia, bridge, parent: rail, weight: 5, name: "Span", lead: "leo").int_at("revision")
+    for field in Field.all {
+      overlaid = match field {
+        :parent => change(ada, bridge, parent: trade)
+        :weight => change(ada, bridge, weight: 7)
+        :name => change(ada, bridge, name: "Viaduct")
+        :lead => change(ada, bridge, lead: "pia")
+      }
+
+      later = overlaid.int_at("revision")
       expect is_refused(undo(pia, made), "conflict") and latest(eve) == later
       expect undo(ada, later).status() == 200
       expect plan_of(eve, bridge) == "Span in {rail}, weighing 5, led by leo"
     }
 
     // Ada has already put this one back, so they agree.
-    _ = change(ada, bridge, `"weight":1`)
+    expect change(ada, bridge, weight: 1).status() == 200
     expect undo(pia, made).status() == 200
     expect plan_of(eve, bridge) == "Bridge in {roads}, weighing 1, led by lena"
   })
@@ -175,15 +175,15 @@ test "an undo doesn't overwrite another planner's later change, until that's und
 test "an undo may overwrite its own planner's later change" {
   with_server(() => {
     Office { ada, pia, eve, .. } = set_up()
-    expect change(pia, bridge, `"weight":5`) == 15
-    expect change(ada, bridge, `"weight":7`) == 16
+    expect change(pia, bridge, weight: 5).int_at("revision") == 15
+    expect change(ada, bridge, weight: 7).int_at("revision") == 16
 
     // Pia has changed the project since, but that doesn't show that she saw its weight.
-    expect pia.patch("/nodes/{bridge}", `{"based_on":15,"name":"Span"}`).status() == 200
+    expect change(pia, bridge, name: "Span", based_on: 15).status() == 200
     expect is_refused(undo(pia, 15), "conflict")
 
-    expect change(pia, bridge, `"weight":9`) == 18
-    expect change(ada, bridge, `"parent":3`) == 19
+    expect change(pia, bridge, weight: 9).int_at("revision") == 18
+    expect change(ada, bridge, parent: rail).int_at("revision") == 19
     expect is_refused(undo(ada, 15), "conflict")
     expect undo(pia, 15).int_at("revision") == 20
     expect plan_of(eve, bridge) == "Span in {rail}, weighing 1, led by lena"
@@ -193,10 +193,10 @@ test "an undo may overwrite its own planner's later change" {
 test "an undo that's sent along with another planner's change never wipes it out" {
   with_server(() => {
     Office { ada, pia, eve, .. } = set_up()
-    expect change(pia, bridge, `"weight":5`) == 15
+    expect change(pia, bridge, weight: 5).int_at("revision") == 15
     statuses = simulate(only: [], () => {
       tasks.map_index(2, i => if i == 0 {
-        office.reweight(ada, bridge, 7, based_on: 15).status()
+        change(ada, bridge, weight: 7, based_on: 15).status()
       } else {
         undo(pia, 15).status()
       })
@@ -212,7 +212,7 @@ test "an undo that's sent along with another planner's change never wipes it out
 test "when two planners undo a change at once, whatever fails, it's undone once" {
   with_server(() => {
     Office { ada, pia, eve, .. } = set_up()
-    expect change(pia, bridge, `"weight":5`) == 15
+    expect change(pia, bridge, weight: 5).int_at("revision") == 15
     planners = [ada, pia]
     replies = simulate(() => tasks.map_index(2, i => undo(planners[i], 15)))
     for reply in replies {
