@@ -1,7 +1,8 @@
 import server/scenarios { Reply, TestClient, kill, start }
-import ./office { Office, add, change, decide, hire, is_bad_field, report, with_server }
-import ./reported_plan { NewPart, divide, divide_highway, set_up }
-import ./reported_plan { bridge, connect, highway, rail, roads }
+import ./office { NewPart, Office, add, change, decide, divide, hire, is_bad_field, report }
+import ./office { with_server }
+import ./sample { divide_highway, set_up_reported }
+import ./sample { bridge, connect, deck, highway, lighting, north, paving, rail, roads }
 
 with scenarios
 
@@ -32,7 +33,7 @@ fn add_reported(staff: Office, project: Int, progress: Points) {
 
 test "work is shared out among the projects, or the programs" {
   with_server(() => {
-    eve = set_up().eve
+    eve = set_up_reported().eve
     reply = ask(eve, connect, "from=10")
     expect rows_of(reply)
       == ["Highway stayed (20, 0, 0)", "Metro stayed (10, 0, 0)", "Bridge stayed (5, 0, 0)"]
@@ -50,7 +51,7 @@ test "work is shared out among the projects, or the programs" {
 
 test "a program's own weight is a row beside the projects" {
   with_server(() => {
-    Office { pia, eve, .. } = set_up()
+    Office { pia, eve, .. } = set_up_reported()
     _ = change(pia, bridge, weight: 2)
     _ = change(pia, rail, weight: 3)
     expect rows_of(ask(eve, connect, "from=14"))
@@ -62,9 +63,9 @@ test "a program's own weight is a row beside the projects" {
 
 test "a project that changed programs has moved, moved out or moved in" {
   with_server(() => {
-    Office { pia, lena, eve, .. } = set_up()
+    Office { pia, lena, eve, .. } = set_up_reported()
     _ = change(pia, bridge, parent: rail)
-    _ = report(lena, bridge, 9, 90)
+    _ = report(lena, bridge, deck, 90)
     expect rows_of(ask(eve, connect, "from=14")) == ["Bridge moved (10, 0, 12.5)"]
     expect rows_of(ask(eve, roads, "from=14")) == ["Bridge moved_out (20, 0, -10)"]
     expect rows_of(ask(eve, rail, "from=14")) == ["Bridge moved_in (0, 0, 35)"]
@@ -75,7 +76,7 @@ test "a project that changed programs has moved, moved out or moved in" {
 
 test "a project that arrives inside a new program counts in the program's row" {
   with_server(() => {
-    staff = set_up()
+    staff = set_up_reported()
     add_reported(staff, add(staff.pia, roads, "Tunnel", 2, lead: "lena"), 10)
     ports = add(staff.pia, connect, "Ports", 2)
     add_reported(staff, add(staff.pia, ports, "Dock", 1, lead: "lena"), 5)
@@ -87,9 +88,9 @@ test "a project that arrives inside a new program counts in the program's row" {
 
 test "a divided project is one row with its parts" {
   with_server(() => {
-    Office { pia, lena, eve, .. } = set_up()
-    _ = divide_highway(pia)
-    waiting = report(lena, highway, 8, 100).int_at("id")
+    Office { pia, lena, eve, .. } = set_up_reported()
+    expect divide_highway(pia, weights: [1.5, 0.5]).status() == 201
+    waiting = report(lena, highway, lighting, 100).int_at("id")
     expect rows_of(ask(eve, roads, "from=14")) == ["Highway divided (0, 0, 6.666666)"]
 
     _ = decide(pia, waiting, "accept")
@@ -100,11 +101,11 @@ test "a divided project is one row with its parts" {
 
 test "a part of a part is in the whole's row, but only where the whole was" {
   with_server(() => {
-    Office { pia, eve, .. } = set_up()
-    north = divide_highway(pia)[0]
+    Office { pia, eve, .. } = set_up_reported()
+    expect divide_highway(pia, weights: [1.5, 0.5]).status() == 201
     ramp = NewPart { name: "Ramp", weight: 0.5, milestones: [add(pia, north, "Milestone", 1)] }
-    pass = divide(pia, north, [ramp, NewPart { name: "Pass", weight: 1, milestones: [7] }])[1]
-    _ = change(pia, pass, parent: rail)
+    divided = divide(pia, north, [ramp, NewPart { name: "Pass", weight: 1, milestones: [paving] }])
+    _ = change(pia, divided.int_at("parts.1"), parent: rail)
 
     // Roads ends at 25, and Rail at 50.
     expect rows_of(ask(eve, connect, "from=14")) == ["Highway divided (0, 0, 2.5)"]
@@ -115,7 +116,7 @@ test "a part of a part is in the whole's row, but only where the whole was" {
 
 test "a program that leaves takes its projects along, and what it gains plays no part" {
   with_server(() => {
-    staff = set_up()
+    staff = set_up_reported()
     Office { pia, eve, .. } = staff
     _ = change(pia, roads, parent: add(pia, 0, "Trade", 1))
     add_reported(staff, bridge, 100)
@@ -123,7 +124,7 @@ test "a program that leaves takes its projects along, and what it gains plays no
     expect rows_of(ask(eve, connect, "from=14")) == ["Roads moved_out (0, 0, -15)"]
 
     // The parts were never in Connect, so Highway's step leaves Roads with just Bridge, at 30.
-    _ = divide_highway(pia)
+    expect divide_highway(pia, weights: [1.5, 0.5]).status() == 201
     expect rows_of(ask(eve, connect, "from=14"))
       == ["Highway divided (0, 0, -10)", "Roads moved_out (0, 0, -5)"]
   })
@@ -131,8 +132,8 @@ test "a program that leaves takes its projects along, and what it gains plays no
 
 test "rounding leaves nothing over, and past rows outlast later edits and a restart" {
   with_server(() => {
-    Office { pia, lena, eve, .. } = set_up()
-    for (project, id) in [(bridge, 9), (highway, 8), (highway, 7)] {
+    Office { pia, lena, eve, .. } = set_up_reported()
+    for (project, id) in [(bridge, deck), (highway, lighting), (highway, paving)] {
       _ = report(lena, project, id, 100)
     }
 
@@ -151,7 +152,7 @@ test "rounding leaves nothing over, and past rows outlast later edits and a rest
 
 test "a page and the other rows add up to the total" {
   with_server(() => {
-    eve = set_up().eve
+    eve = set_up_reported().eve
     first = ask(eve, connect, "from=10&limit=2")
     expect rows_of(first) == ["Highway stayed (20, 0, 0)", "Metro stayed (10, 0, 0)"]
     expect amounts_at(first, "others") == "(5, 0, 0)"
@@ -167,7 +168,7 @@ test "a page and the other rows add up to the total" {
 
 test "rows that tie are in order of id" {
   with_server(() => {
-    Office { pia, eve, .. } = set_up()
+    Office { pia, eve, .. } = set_up_reported()
     _ = change(pia, bridge, weight: 2)
     _ = change(pia, rail, weight: 3)
     expect rows_of(ask(eve, connect, "from=14&sort=work"))
@@ -177,9 +178,9 @@ test "rows that tie are in order of id" {
 
 test "rows can be sorted by one part" {
   with_server(() => {
-    Office { pia, lena, eve, .. } = set_up()
+    Office { pia, lena, eve, .. } = set_up_reported()
     _ = change(pia, bridge, parent: rail)
-    _ = report(lena, bridge, 9, 90)
+    _ = report(lena, bridge, deck, 90)
     expect rows_of(ask(eve, connect, "from=14&by=program&sort=work"))
       == ["Roads stayed (10, 0, -5)", "Rail stayed (0, 0, 17.5)"]
   })
@@ -187,7 +188,7 @@ test "rows can be sorted by one part" {
 
 test "contributions need revisions in order, a node, a level below it and an executive" {
   with_server(() => {
-    Office { ada, eve, .. } = set_up()
+    Office { ada, eve, .. } = set_up_reported()
     for (id, query, field) in [
       (connect, "from=14&to=10", "from"),
       (connect, "from=15", "from"),
@@ -205,7 +206,7 @@ test "contributions need revisions in order, a node, a level below it and an exe
       (highway, "from=10&by=program", "by"),
       (highway, "from=10&by=project", "by"),
       (highway, "from=10&by=milestone", "by"),
-      (7, "from=10", "by"),
+      (paving, "from=10", "by"),
     ] {
       reply = ask(eve, id, query)
       expect is_bad_field(reply, field)

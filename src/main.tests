@@ -4,7 +4,7 @@ import tasks
 import server/access_test { Customer }
 import server/request_search
 import server/scenarios { Reply, TestClient, as_user, kill, main_host, power_loss, start }
-import ./office { Office, hire, log_in, set_up, with_server }
+import ./office { NewPart, Office, hire, log_in, set_up, with_server }
 import ./office { bridge, deck, first_plan, highway, rail }
 
 with scenarios
@@ -52,15 +52,12 @@ test "an explanation and a waiting report are the same after later edits and a p
 }
 
 // Divides a project in two, with the first of its milestones in one part and the rest in the other.
-fn divide(planner: TestClient, name: Str, project: Int, milestones: [Int]) {
+fn divide_in_two(planner: TestClient, name: Str, project: Int, milestones: [Int]) {
   parts = [milestones[..1], milestones[1..]].map(held => {
-    part = json.object().put("name", name).put("weight", 1).put("lead", "{name}-lead")
-    part.put("milestones", copy held).finish()
+    NewPart { name, weight: 1, milestones: copy held, lead: "{name}-lead" }
   })
 
-  seen = planner.get("/nodes/{project}").int_at("revision")
-  body = "\{\"based_on\":{seen},\"parts\":[{parts.join(",")}]}"
-  expect planner.post("/nodes/{project}/divide", body).status() == 201
+  expect office.divide(planner, project, parts).status() == 201
 }
 
 // The search copies the set-up's requests, but can't work out new milestones for a division, and a
@@ -71,7 +68,7 @@ fn show_a_division(planner: TestClient, name: Str, program: Int) {
   kill()
   backup = main_host().edit_disk(disk => copy disk.files)
   start([])
-  divide(planner, name, project, milestones)
+  divide_in_two(planner, name, project, milestones)
   kill()
   main_host().edit_disk(disk => { disk.files = backup })
   start([])
@@ -101,7 +98,7 @@ fn set_up_team(name: Str) -> Customer {
   reweighted = office.change(planner, program, weight: 2, based_on: filed).int_at("revision")
   expect office.undo(planner, reweighted).status() == 200
   _ = office.change(planner, project, lead: "{name}-lead", based_on: filed)
-  divide(planner, name, project, milestones)
+  divide_in_two(planner, name, project, milestones)
   waiting = milestones.map(id => office.report(lead, project, id, 20).int_at("id"))
   _ = office.decide(planner, waiting[0], "accept")
   _ = executive.get("/nodes/{program}/explanation?from={filed}")

@@ -24,10 +24,10 @@ pub fn set_role(admin: TestClient, member_id: Str, role: Role) -> Reply {
 }
 
 pub fn give_role(admin: TestClient, name: Str, role: Role) {
-  for member in json.parse(admin.get("/members").body).at("members").items() {
-    if member.at("name").text() != name { continue }
-    expect set_role(admin, member.at("id").text(), role).status() == 200
-  }
+  listed = json.parse(admin.get("/members").body)
+  member = listed.at("members").items().first_where(it => it.at("name").text() == name)
+    else panic("no such member")
+  expect set_role(admin, member.at("id").text(), role).status() == 200
 }
 
 pub fn hire(admin: TestClient, name: Str, role: Role) -> TestClient {
@@ -135,6 +135,24 @@ pub fn change(
 
 pub fn undo(planner: TestClient, revision: Int) -> Reply {
   planner.post("/revisions/{revision}/undo", "")
+}
+
+pub data NewPart is Json {
+  name: Text = "Part",
+  weight: Weight,
+  milestones: List<Int>,
+  lead: Text? = none,
+}
+
+// Without `based_on`, the planner has seen the latest revision.
+pub fn divide(
+  planner: TestClient,
+  project: Int,
+  parts: List<NewPart>,
+  based_on: Int? = none,
+) -> Reply {
+  body = json.object().put("based_on", based_on else latest(planner)).put("parts", parts)
+  planner.post("/nodes/{project}/divide", body.finish())
 }
 
 // The ids of the parts that `divide_highway` makes, with their weights.

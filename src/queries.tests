@@ -2,7 +2,7 @@
 import server/scenarios { Reply, anonymous }
 import ./access { Role }
 import ./office { Office, latest, points_at, with_server }
-import ./reported_plan { set_up }
+import ./sample { set_up_reported }
 
 with scenarios
 
@@ -14,7 +14,7 @@ fn is_unknown(reply: Reply, name: Str) -> Bool {
 
 test "a misspelt query is refused, and saves nothing" {
   with_server(() => {
-    Office { lena, .. } = set_up()
+    Office { lena, .. } = set_up_reported()
     report = `{"milestone":7,"progress":10}`
     for (method, path, body, name) in [
       ("GET", "/nodes/2/explanation?from=10&too=12", "", "too"),
@@ -66,7 +66,7 @@ const routes: List<(Text, Role, Text)> = [
 // A new route fails this until it's listed above.
 test "every route refuses just the query names that it doesn't take, once its caller is let in" {
   with_server(() => {
-    Office { ada, pia, lena, eve, .. } = set_up()
+    Office { ada, pia, lena, eve, .. } = set_up_reported()
     by_role = [office.hire(ada, "bo", :applicant), eve, lena, pia, ada]
     names =
       "after limit status revision depth from to by sort id based_on Limit to[] é".words().list()

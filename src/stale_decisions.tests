@@ -2,25 +2,24 @@
 import json
 import tasks
 import server/scenarios
-import ./office { Office, decide, is_bad_field, is_refused, latest, report, score, with_server }
-import ./reported_plan { NewPart, halve_highway, highway, roads }
+import ./office { NewPart, Office, add, decide, divide, hire, is_bad_field, is_refused, latest }
+import ./office { report, score, with_server }
+import ./sample { divide_highway, set_up_reported, highway, lighting, north, paving, roads }
 
 with scenarios
 
-const north = 11  // The part that has milestone 7.
-
 // At revision 15, Lena's Highway is divided, and both parts go to Leo.
-fn set_up() -> Office {
-  staff = reported_plan.set_up()
-  expect halve_highway(staff.pia, "leo", "leo").int_at("revision") == 15
+fn set_up_divided() -> Office {
+  staff = set_up_reported()
+  expect divide_highway(staff.pia, leads: ["leo", "leo"]).int_at("revision") == 15
   staff
 }
 
 test "a waiting report only replaces the new lead's progress once the planner has seen that" {
   with_server(() => {
-    Office { pia, lena, leo, .. } = set_up()
-    expect report(leo, north, 7, 90).int_at("id") == 16
-    expect report(lena, highway, 7, 10).status() == 202
+    Office { pia, lena, leo, .. } = set_up_divided()
+    expect report(leo, north, paving, 90).int_at("id") == 16
+    expect report(lena, highway, paving, 10).status() == 202
     for based_on in [none, some(0), some(15)] {
       refused = decide(pia, 17, "accept", based_on)
       expect is_refused(refused, "conflict")
@@ -40,13 +39,13 @@ test "a waiting report only replaces the new lead's progress once the planner ha
 
 test "there's no conflict if a report is rejected or superseded, or replaces its author's own" {
   with_server(() => {
-    Office { pia, lena, leo, .. } = set_up()
-    _ = report(leo, north, 7, 90)
+    Office { pia, lena, leo, .. } = set_up_divided()
+    _ = report(leo, north, paving, 90)
     late = `{"milestone":7,"progress":10,"as_of":"2026-12-01T00:00:00Z"}`
     expect lena.post("/nodes/{highway}/reports", late).int_at("id") == 17
-    expect report(lena, highway, 8, 50).int_at("id") == 18
-    expect report(lena, highway, 8, 60).int_at("id") == 19
-    expect report(lena, highway, 7, 5).int_at("id") == 20
+    expect report(lena, highway, lighting, 50).int_at("id") == 18
+    expect report(lena, highway, lighting, 60).int_at("id") == 19
+    expect report(lena, highway, paving, 5).int_at("id") == 20
 
     for (id, decision, status) in [
       (17, "accept", "superseded"),
@@ -64,9 +63,9 @@ test "there's no conflict if a report is rejected or superseded, or replaces its
 
 test "a decision's other refusals come before a conflict" {
   with_server(() => {
-    Office { pia, lena, leo, .. } = set_up()
-    _ = report(leo, north, 7, 90)
-    _ = report(lena, highway, 7, 10)
+    Office { pia, lena, leo, .. } = set_up_divided()
+    _ = report(leo, north, paving, 90)
+    _ = report(lena, highway, paving, 10)
     decision = each("accept", "reject")
     expect decide(leo, 17, decision).status() == 403
     expect decide(pia, 99, decision, based_on: 99).status() == 404
@@ -77,22 +76,22 @@ test "a decision's other refusals come before a conflict" {
 
 test "progress that waited took effect when it was accepted, and not when it came in" {
   with_server(() => {
-    Office { ada, pia, lena, .. } = reported_plan.set_up()
+    Office { ada, pia, lena, .. } = set_up_reported()
     name = "mía@roads"
-    mia = office.hire(ada, name, :lead)
-    extra = office.add(pia, highway, "Signs", 1)
-    parts = reported_plan.divide(pia, highway, [
-      NewPart { name: "North", weight: 1, milestones: [7, extra], lead: name },
-      NewPart { name: "South", weight: 1, milestones: [8] },
-    ])
+    mia = hire(ada, name, :lead)
+    extra = add(pia, highway, "Signs", 1)
+    mias_part = divide(pia, highway, [
+      NewPart { name: "North", weight: 1, milestones: [paving, extra], lead: name },
+      NewPart { name: "South", weight: 1, milestones: [lighting] },
+    ]).int_at("parts.0")
 
-    _ = reported_plan.divide(pia, parts[0], [
-      NewPart { name: "Paving", weight: 1, milestones: [7] },
+    _ = divide(pia, mias_part, [
+      NewPart { name: "Paving", weight: 1, milestones: [paving] },
       NewPart { name: "Signs", weight: 0, milestones: [extra] },
     ])
 
-    expect report(mia, parts[0], 7, 90).int_at("id") == 18
-    expect report(lena, highway, 7, 10).int_at("id") == 19
+    expect report(mia, mias_part, paving, 90).int_at("id") == 18
+    expect report(lena, highway, paving, 10).int_at("id") == 19
 
     // This replaces Lena's 80, which is from before the division.
     expect is_refused(decide(ada, 18, "accept", based_on: 10), "conflict")
@@ -108,10 +107,10 @@ test "progress that waited took effect when it was accepted, and not when it cam
 
 test "an acceptance that races the new lead's report never replaces it" {
   with_server(() => {
-    Office { pia, lena, leo, .. } = set_up()
-    expect report(lena, highway, 7, 10).int_at("id") == 16
+    Office { pia, lena, leo, .. } = set_up_divided()
+    expect report(lena, highway, paving, 10).int_at("id") == 16
     earlier = pia.get("/reports/11").text_at("as_of")
-    body = json.object().put("milestone", 7).put("progress", 90).put("as_of", earlier).finish()
+    body = json.object().put("milestone", paving).put("progress", 90).put("as_of", earlier).finish()
     replies = simulate(only: [], () => {
       tasks.map_index(2, i => if i == 0 {
         leo.post("/nodes/{north}/reports", body)
@@ -123,6 +122,6 @@ test "an acceptance that races the new lead's report never replaces it" {
     came_first = replies[0].int_at("id") == 17
     expect replies[0].text_at("status") == if came_first { "applied" } else { "superseded" }
     expect replies[1].status() == if came_first { 409 } else { 200 }
-    expect score(pia, 7) == if came_first { 90 } else { 10 }
+    expect score(pia, paving) == if came_first { 90 } else { 10 }
   })
 }

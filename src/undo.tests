@@ -4,7 +4,8 @@ import server/scenarios { TestClient, kill, start }
 import ./nodes { Field }
 import ./office { Office, change, decide, edits_of, give_role, is_refused, latest, parts_of }
 import ./office { points_at, report, score, undo, with_server }
-import ./reported_plan { divide_highway, set_up, bridge, connect, highway, rail, roads }
+import ./sample { divide_highway, set_up_reported }
+import ./sample { bridge, connect, deck, highway, north, paving, rail, roads }
 
 with scenarios
 
@@ -17,7 +18,7 @@ fn plan_of(reader: TestClient, project: Int) -> Text {
 
 test "an undo puts back a move and a weight, in a revision of its own" {
   with_server(() => {
-    Office { pia, eve, .. } = set_up()
+    Office { pia, eve, .. } = set_up_reported()
     expect change(pia, bridge, parent: rail, weight: 3).int_at("revision") == 15
     undone = undo(pia, 15)
     expect undone.status() == 200 and undone.body == `{"revision":16}`
@@ -32,9 +33,9 @@ test "an undo puts back a move and a weight, in a revision of its own" {
 
 test "an undo keeps later progress, isn't work, and is logged as its planner's change" {
   with_server(() => {
-    Office { ada, pia, lena, eve, .. } = set_up()
+    Office { ada, pia, lena, eve, .. } = set_up_reported()
     expect change(pia, bridge, parent: rail, weight: 3).status() == 200
-    expect report(lena, bridge, 9, 90).int_at("id") == 16
+    expect report(lena, bridge, deck, 90).int_at("id") == 16
     expect undo(ada, 15).int_at("revision") == 17
 
     log = eve.get("/revisions?after=16")
@@ -49,7 +50,7 @@ test "an undo keeps later progress, isn't work, and is logged as its planner's c
 
 test "an undo leaves the other fields alone, and outlasts a restart" {
   with_server(() => {
-    Office { ada, pia, eve, .. } = set_up()
+    Office { ada, pia, eve, .. } = set_up_reported()
     expect change(pia, highway, weight: 5).int_at("revision") == 15
     expect change(ada, highway, name: "Motorway").int_at("revision") == 16
     expect undo(pia, 15).int_at("revision") == 17
@@ -65,7 +66,7 @@ test "an undo leaves the other fields alone, and outlasts a restart" {
 
 test "a second undo makes no revision, and an undo can be undone" {
   with_server(() => {
-    Office { pia, eve, .. } = set_up()
+    Office { pia, eve, .. } = set_up_reported()
     expect change(pia, bridge, weight: 2).int_at("revision") == 15
     expect undo(pia, 15).int_at("revision") == 16
     expect undo(pia, 15).int_at("revision") == 16 and latest(eve) == 16
@@ -77,7 +78,7 @@ test "a second undo makes no revision, and an undo can be undone" {
 
 test "a retry with the same key gets the first reply, and doesn't undo the change again" {
   with_server(() => {
-    Office { pia, eve, .. } = set_up()
+    Office { pia, eve, .. } = set_up_reported()
     retrying = pia.with_header("idempotency-key", "once")
     expect change(pia, bridge, weight: 2).status() == 200
     expect undo(retrying, 15).int_at("revision") == 16
@@ -90,7 +91,7 @@ test "a retry with the same key gets the first reply, and doesn't undo the chang
 
 test "a project isn't given back to someone who can no longer lead" {
   with_server(() => {
-    Office { ada, pia, lena, leo, eve } = set_up()
+    Office { ada, pia, lena, leo, eve } = set_up_reported()
     expect change(pia, bridge, weight: 2, lead: "leo").int_at("revision") == 15
     give_role(ada, "lena", :executive)
     expect is_refused(undo(pia, 15), "cannot_lead")
@@ -99,14 +100,14 @@ test "a project isn't given back to someone who can no longer lead" {
     give_role(ada, "lena", :lead)
     expect undo(pia, 15).int_at("revision") == 16
     expect plan_of(eve, bridge) == "Bridge in {roads}, weighing 1, led by lena"
-    expect report(lena, bridge, 9, 50).text_at("status") == "applied"
-    expect report(leo, bridge, 9, 60).status() == 403
+    expect report(lena, bridge, deck, 50).text_at("status") == "applied"
+    expect report(leo, bridge, deck, 60).status() == 403
   })
 }
 
 test "a lead's role doesn't matter to an undo that leaves them where they are" {
   with_server(() => {
-    Office { ada, pia, eve, .. } = set_up()
+    Office { ada, pia, eve, .. } = set_up_reported()
     expect change(pia, bridge, weight: 2, lead: "leo").int_at("revision") == 15
     expect change(pia, bridge, lead: "lena").int_at("revision") == 16
     expect change(pia, highway, weight: 5).int_at("revision") == 17
@@ -118,16 +119,16 @@ test "a lead's role doesn't matter to an undo that leaves them where they are" {
 
 test "only a change can be undone, by a planner, and not once its project is divided" {
   with_server(() => {
-    Office { pia, lena, eve, .. } = set_up()
+    Office { pia, lena, eve, .. } = set_up_reported()
     expect change(pia, highway, parent: rail).int_at("revision") == 15
-    _ = divide_highway(pia)
+    expect divide_highway(pia).status() == 201
     expect is_refused(undo(pia, 15), "divided")
     for revision in [10, 14, 16] { expect is_refused(undo(pia, revision), "not_a_change") }
     for revision in [-1, 0, 17, Int.max_value()] { expect undo(pia, revision).status() == 404 }
     for revision in [0, 10, 14, 15, 16, 17] { expect undo(lena, revision).status() == 403 }
     expect latest(eve) == 16
 
-    waiting = report(lena, highway, 7, 90).int_at("id")
+    waiting = report(lena, highway, paving, 90).int_at("id")
     expect decide(pia, waiting, "accept").status() == 200 and latest(eve) == 18
     expect is_refused(undo(pia, 18), "not_a_change")
   })
@@ -135,19 +136,19 @@ test "only a change can be undone, by a planner, and not once its project is div
 
 test "a milestone's change is undone in the part that it has gone to" {
   with_server(() => {
-    Office { pia, eve, .. } = set_up()
-    expect change(pia, 7, weight: 4).int_at("revision") == 15
-    parts = divide_highway(pia)
+    Office { pia, eve, .. } = set_up_reported()
+    expect change(pia, paving, weight: 4).int_at("revision") == 15
+    expect divide_highway(pia).status() == 201
     expect undo(pia, 15).int_at("revision") == 17
-    shown = eve.get("/nodes/7")
-    expect shown.int_at("node.parent") == parts[0] and points_at(shown, "node.weight") == 1
-    expect score(eve, 7) == 80
+    shown = eve.get("/nodes/{paving}")
+    expect shown.int_at("node.parent") == north and points_at(shown, "node.weight") == 1
+    expect score(eve, paving) == 80
   })
 }
 
 test "an undo doesn't overwrite another planner's later change, until that's undone" {
   with_server(() => {
-    Office { ada, pia, eve, .. } = set_up()
+    Office { ada, pia, eve, .. } = set_up_reported()
     trade = office.add(pia, connect, "Trade", 1)
     made =
       change(pia, bridge, parent: rail, weight: 5, name: "Span", lead: "leo").int_at("revision")
@@ -174,7 +175,7 @@ test "an undo doesn't overwrite another planner's later change, until that's und
 
 test "an undo may overwrite its own planner's later change" {
   with_server(() => {
-    Office { ada, pia, eve, .. } = set_up()
+    Office { ada, pia, eve, .. } = set_up_reported()
     expect change(pia, bridge, weight: 5).int_at("revision") == 15
     expect change(ada, bridge, weight: 7).int_at("revision") == 16
 
@@ -192,7 +193,7 @@ test "an undo may overwrite its own planner's later change" {
 
 test "an undo that's sent along with another planner's change never wipes it out" {
   with_server(() => {
-    Office { ada, pia, eve, .. } = set_up()
+    Office { ada, pia, eve, .. } = set_up_reported()
     expect change(pia, bridge, weight: 5).int_at("revision") == 15
     statuses = simulate(only: [], () => {
       tasks.map_index(2, i => if i == 0 {
@@ -211,7 +212,7 @@ test "an undo that's sent along with another planner's change never wipes it out
 
 test "when two planners undo a change at once, whatever fails, it's undone once" {
   with_server(() => {
-    Office { ada, pia, eve, .. } = set_up()
+    Office { ada, pia, eve, .. } = set_up_reported()
     expect change(pia, bridge, weight: 5).int_at("revision") == 15
     planners = [ada, pia]
     replies = simulate(() => tasks.map_index(2, i => undo(planners[i], 15)))
