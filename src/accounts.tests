@@ -1,6 +1,7 @@
 import tasks
 import server/scenarios { TestClient, anonymous, as_user, start }
-import ./office { Office, change, hire, with_server }
+import ./office { change, hire, latest, with_server }
+import ./sample { Office, set_up_plan, set_up_reported, rail, roads }
 
 with scenarios
 
@@ -48,9 +49,9 @@ fn admins(planner: TestClient) -> List<Text> {
 
 test "an admin who has left can be shut out, and the log still names him" {
   with_server(() => {
-    Office { ada, pia, .. } = office.set_up()
+    Office { ada, pia, .. } = set_up_plan()
     pat = hire(ada, "pat", :admin)
-    renamed = change(pat, office.rail, name: "Railways")
+    renamed = change(pat, rail, name: "Railways")
     expect renamed.int_at("revision") == 11
 
     expect office.set_role(ada, id_of(pia, "pat"), :applicant).status() == 200
@@ -136,5 +137,31 @@ test "a new password ends the old sessions" {
     expect ada.get("/members").status() == 401
     expect as_user("ada").with_login(changed).get("/members").status() == 200
     expect anonymous().post("/login", "name=ada&password=ada+password", :form).status() == 401
+  })
+}
+
+test "logging out ends just that session" {
+  with_server(() => {
+    pia = set_up_reported().pia
+    second = office.log_in("pia")
+    expect second.post("/logout", "").status() == 204
+    expect second.get("/nodes/{roads}").status() == 401
+    expect pia.get("/nodes/{roads}").status() == 200 and latest(pia) == 14
+  })
+}
+
+test "the members come a page at a time, each of them once" {
+  with_server(() => {
+    pia = set_up_reported().pia
+    var pages = List<List<Text>>(), after = ""
+    loop {
+      page = json.decode<MemberPage>(pia.get("/members?limit=2{after}").body)
+      pages.push(page.members.map(member => member.name))
+      next = page.next else break
+      after = "&after={next}"
+    }
+
+    expect pages.map(names => names.size) == [2, 2, 1]
+    expect pages.flat_map(names => names).sorted() == ["ada", "eve", "lena", "leo", "pia"]
   })
 }

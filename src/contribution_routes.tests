@@ -1,7 +1,6 @@
 import server/scenarios { Reply, TestClient, kill, start }
-import ./office { NewPart, Office, add, change, decide, divide, hire, is_bad_field, report }
-import ./office { with_server }
-import ./sample { divide_highway, set_up_reported }
+import ./office { NewPart, add, change, decide, divide, hire, is_bad_field, report, with_server }
+import ./sample { Office, divide_highway, set_up_reported }
 import ./sample { bridge, connect, deck, highway, lighting, north, paving, rail, roads }
 
 with scenarios
@@ -192,6 +191,7 @@ test "contributions need revisions in order, a node, a level below it and an exe
     for (id, query, field) in [
       (connect, "from=14&to=10", "from"),
       (connect, "from=15", "from"),
+      (99, "from=17&to=18", "from"),
       (connect, "from=10&to=15", "to"),
       (connect, "to=14", "from"),
       (connect, "from=10&by=milestone", "by"),

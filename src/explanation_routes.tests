@@ -5,10 +5,10 @@ import ./access { Person }
 import ./edits { Stamp }
 import ./nodes { Level, Node, Weight }
 import ./reporting { NewReport }
-import ./office { Office, change, decide, divide_highway, edits_of, parts_of, points_at, report }
-import ./office { set_up, with_server }
-import ./office { bridge, connect, deck, first_plan, highway, north, north_part, rail, roads }
-import ./office { south }
+import ./office { change, decide, edits_of, is_bad_field, parts_of, points_at, report, with_server }
+import ./sample { Office, divide_highway, set_up_plan, set_up_reported }
+import ./sample { bridge, connect, deck, first_plan, highway, lighting, metro, north, paving, rail }
+import ./sample { roads, track }
 
 with scenarios
 
@@ -18,82 +18,95 @@ fn since(reader: TestClient, id: Int, from: Int) -> Reply {
 
 test "work comes first and reorganization last, whatever order the edits came in" {
   with_server(() => {
-    Office { pia, lena, eve, .. } = set_up()
+    Office { pia, lena, eve, .. } = set_up_plan()
     _ = change(pia, bridge, parent: rail)
     _ = change(pia, highway, weight: 1)
-    _ = report(lena, highway, north, 80)
+    _ = report(lena, highway, paving, 90)
 
-    // Roads goes to 30 by the report, to 20 by the weight, and to 40 by losing the bridge.
+    // Roads goes to 30 by the report, to 22.5 by the weight, and to 45 by losing the bridge.
     explained = since(eve, roads, first_plan)
-    expect parts_of(explained) == [30, -10, 20]
+    expect parts_of(explained) == [30, -7.5, 22.5]
     expect edits_of(explained) == [[13], [12], [11]]
     expect explained.text_at("work.edits.0.author.name") == "lena"
     expect ["from.score", "to.score", "change"].map(path => points_at(explained, path))
-      == [0, 40, 40]
-    expect parts_of(since(eve, 0, first_plan)) == [15, -5, 10]
-    expect parts_of(since(eve, north, first_plan)) == [80, 0, 0]
-    expect parts_of(eve.get("/nodes/{roads}/explanation?from=13&to=10")) == [-40, 0, 0]
+      == [0, 45, 45]
+    expect parts_of(since(eve, 0, first_plan)) == [15, -3.75, 11.25]
+    expect parts_of(since(eve, paving, first_plan)) == [90, 0, 0]
+    expect parts_of(eve.get("/nodes/{roads}/explanation?from=13&to=10")) == [-45, 0, 0]
     expect parts_of(eve.get("/nodes/{roads}/explanation?from=13&to=13")) == [0, 0, 0]
+  })
+}
+
+test "going backwards, work is still applied first, at the later revision's weights" {
+  with_server(() => {
+    Office { pia, lena, eve, .. } = set_up_reported()
+    expect change(pia, bridge, weight: 2).int_at("revision") == 15
+    expect report(lena, bridge, deck, 90).int_at("id") == 16
+    expect parts_of(eve.get("/nodes/{roads}/explanation?from=14&to=16")) == [20, 5, 0]
+    expect parts_of(eve.get("/nodes/{roads}/explanation?from=16&to=14")) == [-30, 5, 0]
   })
 }
 
 test "moving, reweighting and dividing a project are never work" {
   with_server(() => {
-    Office { pia, lena, eve, .. } = set_up()
-    from = report(lena, highway, north, 80).int_at("id")
-    _ = divide_highway(pia)
-    expect parts_of(since(eve, roads, from)) == [0, 0, 10]
+    Office { pia, lena, eve, .. } = set_up_plan()
+    from = report(lena, highway, paving, 80).int_at("id")
+    _ = divide_highway(pia, weights: [1.5, 0.5])
+    expect parts_of(since(eve, roads, from)) == [0, 0, 13.333334]
     _ = change(pia, roads, weight: 3)
-    _ = change(pia, north_part, parent: rail)
-    expect parts_of(since(eve, connect, from)) == [0, 7.5, -9.166667]
+    _ = change(pia, north, parent: rail)
+
+    // Connect goes from 13.333333 to 19.999999 by the weight, and then to 12.
+    expect parts_of(since(eve, connect, from)) == [0, 6.666666, -7.999999]
     for id in 0..=12 { expect points_at(since(eve, id, from), "work.change") == 0 }
   })
 }
 
 test "work on a divided project is work once a planner has accepted it" {
   with_server(() => {
-    Office { pia, lena, eve, .. } = set_up()
-    _ = divide_highway(pia)
-    waiting = report(lena, highway, south, 80, day: 1).int_at("id")
+    Office { pia, lena, eve, .. } = set_up_plan()
+    _ = divide_highway(pia, weights: [1.5, 0.5])
+    waiting = report(lena, highway, lighting, 90, day: 1).int_at("id")
     expect parts_of(since(eve, roads, first_plan)) == [0, 0, 0]
     _ = decide(pia, waiting, "accept")
-    expect parts_of(since(eve, roads, first_plan)) == [30, 0, -10]
+    expect parts_of(since(eve, roads, first_plan)) == [30, 0, -15]
     expect edits_of(since(eve, roads, first_plan)) == [[13], [], [11]]
-    expect parts_of(since(eve, highway, first_plan)) == [40, 0, -40]
+    expect parts_of(since(eve, highway, first_plan)) == [45, 0, -45]
   })
 }
 
 test "work on a project that changed programs counts for the one that had it at the start" {
   with_server(() => {
-    Office { pia, leo, eve, .. } = set_up()
+    Office { pia, lena, eve, .. } = set_up_plan()
     _ = change(pia, bridge, parent: rail)
-    _ = report(leo, bridge, deck, 100)
-    expect parts_of(since(eve, roads, first_plan)) == [25, 0, -25]
-    expect parts_of(since(eve, rail, first_plan)) == [0, 0, 50]
+    _ = report(lena, bridge, deck, 90)
+    expect parts_of(since(eve, roads, first_plan)) == [30, 0, -30]
+    expect parts_of(since(eve, rail, first_plan)) == [0, 0, 45]
     expect edits_of(since(eve, rail, first_plan)) == [[], [], [11, 12]]
-    expect parts_of(since(eve, rail, first_plan + 1)) == [50, 0, 0]
+    expect parts_of(since(eve, rail, first_plan + 1)) == [45, 0, 0]
   })
 }
 
 test "an explanation needs a node and revisions that exist" {
   with_server(() => {
-    eve = set_up().eve
+    eve = set_up_plan().eve
     expect since(eve, rail, 0).status() == 200
-    expect eve.get("/nodes/{rail}/explanation?from=0&to=7").status() == 404
+    expect eve.get("/nodes/{rail}/explanation?from=0&to=2").status() == 404
     expect since(eve, rail, first_plan + 1).text_at("field") == "from"
     expect eve.get("/nodes/{rail}/explanation?from=0&to=11").text_at("field") == "to"
     expect eve.get("/nodes/{rail}/explanation").status() == 400
+    expect is_bad_field(eve.get("/nodes/99/explanation?from=17&to=18"), "from")
   })
 }
 
 test "edits that had no bearing on a score aren't listed" {
   with_server(() => {
-    Office { pia, lena, leo, eve, .. } = set_up()
-    _ = report(lena, highway, north, 50, day: 9)      // 11
-    _ = report(lena, highway, north, 50, day: 10)     // The same again.
-    _ = report(lena, highway, north, 20, day: 2)      // Superseded.
-    _ = report(leo, office.metro, office.tunnel, 30)  // In another program.
-    _ = change(pia, roads, weight: 2)                 // The program's own weight.
+    Office { pia, lena, eve, .. } = set_up_plan()
+    _ = report(lena, highway, paving, 50, day: 9)   // 11
+    _ = report(lena, highway, paving, 50, day: 10)  // The same again.
+    _ = report(lena, highway, paving, 20, day: 2)   // Superseded.
+    _ = report(lena, metro, track, 30)              // In another program.
+    _ = change(pia, roads, weight: 2)               // The program's own weight.
     _ = change(pia, highway, name: "Motorway")
     expect edits_of(since(eve, roads, first_plan)) == [[11], [], []]
 
@@ -105,10 +118,10 @@ test "edits that had no bearing on a score aren't listed" {
 
 test "the edits come a page at a time, and one that does two things is in both parts" {
   with_server(() => {
-    Office { pia, lena, eve, .. } = set_up()
-    _ = report(lena, highway, north, 10)
+    Office { pia, lena, eve, .. } = set_up_plan()
+    _ = report(lena, highway, paving, 10)
     _ = change(pia, bridge, parent: rail, weight: 5)
-    _ = report(lena, highway, north, 20)
+    _ = report(lena, highway, paving, 20)
 
     first = eve.get("/nodes/0/explanation?from=10&limit=2")
     expect edits_of(first) == [[11], [12], [12]] and first.int_at("work.edit_count") == 2
@@ -121,9 +134,9 @@ test "the edits come a page at a time, and one that does two things is in both p
 
 test "the move that took a project away is listed, even after a division or another move" {
   with_server(() => {
-    Office { pia, eve, .. } = set_up()
+    Office { pia, eve, .. } = set_up_plan()
     _ = divide_highway(pia)
-    _ = change(pia, north_part, parent: rail)
+    _ = change(pia, north, parent: rail)
     expect edits_of(since(eve, roads, first_plan)) == [[], [], [11, 12]]
 
     ports = office.add(pia, office.add(pia, 0, "Trade", 1), "Ports", 1)

@@ -2,8 +2,9 @@
 import json
 import server/scenarios { anonymous, as_user, start }
 import ./access { Role }
-import ./office { Office, change, hire, is_bad_field, latest, lead_of, report, score, with_server }
-import ./sample { divide_highway, set_up_reported, bridge, deck, north, paving, rail, roads, south }
+import ./office { change, hire, is_bad_field, latest, lead_of, report, score, with_server }
+import ./sample { Office, divide_highway, set_up_reported }
+import ./sample { bridge, deck, north, paving, rail, roads, south }
 
 with scenarios
 

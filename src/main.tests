@@ -4,24 +4,25 @@ import tasks
 import server/access_test { Customer }
 import server/request_search
 import server/scenarios { Reply, TestClient, as_user, kill, main_host, power_loss, start }
-import ./office { NewPart, Office, hire, log_in, set_up, with_server }
-import ./office { bridge, deck, first_plan, highway, rail }
+import ./office { NewPart, hire, log_in, with_server }
+import ./sample { Office, divide_highway, set_up_plan }
+import ./sample { bridge, deck, first_plan, highway, paving, rail }
 
 with scenarios
 
 // Three people's edits, none of which depends on another.
 fn send_edit(staff: Office, i: Int) -> Reply {
-  client = [staff.leo, staff.pia, staff.ada][i].with_header("idempotency-key", "key-{i}")
+  client = [staff.lena, staff.pia, staff.ada][i].with_header("idempotency-key", "key-{i}")
   match i {
     0 => office.report(client, bridge, deck, 40)
     1 => office.change(client, bridge, parent: rail, based_on: first_plan)
-    else => office.divide_highway(client)
+    else => divide_highway(client, leads: [none, "leo"], based_on: first_plan)
   }
 }
 
 test "whatever fails, an acknowledged edit is kept and a retry doesn't make it twice" {
   with_server(() => {
-    staff = set_up()
+    staff = set_up_plan()
     replies = simulate(() => tasks.map_index(3, i => send_edit(staff, i)))
 
     log = staff.eve.get("/revisions?after={first_plan}")
@@ -37,9 +38,9 @@ test "whatever fails, an acknowledged edit is kept and a retry doesn't make it t
 
 test "an explanation and a waiting report are the same after later edits and a power failure" {
   with_server(() => {
-    staff = set_up()
+    staff = set_up_plan()
     for i in 0..3 { _ = send_edit(staff, i) }
-    waiting = office.report(staff.lena, highway, office.north, 70).int_at("id")
+    waiting = office.report(staff.lena, highway, paving, 70).int_at("id")
     path = "/nodes/0/explanation?from={first_plan}&to={waiting}"
     explained = staff.eve.get(path).body
 

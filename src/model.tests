@@ -3,8 +3,8 @@
 import json { Json }
 import sim
 import server/scenarios { Reply, TestClient }
-import ./office { Office, edits_of, is_bad_field, parts_of, points_at, set_up, with_server }
-import ./office { first_plan }
+import ./office { edits_of, is_bad_field, parts_of, points_at, with_server }
+import ./sample { Office, set_up_plan, bridge, first_plan, metro }
 import ./scores { Points }
 
 type Weight = Decimal(4)
@@ -123,16 +123,16 @@ fn sample_plan() -> Model {
   var model = Model { now: [Item { depth: 0, parent: none, weight: 1, name: "Ministry" }] }
   model.save()
   rows: List<(Int, Text, Weight, Text?)> = [
-    (0, "Connect the regions", 1, none),
+    (0, "Connect", 1, none),
     (1, "Roads", 1, none),
-    (2, "Highway", 3, "lena"),
-    (3, "North section", 1, none),
-    (3, "South section", 1, none),
-    (2, "Bridge", 1, "leo"),
-    (6, "Deck", 1, none),
     (1, "Rail", 1, none),
-    (8, "Metro", 1, "leo"),
-    (9, "Tunnel", 1, none),
+    (2, "Highway", 2, "lena"),
+    (2, "Bridge", 1, "lena"),
+    (3, "Metro", 1, "lena"),
+    (4, "Paving", 1, none),
+    (4, "Lighting", 1, none),
+    (5, "Deck", 1, none),
+    (6, "Track", 1, none),
   ]
 
   for (parent, name, weight, lead) in rows {
@@ -722,8 +722,15 @@ type Round = List<Action> where it.size <= 10
 test "the server agrees with a plain model" (rounds: [Round; 4]) with scenarios {
   set_time_limit(3m)
   with_server(() => {
-    staff = set_up()
+    staff = set_up_plan()
     var model = sample_plan()
+
+    // Both leads have projects from the start.
+    for id in [bridge, metro] {
+      expect office.change(staff.pia, id, lead: "leo").status() == 200
+      model.save_change(id, Item { ..model.now[id], lead: "leo" }, "pia")
+    }
+
     for action in rounds.flat_map(round => round + [:report]) {
       match action {
         :add => add(edit model, staff, model.pick(Sim.below(milestone)))

@@ -1,4 +1,5 @@
-// Helpers for the tests that run the real server on a simulated network, disk and clock.
+// Helpers for the tests that run the real server on a simulated network, disk and clock. They
+// work on any tree, and sample.tests has the one that most tests start from.
 import json { Json }
 import server/scenarios { Reply, TestClient, anonymous, as_user }
 import ./access { Role }
@@ -41,44 +42,6 @@ pub fn add(planner: TestClient, parent: Int, name: Str, weight: Int, lead: Text?
   var body = json.object().put("parent", parent).put("name", name).put("weight", weight)
   if lead is some(named) { body = body.put("lead", named) }
   planner.post("/nodes", body.finish()).int_at("id")
-}
-
-// The ids of the sample tree that `set_up` makes, with each node's weight.
-pub const connect = 1      // objective, 1
-pub const roads = 2        //   program, 1
-pub const highway = 3      //     project, 3, led by Lena
-pub const north = 4        //       milestone, 1
-pub const south = 5        //       milestone, 1
-pub const bridge = 6       //     project, 1, led by Leo
-pub const deck = 7         //       milestone, 1
-pub const rail = 8         //   program, 1
-pub const metro = 9        //     project, 1, led by Leo
-pub const tunnel = 10      //       milestone, 1
-pub const first_plan = 10  // The revision at which all of it is there.
-
-pub data Office {
-  ada: TestClient,
-  pia: TestClient,
-  lena: TestClient,
-  leo: TestClient,
-  eve: TestClient,
-}
-
-pub fn set_up() -> Office {
-  ada = log_in("ada")
-  pia = hire(ada, "pia", :planner)
-  (lena, leo) = (hire(ada, "lena", :lead), hire(ada, "leo", :lead))
-  expect add(pia, 0, "Connect the regions", 1) == connect
-  expect add(pia, connect, "Roads", 1) == roads
-  expect add(pia, roads, "Highway", 3, lead: "lena") == highway
-  expect add(pia, highway, "North section", 1) == north
-  expect add(pia, highway, "South section", 1) == south
-  expect add(pia, roads, "Bridge", 1, lead: "leo") == bridge
-  expect add(pia, bridge, "Deck", 1) == deck
-  expect add(pia, connect, "Rail", 1) == rail
-  expect add(pia, rail, "Metro", 1, lead: "leo") == metro
-  expect add(pia, metro, "Tunnel", 1) == tunnel
-  Office { ada, pia, lena, leo, eve: hire(ada, "eve", :executive) }
 }
 
 // A scene begins on 2027-03-01, so `day` is a day of the February before, or none for now.
@@ -153,19 +116,6 @@ pub fn divide(
 ) -> Reply {
   body = json.object().put("based_on", based_on else latest(planner)).put("parts", parts)
   planner.post("/nodes/{project}/divide", body.finish())
-}
-
-// The ids of the parts that `divide_highway` makes, with their weights.
-pub const north_part = 11  // 2, led by Lena
-pub const south_part = 12  // 1, led by Leo
-
-pub fn divide_highway(planner: TestClient) -> Reply {
-  first = `{"name":"Highway north","weight":2,"milestones":[4]}`
-  second = `{"name":"Highway south","weight":1,"milestones":[5],"lead":"leo"}`
-  planner.post(
-    "/nodes/{highway}/divide",
-    "\{\"based_on\":{first_plan},\"parts\":[{first},{second}]}",
-  )
 }
 
 pub fn decide(planner: TestClient, report_id: Int, decision: Str, based_on: Int? = none) -> Reply {

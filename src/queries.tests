@@ -1,8 +1,8 @@
 // Queries with a name that their route doesn't take.
 import server/scenarios { Reply, anonymous }
 import ./access { Role }
-import ./office { Office, latest, points_at, with_server }
-import ./sample { set_up_reported }
+import ./office { latest, points_at, with_server }
+import ./sample { Office, set_up_reported }
 
 with scenarios
 

@@ -2,7 +2,7 @@
 // three projects. Highway weighs 2, and every other node 1.
 import server/scenarios { Reply, TestClient }
 import ./nodes { Weight }
-import ./office { NewPart, Office, add, divide, hire, log_in, report }
+import ./office { NewPart, add, divide, hire, log_in, report }
 
 pub const connect = 1   // objective
 pub const roads = 2     //   program
@@ -17,6 +17,15 @@ pub const track = 10    //       milestone
 
 // The revision at which all of it is there.
 pub const first_plan = 10
+
+// Ada is an admin, Pia a planner, Lena and Leo are leads, and Eve is an executive.
+pub data Office {
+  ada: TestClient,
+  pia: TestClient,
+  lena: TestClient,
+  leo: TestClient,
+  eve: TestClient,
+}
 
 // Hires the staff and adds the tree. Nothing has been reported, so every score is 0.
 pub fn set_up_plan() -> Office {

@@ -2,9 +2,9 @@
 import json
 import tasks
 import server/scenarios
-import ./office { NewPart, Office, add, decide, divide, hire, is_bad_field, is_refused, latest }
-import ./office { report, score, with_server }
-import ./sample { divide_highway, set_up_reported, highway, lighting, north, paving, roads }
+import ./office { NewPart, add, decide, divide, edits_of, hire, is_bad_field, is_refused, latest }
+import ./office { parts_of, report, score, with_server }
+import ./sample { Office, divide_highway, set_up_reported, highway, lighting, north, paving, roads }
 
 with scenarios
 
@@ -34,6 +34,21 @@ test "a waiting report only replaces the new lead's progress once the planner ha
 
     expect decide(pia, 17, "accept", based_on: 16).text_at("status") == "applied"
     expect latest(pia) == 18 and score(pia, roads) == 26.666666
+  })
+}
+
+test "a report that repeats a figure is no work, but can be a conflict" {
+  with_server(() => {
+    Office { pia, lena, leo, .. } = set_up_divided()
+    expect report(leo, north, paving, 80).int_at("id") == 16
+    expect report(lena, highway, paving, 10).int_at("id") == 17
+    refused = decide(pia, 17, "accept")
+    expect is_refused(refused, "conflict")
+    expect refused.text_at("message")
+      == "The progress 80.000000, reported by leo, took effect at revision 16."
+
+    explained = pia.get("/nodes/{roads}/explanation?from=15")
+    expect parts_of(explained)[0] == 0 and edits_of(explained)[0].is_empty()
   })
 }
 

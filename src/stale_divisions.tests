@@ -2,9 +2,9 @@
 import json
 import tasks
 import server/scenarios
-import ./office { Office, change, divide, give_role, is_bad_field, is_refused, latest, lead_of }
-import ./office { report, score, with_server }
-import ./sample { divide_highway, highway_parts, set_up_plan }
+import ./office { change, divide, give_role, is_bad_field, is_refused, latest, lead_of, report }
+import ./office { score, with_server }
+import ./sample { Office, divide_highway, highway_parts, set_up_plan }
 import ./sample { first_plan, highway, north, paving, rail, south }
 
 with scenarios

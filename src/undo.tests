@@ -2,9 +2,9 @@
 import tasks
 import server/scenarios { TestClient, kill, start }
 import ./nodes { Field }
-import ./office { Office, change, decide, edits_of, give_role, is_refused, latest, parts_of }
-import ./office { points_at, report, score, undo, with_server }
-import ./sample { divide_highway, set_up_reported }
+import ./office { change, decide, edits_of, give_role, is_refused, latest, parts_of, points_at }
+import ./office { report, score, undo, with_server }
+import ./sample { Office, divide_highway, set_up_reported }
 import ./sample { bridge, connect, deck, highway, north, paving, rail, roads }
 
 with scenarios
