@@ -1,12 +1,15 @@
 // Merges a planner's edit with those that others have made since the planner last looked.
+import error
 import ./access { Person }
 import ./nodes { Field, Name, Node, NodeId, Weight }
 
 // The fields that a planner wants to set.
 pub data Wish { parent: NodeId?, weight: Weight?, name: Name?, lead: Person? }
 
-// The field that someone else has set to something else.
-pub type Conflict = Field
+// Whether saving `wanted` would replace a value of this field that its planner hasn't seen.
+pub fn overwrites_unseen(field: Field, seen: Node, current: Node, wanted: Node) -> Bool {
+  not current.agrees_on(field, wanted) and not current.agrees_on(field, seen)
+}
 
 // `seen` is the node as the planner saw it. Changes to different fields don't conflict.
 pub fn merge(seen: Node, current: Node, wish: Wish) -> Node {
@@ -37,25 +40,16 @@ pub fn merge(seen: Node, current: Node, wish: Wish) -> Node {
       or (wish.lead is not none and seen.lead != current.lead)
   }
 
-  var merged = copy current
-  if wish.parent is some(parent) {
-    if not may_set(seen.parent, current.parent, some(parent)) { fail Conflict.parent }
-    merged.parent = parent
+  merged = Node {
+    ..current,
+    parent: wish.parent else current.parent,
+    weight: wish.weight else current.weight,
+    name: wish.name else current.name,
+    lead: wish.lead else current.lead,
   }
 
-  if wish.weight is some(weight) {
-    if not may_set(seen.weight, current.weight, weight) { fail Conflict.weight }
-    merged.weight = weight
-  }
-
-  if wish.name is some(name) {
-    if not may_set(seen.name, current.name, name) { fail Conflict.name }
-    merged.name = name
-  }
-
-  if wish.lead is some(lead) {
-    if not may_set(seen.lead, current.lead, some(lead)) { fail Conflict.lead }
-    merged.lead = lead
+  for field in Field.all {
+    if overwrites_unseen(field, seen, current, merged) { fail conflict_on(field) }
   }
 
   merged
@@ -64,10 +58,12 @@ pub fn merge(seen: Node, current: Node, wish: Wish) -> Node {
 // A division replaces the project's name, and gives its parts these leads. The parts go wherever
 // the project now is, so a move is no conflict.
 pub fn check_division(seen: Node, current: Node, leads: [Person?]) {
-  if seen.name != current.name { fail Conflict.name }
-  if seen.lead != current.lead and leads.any(lead => lead != current.lead) { fail Conflict.lead }
+  if seen.name != current.name { fail conflict_on(:name) }
+  if seen.lead != current.lead and leads.any(lead => lead != current.lead) {
+    fail conflict_on(:lead)
+  }
 }
 
-fn may_set<T: Equal>(seen: T, current: T, wanted: T) -> Bool {
-  current == seen or current == wanted
+fn conflict_on(field: Field) -> error.Error {
+  error.conflict("Its {field} has changed since `based_on`.", code: "conflict")
 }

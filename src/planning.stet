@@ -6,7 +6,7 @@ import json { Json }
 import server/members { Members }
 import ./access { Person }
 import ./edits { Addition, Division, Edit, Part, Revision, Stamp }
-import ./merging { Conflict, Wish }
+import ./merging { Wish }
 import ./nodes { Field, Name, Node, NodeId, Weight }
 import ./state { State }
 
@@ -100,8 +100,7 @@ pub fn change(
   lead = asked.lead.map(name => access.lead_named(people, name, current.lead))
   wish = Wish { parent: asked.parent, weight: asked.weight, name: asked.name, lead }
   seen = node_as_seen(state, id, asked.based_on)
-  merged = merging.merge(seen, current, wish) catch conflict { fail refusal(conflict) }
-  save_change(edit state, stamp, id, current, merged)
+  save_change(edit state, stamp, id, current, merging.merge(seen, current, wish))
 }
 
 fn save_change(edit state: State, stamp: Stamp, id: NodeId, current: Node, wanted: Node) -> Saved {
@@ -170,7 +169,7 @@ pub fn divide(
   }
 
   leads = new.parts.map(part => part.lead_in(project, people))
-  merging.check_division(seen, project, leads) catch conflict { fail refusal(conflict) }
+  merging.check_division(seen, project, leads)
   milestones = Map.of_pairs(state.children_at(id, state.latest))
   check_parts(project.weight, milestones.keys(), new.parts)
 
@@ -254,10 +253,6 @@ fn check_undivided(node: Node) {
 fn node_as_seen(state: State, id: NodeId, based_on: Revision) -> Node {
   state.check_revision("based_on", based_on)
   error.check_field("based_on", state.node_at(id, based_on), "is before the node was added")
-}
-
-fn refusal(conflict: Conflict) -> error.Error {
-  error.conflict("Its {conflict} has changed since `based_on`.", code: "conflict")
 }
 
 // A node keeps its level, so a move can't make a cycle. A milestone stays in its project, where a

@@ -59,7 +59,7 @@ pub fn undo(edit state: State, stamp: Stamp, people: Members, revision: Revision
   // what they've set since.
   seen = state.node_at(made.node, revision) else panic("the change saved its node")
   for field in Field.all {
-    if current.agrees_on(field, undone) or current.agrees_on(field, seen) { continue }
+    if not merging.overwrites_unseen(field, seen, current, undone) { continue }
     last = state.log.get(state.last_set_at(made.node, field)) else panic("every revision is logged")
     if last.stamp.author.id != stamp.author.id {
       fail error.conflict("Someone else has changed its {field} since.", code: "conflict")
