@@ -1,6 +1,5 @@
 // Who may do what. Each role includes those before it, and anyone who joins starts as an applicant,
 // who may see nothing.
-import error
 import json { Json }
 import server/http { SignedIn, Staff }
 import server/members { Members }
@@ -35,19 +34,9 @@ pub fn member_named(people: Members, name: Str) -> Person? {
   people.any_by_name(name).map(member => Person { id: member.id, name: member.name })
 }
 
-// Finds the member whom a planner has named as a project's lead. Its present lead may keep it,
-// whatever their role is.
-pub fn lead_named(people: Members, name: Str, present: Person?) -> Person {
-  if member_named(people, name) is some(person)
-      and (person == present or can_lead(people, person)) {
-    return person
-  }
-
-  fail error.with_field(error.bad_request("isn't a member who can lead a project"), "lead")
-}
-
-pub fn can_lead(people: Members, person: Person) -> Bool {
-  people.get(person.id) is some(member) and member.role >= lead_rank
+// A project's present lead may keep it, whatever their role is.
+pub fn may_lead(people: Members, person: Person, present: Person?) -> Bool {
+  person == present or (people.get(person.id) is some(member) and member.role >= lead_rank)
 }
 
 // A route's caller, who has at least this rank, and whose query has no names but Q's.

@@ -4,7 +4,7 @@ part planning_lemmas, undoing
 import error
 import json { Json }
 import server/members { Members }
-import ./access { Person }
+import ./access { Person, member_named }
 import ./edits { Addition, Division, Edit, Part, Revision, Stamp }
 import ./merging { Wish }
 import ./nodes { Field, Name, Node, NodeId, Weight }
@@ -37,7 +37,7 @@ pub fn add(edit state: State, stamp: Stamp, people: Members, new: NewNode) -> Ad
     fail error.with_field(error.bad_request("is needed for a project, and only for one"), "lead")
   }
 
-  lead = new.lead.map(name => access.lead_named(people, name, present: none))
+  lead = new.lead.map(name => checked_lead(people, member_named(people, name), present: none))
   id = allot_id(edit state)
   node = Node { level, name: new.name, parent: new.parent, weight: new.weight, lead }
   addition = Addition {
@@ -97,7 +97,7 @@ pub fn change(
     fail error.with_field(error.bad_request("is only for a project"), "lead")
   }
 
-  lead = asked.lead.map(name => access.lead_named(people, name, current.lead))
+  lead = asked.lead.map(name => checked_lead(people, member_named(people, name), current.lead))
   wish = Wish { parent: asked.parent, weight: asked.weight, name: asked.name, lead }
   seen = node_as_seen(state, id, asked.based_on)
   save_change(edit state, stamp, id, current, merging.merge(seen, current, wish))
@@ -126,7 +126,7 @@ pub data Divided is Json { revision: Revision, parts: List<NodeId> }
 // Who would lead this part, whatever their role is. It's none if the part names no real member.
 fn NewPart.lead_in(self, project: Node, people: Members) -> Person? {
   name = @lead else return project.lead
-  access.member_named(people, name)
+  member_named(people, name)
 }
 
 // Replaces a project by new ones, which share out its weight and its milestones. The milestones
@@ -175,7 +175,7 @@ pub fn divide(
 
   var parts = List<Part>(), changed = List<(NodeId, Node)>()
   spec first = state.last_node_id + 1
-  for at, NewPart { name, weight, lead: lead_name, milestones: held } in new.parts {
+  for at, NewPart { name, weight, milestones: held, .. } in new.parts {
     invariant state.has_same_rows(old state) and state.last_node_id + 1 == first + at
     invariant if (old state).is_valid() { state.is_valid() }
     invariant parts.size == at and every i in 0..at { parts[i].node == first + i }
@@ -185,9 +185,7 @@ pub fn divide(
       every (saved, node) in changed { milestones.has(saved) or node.lead == project.lead }
     }
 
-    // This checks a new lead's role.
-    if lead_name is some(given) { _ = access.lead_named(people, given, project.lead) }
-    lead = leads[at]
+    lead = checked_lead(people, leads[at], project.lead)
     part_id = allot_id(edit state)
     parts.push(Part { node: part_id, name, weight, lead, milestones: held })
     changed.push((part_id, Node { ..project, name, weight, lead }))
@@ -253,6 +251,12 @@ fn check_undivided(node: Node) {
 fn node_as_seen(state: State, id: NodeId, based_on: Revision) -> Node {
   state.check_revision("based_on", based_on)
   error.check_field("based_on", state.node_at(id, based_on), "is before the node was added")
+}
+
+// `found` is none if the planner gave a name that no member has.
+fn checked_lead(people: Members, take found: Person?, present: Person?) -> Person {
+  if found is some(person) and access.may_lead(people, person, present) { return person }
+  fail error.with_field(error.bad_request("isn't a member who can lead a project"), "lead")
 }
 
 // A node keeps its level, so a move can't make a cycle. A milestone stays in its project, where a

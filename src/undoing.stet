@@ -51,7 +51,7 @@ pub fn undo(edit state: State, stamp: Stamp, people: Members, revision: Revision
   current = editable_node(state, made.node)
   undone = made.undone_in(current)
   if made.parent?.from is some(parent) { check_move(state, current, parent) }
-  if undone.lead is some(lead) and lead != current.lead and not access.can_lead(people, lead) {
+  if undone.lead is some(lead) and not access.may_lead(people, lead, current.lead) {
     fail error.conflict("Its former lead can no longer lead a project.", code: "cannot_lead")
   }
 
