@@ -1,5 +1,5 @@
 // The edits that planners make. Each is either refused, or saved as one revision.
-part planning_lemmas, undoing
+part dividing, planning_lemmas, undoing
 
 import error
 import json { Json }
@@ -116,119 +116,6 @@ fn save_change(edit state: State, stamp: Stamp, id: NodeId, current: Node, wante
   }
 
   Saved { revision }
-}
-
-// A part keeps the project's lead unless it names another.
-data NewPart { name: Name, weight: Weight, lead: Text?, milestones: List<NodeId> }
-pub data NewDivision is Json { based_on: Revision, parts: List<NewPart> }
-pub data Divided is Json { revision: Revision, parts: List<NodeId> }
-
-// Who would lead this part, whatever their role is. It's none if the part names no real member.
-fn NewPart.lead_in(self, project: Node, people: Members) -> Person? {
-  name = @lead else return project.lead
-  member_named(people, name)
-}
-
-// Replaces a project by new ones, which share out its weight and its milestones. The milestones
-// keep their ids, and so their progress.
-pub fn divide(
-  edit state: State,
-  stamp: Stamp,
-  people: Members,
-  id: NodeId,
-  new: NewDivision,
-) -> Divided {
-  // So `keeps_shape` isn't met by leaving the project whole.
-  claim if succeeds and (old state).is_valid() {
-    (old state).parts_of(id).size == 0
-      and state.parts_of(id) == result.parts
-      and result.parts.size == new.parts.size >= 2
-      and every i, part in result.parts { state.current(part)?.weight == new.parts[i].weight }
-  }
-
-  // Wherever a part differs from the project, it replaces a value that the planner saw at
-  // `based_on`. The weight isn't replaced, but shared out.
-  claim if succeeds and (old state).is_valid() {
-    (old state).node_as_of(id, new.based_on) is some(shown)
-      and (old state).current(id) is some(was)
-      and every part in result.parts {
-        state.current(part) is some(now)
-          and now.parent == was.parent
-          and (now.name == was.name or shown.name == was.name)
-          and (now.lead == was.lead or shown.lead == was.lead)
-      }
-  }
-
-  claim if succeeds and (old state).is_valid() { state.is_valid() and state.keeps_shape(old state) }
-
-  project = editable_node(state, id)
-  error.check(project.level is :project, "Only a project can be divided.", code: "not_a_project")
-  seen = node_as_seen(state, id, new.based_on)
-  if new.parts.size < 2 or new.parts.any(part => part.milestones.is_empty()) {
-    fail error.with_field(error.bad_request("must be two or more, each with a milestone"), "parts")
-  }
-
-  leads = new.parts.map(part => part.lead_in(project, people))
-  merging.check_division(seen, project, leads)
-  milestones = Map.of_pairs(state.children_at(id, state.latest))
-  check_parts(project.weight, milestones.keys(), new.parts)
-
-  var parts = List<Part>(), changed = List<(NodeId, Node)>()
-  spec first = state.last_node_id + 1
-  for at, NewPart { name, weight, milestones: held, .. } in new.parts {
-    invariant state.has_same_rows(old state) and state.last_node_id + 1 == first + at
-    invariant if (old state).is_valid() { state.is_valid() }
-    invariant parts.size == at and every i in 0..at { parts[i].node == first + i }
-    invariant are_shared_out(changed, project, milestones, new.parts, first, at)
-    invariant has_parts_up_to(changed, new.parts, first, at)
-    invariant if seen.lead != project.lead {
-      every (saved, node) in changed { milestones.has(saved) or node.lead == project.lead }
-    }
-
-    lead = checked_lead(people, leads[at], project.lead)
-    part_id = allot_id(edit state)
-    parts.push(Part { node: part_id, name, weight, lead, milestones: held })
-    changed.push((part_id, Node { ..project, name, weight, lead }))
-    for done, milestone_id in held {
-      invariant every i in 0..done { saves(changed, held[i]) }
-
-      milestone = milestones.get(milestone_id) else panic("the parts were checked")
-      changed.push((milestone_id, Node { ..milestone, parent: part_id }))
-    }
-  }
-
-  part_ids = parts.map(part => part.node)
-  spec shared = changed
-  spec whole = project
-  changed.push((id, Node { ..project, parent: none, parts: part_ids }))
-  revision = state.save_plan(stamp, :divide(Division { node: id, parts }), changed)
-  proof if (old state).is_valid() {
-    division_keeps_shape(old state, state, id, whole, milestones, new.parts, shared, part_ids)
-  }
-
-  Divided { revision, parts: part_ids }
-}
-
-// This also refuses a division that was drawn up before someone else reweighted the project or
-// added a milestone to it.
-fn check_parts(weight: Weight, milestones: [NodeId], parts: [NewPart]) {
-  claim if succeeds { parts.sum(part => part.weight.units) == weight.units }
-  claim if succeeds {
-    every id in milestones {
-      any part in parts { part.milestones.has(id) }
-    }
-  }
-
-  if parts.sum(part => part.weight.units) != weight.units {
-    fail error.conflict("The parts' weights must add up to the project's.", code: "weights_differ")
-  }
-
-  if parts.flat_map(part => part.milestones).sorted() != milestones.sorted() {
-    fail error.conflict(
-      "Each of the project's milestones must go to one part.",
-      code: "milestones_differ",
-    )
-  }
 }
 
 fn editable_node(state: State, id: NodeId) -> Node {

@@ -28,6 +28,16 @@ proof fn change_keeps_shape(before: State, after: State, id: NodeId, node: Node)
   after.stays_valid(before)
 }
 
+// The parts have the weights, leads and milestones that were asked for, and ids from `first` on.
+spec fn are_as_asked(parts: [Part], asked: [NewPart], leads: [Person?], first: Int) -> Bool {
+  every i, part in parts {
+    part.node == first + i
+      and leads.get(i) == some(part.lead)
+      and asked.get(i) is some(new)
+      and (part.weight, part.milestones) == (new.weight, new.milestones)
+  }
+}
+
 spec fn saves(changed: [(NodeId, Node)], id: Int) -> Bool {
   any (saved, _) in changed { saved == id }
 }
@@ -37,14 +47,14 @@ spec fn are_shared_out(
   changed: [(NodeId, Node)],
   whole: Node,
   milestones: Map<NodeId, Node>,
-  parts: [NewPart],
+  parts: [Part],
   first: Int,
   count: Int,
 ) -> Bool {
   every (id, node) in changed {
     (first <= id < first + count
         and parts.get(id - first) is some(part)
-        and node == Node { ..whole, name: node.name, weight: part.weight, lead: node.lead })
+        and node == Node { ..whole, name: node.name, weight: part.weight, lead: part.lead })
       or (milestones.get(id) is some(was)
         and node.parent is some(parent)
         and first <= parent < first + count
@@ -53,12 +63,7 @@ spec fn are_shared_out(
 }
 
 // None of the first `count` parts is left out, and nor is any of their milestones.
-spec fn has_parts_up_to(
-  changed: [(NodeId, Node)],
-  parts: [NewPart],
-  first: Int,
-  count: Int,
-) -> Bool {
+spec fn has_parts_up_to(changed: [(NodeId, Node)], parts: [Part], first: Int, count: Int) -> Bool {
   every i, part in parts {
     if i < count {
       saves(changed, first + i) and every id in part.milestones { saves(changed, id) }
@@ -72,7 +77,7 @@ proof fn division_keeps_shape(
   id: NodeId,
   whole: Node,
   milestones: Map<NodeId, Node>,
-  parts: [NewPart],
+  parts: [Part],
   shared: [(NodeId, Node)],
   part_ids: List<NodeId>,
 ) {
