@@ -1,13 +1,11 @@
 // Runs generated edits on the real server and on a plain model, which keeps a whole copy of the
 // tree for each revision. The model is written from SPEC.md and NOTES.md, and shares no code.
-import json { Json }
+import json
 import sim
 import server/scenarios { Reply, TestClient }
-import ./office { edits_of, is_bad_field, parts_of, points_at, with_server }
+import ./office { NewPart, Weight, edits_of, is_bad_field, parts_of, points_at, with_server }
 import ./sample { Office, set_up_plan, bridge, first_plan, metro }
 import ./scores { Points }
-
-type Weight = Decimal(4)
 
 // A node's id is its position in a Snapshot.
 data Item {
@@ -17,11 +15,11 @@ data Item {
   name: Text,
   lead: Text? = none,
   progress: Points = 0,
-  dated: (Int, Int) = (0, 0),
+  report: Report? = none,  // The one that the progress came from.
 }
 
 type Snapshot = List<Item>
-data Waiting { id: Int, home: Int, milestone: Int, progress: Points, day: Int }
+data Report { id: Int, author: Text, project: Int, milestone: Int, progress: Points, day: Int }
 data Change { node: Int, author: Text }
 
 // `shown` has the server's whole tree at some revisions, as it was when each was the latest.
@@ -29,16 +27,15 @@ data Change { node: Int, author: Text }
 type Model {
   now: Snapshot = [],
   past: List<Snapshot> = [],
-  waiting: List<Waiting> = [],
+  waiting: List<Report> = [],
   wholes: Map<Int, Int> = Map(),      // The project that each part was divided from.
   changes: Map<Int, Change> = Map(),  // By revision.
-  reporters: Map<Int, Text> = Map(),  // The author of each report, by its id.
   shown: Map<Int, Text> = Map(),
   contributed: Map<Int, Text> = Map(),
 }
 
-const project = 3
-const milestone = 4
+const project_depth = 3
+const milestone_depth = 4
 
 fn all_ids(items: Snapshot) -> List<Int> { List.filled_by(items.size, id => id) }
 
@@ -54,7 +51,7 @@ fn is_under(items: Snapshot, id: Int, top: Int) -> Bool {
 // In millionths of a point, taking the shape, the weights and the progress from three snapshots.
 fn score(shape: Snapshot, weights: Snapshot, progress: Snapshot, id: Int) -> Int {
   item = shape.get(id) else return 0
-  if item.depth == milestone { return progress.get(id)?.progress.units else 0 }
+  if item.depth == milestone_depth { return progress.get(id)?.progress.units else 0 }
   var earned: i128 = 0, total: i128 = 0
   for child in children(shape, id) {
     weight = i128((weights.get(child)?.weight else shape[child].weight).units)
@@ -94,6 +91,8 @@ fn Model.causes(self, top: Int, from: Int, to: Int) -> List<List<Int>> {
   lists
 }
 
+fn Model.latest(self) -> Int { @past.size - 1 }
+
 fn Model.save(edit self) { @past.push(@now) }
 
 fn Model.save_change(edit self, id: Int, wanted: Item, author: Str) {
@@ -103,20 +102,63 @@ fn Model.save_change(edit self, id: Int, wanted: Item, author: Str) {
   @save()
 }
 
-fn Model.apply(edit self, report: Waiting) -> Str {
-  if @now[report.milestone].dated > (report.day, report.id) { return "superseded" }
+fn Model.save_addition(edit self, take item: Item) {
+  @now.push(item)
+  @save()
+}
+
+fn Model.save_division(edit self, id: Int, parts: [NewPart]) {
+  whole = copy @now[id]
+  for NewPart { name, weight, lead, milestones } in parts {
+    for each in milestones { @now[each].parent = @now.size }
+    @wholes[@now.size] = id
+    @now.push(Item { ..whole, name, weight, lead: lead else whole.lead })
+  }
+
+  @now[id].parent = none
+  @save()
+}
+
+// Whether its milestone has a report about a later day, or about the same day that came in later.
+fn Model.is_superseded(self, report: Report) -> Bool {
+  @now[report.milestone].report is some(held) and (held.day, held.id) > (report.day, report.id)
+}
+
+// This and the next two return the report's status.
+fn Model.apply(edit self, report: Report) -> Text {
+  if @is_superseded(report) { return "superseded" }
   @now[report.milestone].progress = report.progress
-  @now[report.milestone].dated = (report.day, report.id)
+  @now[report.milestone].report = report
   "applied"
 }
 
+fn Model.save_report(edit self, report: Report) -> Text {
+  waits = @now[report.project].parent is none
+  if waits { @waiting.push(report) }
+  outcome = if waits { "waiting" } else { @apply(report) }
+  @save()
+  outcome
+}
+
+fn Model.save_decision(edit self, report: Report, accepts: Bool) -> Text {
+  @waiting.retain(other => other.id != report.id)
+  outcome = if accepts { @apply(report) } else { "rejected" }
+  @save()
+  outcome
+}
+
 // Chooses a node at this depth that's still in the tree.
-fn Model.pick(self, depth: Int) -> Int {
-  ids = all_ids(@now).filter(id => {
-    @now[id].depth == depth and (id == 0 or @now[id].parent is not none)
+fn draw_node(model: Model, depth: Int) -> Int {
+  ids = all_ids(model.now).filter(id => {
+    model.now[id].depth == depth and (id == 0 or model.now[id].parent is not none)
   })
 
   ids[Sim.below(ids.size)]
+}
+
+// Chooses any node but the root, and most often a project.
+fn draw_changeable(model: Model) -> Int {
+  draw_node(model, sim.one_of([1, 2, project_depth, project_depth, milestone_depth]))
 }
 
 fn sample_plan() -> Model {
@@ -136,8 +178,7 @@ fn sample_plan() -> Model {
   ]
 
   for (parent, name, weight, lead) in rows {
-    model.now.push(Item { depth: model.now[parent].depth + 1, parent, weight, name, lead })
-    model.save()
+    model.save_addition(Item { depth: model.now[parent].depth + 1, parent, weight, name, lead })
   }
 
   model
@@ -188,54 +229,63 @@ fn is_unfit(named: Text?, present: Text?, demoted: Text?) -> Bool {
 
 fn add(edit model: Model, staff: Office, parent: Int) {
   depth = model.now[parent].depth + 1
-  lead = if depth == project { draw_lead() } else { none }
+  lead = if depth == project_depth { draw_lead() } else { none }
   item = Item { depth, parent, weight: draw_weight(), name: draw_name(), lead }
   var body = json.object().put("parent", parent).put("name", item.name).put("weight", item.weight)
   if lead is some(name) { body = body.put("lead", name) }
   expect staff.pia.post("/nodes", body.finish()).int_at("id") == model.now.size
-  model.now.push(item)
-  model.save()
+  model.save_addition(item)
 }
 
 // The planner may be looking at an old revision.
-fn Model.draw_based_on(self) -> Int { max(@past.size - 1 - Sim.below(6), 0) }
+fn draw_based_on(model: Model) -> Int { max(model.latest() - Sim.below(6), 0) }
 
 // Sets any of a node's fields at once.
-fn replan(edit model: Model, staff: Office, id: Int) {
-  (depth, based_on) = (model.now[id].depth, model.draw_based_on())
-  current = copy model.now[id]
-  seen = model.past[based_on].get(id) else current
-  var wanted = copy current, body = json.object().put("based_on", based_on), clashes = false
-  if depth != milestone and is_heads() {
-    parent = model.pick(depth - 1)
-    (wanted.parent, body) = (parent, body.put("parent", parent))
-    if seen.parent != current.parent and parent != current.parent { clashes = true }
-  }
-
-  if is_heads() {
-    weight = draw_weight()
-    (wanted.weight, body) = (weight, body.put("weight", weight))
-    if seen.weight != current.weight and weight != current.weight { clashes = true }
-  }
-
-  if is_heads() {
-    name = draw_name()
-    (wanted.name, body) = (name, body.put("name", name))
-    if seen.name != current.name and name != current.name { clashes = true }
-  }
-
-  if depth == project and is_heads() {
-    lead = draw_lead()
-    (wanted.lead, body) = (lead, body.put("lead", lead))
-    if seen.lead != current.lead and lead != current.lead { clashes = true }
-  }
-
+fn change(edit model: Model, staff: Office, id: Int) {
+  (depth, based_on) = (model.now[id].depth, draw_based_on(model))
+  parent = if depth != milestone_depth and is_heads() { draw_node(model, depth - 1) } else { none }
+  weight = if is_heads() { draw_weight() } else { none }
+  name = if is_heads() { draw_name() } else { none }
+  lead = if depth == project_depth and is_heads() { draw_lead() } else { none }
   (author, planner) = draw_planner(staff)
-  sent = body.finish()
-  (reply, demoted) = with_demotion(staff, () => planner.patch("/nodes/{id}", sent))
-  is_bad = id >= model.past[based_on].size or is_unfit(wanted.lead, current.lead, demoted)
-  expect reply.status() == if is_bad { 400 } else if clashes { 409 } else { 200 }
-  if reply.status() == 200 { model.save_change(id, wanted, author) }
+  (reply, demoted) =
+    with_demotion(staff, () => office.change(planner, id, parent, weight, name, lead, based_on))
+
+  current = model.now[id]
+  wanted = Item {
+    ..current,
+    parent: parent else current.parent,
+    weight: weight else current.weight,
+    name: name else current.name,
+    lead: lead else current.lead,
+  }
+
+  if model.change_refusal(id, based_on, wanted, demoted) is some(code) {
+    return check_refusal(reply, code)
+  }
+
+  expect reply.status() == 200
+  model.save_change(id, wanted, author)
+}
+
+fn check_refusal(reply: Reply, code: Str) {
+  expect reply.text_at("error") == code
+  expect reply.status() == match code {
+    "bad_request" => 400
+    "not_found" => 404
+    else => 409
+  }
+}
+
+// The code of the error that a change should get, if any.
+fn Model.change_refusal(self, id: Int, based_on: Int, wanted: Item, demoted: Text?) -> Text? {
+  seen = @past[based_on].get(id) else return "bad_request"
+  if is_unfit(wanted.lead, @now[id].lead, demoted) { return "bad_request" }
+  for i, value in fields_of(@now[id]) {
+    if value != fields_of(wanted)[i] and value != fields_of(seen)[i] { return "conflict" }
+  }
+
+  none
 }
 
 fn fields_of(item: Item) -> List<Text> {
@@ -263,7 +313,7 @@ fn Model.undo_refusal(self, revision: Int, author: Str, demoted: Text?) -> Text?
 
   for i, value in fields_of(@now[id]) {
     if value == fields_of(wanted)[i] or value == fields_of(@past[revision][id])[i] { continue }
-    var last = @past.size - 1
+    var last = @latest()
     while fields_of(@past[last - 1][id])[i] == value { last -= 1 }
     if @changes[last].author != author { return "conflict" }
   }
@@ -274,7 +324,7 @@ fn Model.undo_refusal(self, revision: Int, author: Str, demoted: Text?) -> Text?
 // Changes a node a few times, and then mostly tries to undo one of its changes. Now and then, a
 // lead is without that role meanwhile.
 fn undo(edit model: Model, staff: Office, id: Int) {
-  for _ in 0..1 + Sim.below(4) { replan(edit model, staff, id) }
+  for _ in 0..1 + Sim.below(4) { change(edit model, staff, id) }
   own = model.changes.keys().filter(revision => model.changes[revision].node == id)
   all = List.filled_by(model.past.size + 1, revision => revision)
   for choices in [own, own, model.changes.keys(), all] {
@@ -282,14 +332,13 @@ fn undo(edit model: Model, staff: Office, id: Int) {
     (revision, (author, planner)) = (choices[Sim.below(choices.size)], draw_planner(staff))
     (reply, demoted) = with_demotion(staff, () => office.undo(planner, revision))
     if model.undo_refusal(revision, author, demoted) is some(code) {
-      expect reply.text_at("error") == code
-      expect reply.status() == if code == "not_found" { 404 } else { 409 }
+      check_refusal(reply, code)
       continue
     }
 
-    (node, from) = (model.changes[revision].node, model.past.size - 1)
+    (node, from) = (model.changes[revision].node, model.latest())
     model.save_change(node, model.undone(node, revision), author)
-    expect reply.status() == 200 and reply.int_at("revision") == model.past.size - 1
+    expect reply.status() == 200 and reply.int_at("revision") == model.latest()
 
     // This would hold however the model had defined an undo.
     explained = staff.eve.get("/nodes/0/explanation?from={from}")
@@ -297,11 +346,17 @@ fn undo(edit model: Model, staff: Office, id: Int) {
   }
 }
 
-data Part is Json { name: Text, weight: Weight, lead: Text?, milestones: List<Int> }
 type Slip = nothing | extra_weight | lost_milestone | repeated_milestone
 
 // The code of the error that a division should get, if any.
-fn Model.refusal(self, id: Int, based_on: Int, parts: [Part], slip: Slip, demoted: Text?) -> Text? {
+fn Model.division_refusal(
+  self,
+  id: Int,
+  based_on: Int,
+  parts: [NewPart],
+  slip: Slip,
+  demoted: Text?,
+) -> Text? {
   seen = @past[based_on].get(id) else return "bad_request"
   if parts[0].milestones.is_empty() or parts[0].weight > 1_000_000_000 { return "bad_request" }
   current = @now[id]
@@ -318,22 +373,15 @@ fn Model.refusal(self, id: Int, based_on: Int, parts: [Part], slip: Slip, demote
   }
 }
 
-// Deals a project's milestones and weight out among two or three parts, now and then with a slip.
-// The project has often just been changed, and a planner who is refused looks again.
-fn divide(edit model: Model, staff: Office) {
-  (id, count) = (model.pick(project), 2 + Sim.below(2))
-  size = count + Sim.below(2)
-  while children(model.now, id).size < size { add(edit model, staff, id) }
-  for _ in 0..Sim.below(4) { replan(edit model, staff, id) }
-  whole = copy model.now[id]
-
-  var parts = List<Part>(), held = children(model.now, id), left = whole.weight
+// Deals a project's milestones and weight out among its parts, now and then with a slip.
+fn draw_parts(model: Model, id: Int, count: Int) -> (List<NewPart>, Slip) {
+  var parts = List<NewPart>(), held = children(model.now, id), left = model.now[id].weight
   for i in 0..count {
     weight = if i == count - 1 { left } else { Weight.units(Sim.below(left.units + 1)) }
     left -= weight
     lead = if is_heads() { draw_lead() } else { none }
     first = held.remove(Sim.below(held.size))
-    parts.push(Part { name: draw_name(), weight, lead, milestones: [first] })
+    parts.push(NewPart { name: draw_name(), weight, lead, milestones: [first] })
   }
 
   for each in held { parts[Sim.below(count)].milestones.push(each) }
@@ -345,90 +393,75 @@ fn divide(edit model: Model, staff: Office) {
     :repeated_milestone => parts[0].milestones.push(parts[1].milestones[0])
   }
 
-  is_saved = [model.draw_based_on(), model.past.size - 1].any(based_on => {
-    body = json.object().put("based_on", based_on).put("parts", parts).finish()
-    (reply, demoted) = with_demotion(staff, () => staff.pia.post("/nodes/{id}/divide", body))
-    if model.refusal(id, based_on, parts, slip, demoted) is some(code) {
-      expect reply.text_at("error") == code
-      expect reply.status() == if code == "bad_request" { 400 } else { 409 }
-      return false
+  (parts, slip)
+}
+
+// The project has often just been changed, and a planner who is refused looks again.
+fn divide(edit model: Model, staff: Office) {
+  (id, count) = (draw_node(model, project_depth), 2 + Sim.below(2))
+  size = count + Sim.below(2)
+  while children(model.now, id).size < size { add(edit model, staff, id) }
+  for _ in 0..Sim.below(4) { change(edit model, staff, id) }
+
+  (parts, slip) = draw_parts(model, id, count)
+  for based_on in [draw_based_on(model), model.latest()] {
+    (reply, demoted) = with_demotion(staff, () => office.divide(staff.pia, id, parts, based_on))
+    if model.division_refusal(id, based_on, parts, slip, demoted) is some(code) {
+      check_refusal(reply, code)
+      continue
     }
 
     expect reply.status() == 201
-    true
-  })
-
-  if not is_saved { return }
-  for Part { name, weight, lead, milestones } in parts {
-    for each in milestones { model.now[each].parent = model.now.size }
-    model.wholes[model.now.size] = id
-    model.now.push(Item { ..whole, name, weight, lead: lead else whole.lead })
+    return model.save_division(id, parts)
   }
-
-  model.now[id].parent = none
-  model.save()
 }
 
 // The lead sends it to the project that had the milestone at some revision, perhaps long ago.
-fn report(edit model: Model, staff: Office, id: Int) {
-  homes = model.past.filter_map(items => items.get(id)?.parent)
-  home = homes[Sim.below(homes.size)]
-  sent = Waiting {
-    id: model.past.size,
-    home,
-    milestone: id,
-    progress: draw_progress(),
-    day: 1 + Sim.below(3),
-  }
-
-  (lead, other) = if model.now[home].lead == "lena" {
+fn report(edit model: Model, staff: Office, milestone: Int) {
+  projects = model.past.filter_map(items => items.get(milestone)?.parent)
+  project = projects[Sim.below(projects.size)]
+  (progress, day) = (draw_progress(), 1 + Sim.below(3))
+  (lead, other) = if model.now[project].lead == "lena" {
     (staff.lena, staff.leo)
   } else {
     (staff.leo, staff.lena)
   }
 
-  expect office.report(other, home, id, sent.progress, sent.day).status() == 403
-  reply = office.report(lead, home, id, sent.progress, sent.day)
-  model.reporters[sent.id] = lead.name
-  if model.now[home].parent is none {
-    expect reply.text_at("status") == "waiting"
-    model.waiting.push(sent)
-  } else {
-    expect reply.text_at("status") == model.apply(sent)
-  }
-
-  model.save()
+  expect office.report(other, project, milestone, progress, day).status() == 403
+  reply = office.report(lead, project, milestone, progress, day)
+  sent = Report { id: model.latest() + 1, author: lead.name, project, milestone, progress, day }
+  expect reply.text_at("status") == model.save_report(sent)
 }
 
 // If accepting this report is a conflict, returns what the message has to give.
-fn Model.conflict(self, held: Waiting, based_on: Int?) -> List<Text>? {
-  item = @now[held.milestone]
-  author = try @reporters.get(item.dated.1)
-  if item.dated > (held.day, held.id) or author == @reporters[held.id] { return none }
-  divided = @past.find_where(items => items.get(held.home) is some(home) and home.parent is none)
+fn Model.acceptance_conflict(self, report: Report, based_on: Int?) -> List<Text>? {
+  held = try @now[report.milestone].report
+  if @is_superseded(report) or held.author == report.author { return none }
+  divided = @past.find_where(items => items.get(report.project) is some(it) and it.parent is none)
   seen = based_on else divided else panic("only a report on a divided project waits")
-  since = @past.find_where(items => items.get(held.milestone)?.dated == item.dated)
+  since = @past.find_where(items => items.get(report.milestone)?.report == held)
     else panic("the latest revision has it")
   if since <= seen { return none }
-  ["progress {item.progress}", author, "revision {since}."]
+  ["progress {held.progress}", held.author, "revision {since}."]
 }
 
 // A planner who is refused looks again.
 fn settle(edit model: Model, staff: Office, accepts: Bool) {
   if model.waiting.is_empty() { return }
-  held = model.waiting.remove(Sim.below(model.waiting.size))
-  (recent, any_one) = (model.draw_based_on(), Sim.below(model.past.size))
-  drawn = sim.one_of<Int?>([none, none, recent, any_one, model.past.size])
-  for based_on in [drawn, some(model.past.size - 1)] {
+  held = model.waiting[Sim.below(model.waiting.size)]
+  unmade = model.latest() + 1
+  (recent, any_one) = (draw_based_on(model), Sim.below(unmade))
+  drawn = sim.one_of<Int?>([none, none, recent, any_one, unmade])
+  for based_on in [drawn, some(model.latest())] {
     reply = office.decide(staff.pia, held.id, if accepts { "accept" } else { "reject" }, based_on)
-    if based_on == model.past.size {
+    if based_on == unmade {
       expect is_bad_field(reply, "based_on")
-    } else if accepts and model.conflict(held, based_on) is some(facts) {
-      expect office.is_refused(reply, "conflict")
+    } else if accepts and model.acceptance_conflict(held, based_on) is some(facts) {
+      check_refusal(reply, "conflict")
       expect facts.all(fact => reply.text_at("message").contains(fact))
     } else {
-      expect reply.text_at("status") == if accepts { model.apply(held) } else { "rejected" }
-      return model.save()
+      expect reply.text_at("status") == model.save_decision(held, accepts)
+      return
     }
   }
 }
@@ -518,7 +551,7 @@ fn Model.rows(self, top: Int, from: Int, to: Int, by: Int) -> List<Row> {
   var tree = all_ids(b).map(id => Item {
     ..(a.get(id) else b[id]),
     parent: if is_under(a, id, top) { a[id].parent } else { none },
-    depth: if b[id].depth == by { milestone } else { b[id].depth },
+    depth: if b[id].depth == by { milestone_depth } else { b[id].depth },
     progress: Points.units(score(a, a, a, id)),
   })
 
@@ -619,14 +652,14 @@ fn work_in(body: Str) -> Map<Int, Points> {
 
 // Whatever planners have done since the last look, the same progress gives each row the same work.
 fn check_work(edit model: Model, staff: Office) {
-  body = contributions_up_to(staff, model.past.size - 1)
+  body = contributions_up_to(staff, model.latest())
   if model.contributed.keys().last() is some(last) {
     is_same = all_ids(model.past[first_plan])
       .all(id => model.past[last][id].progress == model.now[id].progress)
     if is_same { expect work_in(body) == work_in(model.contributed[last]) }
   }
 
-  model.contributed[model.past.size - 1] = body
+  model.contributed[model.latest()] = body
 }
 
 fn shown_score(staff: Office, id: Int, revision: Int) -> Points {
@@ -640,7 +673,7 @@ fn check_node(items: Snapshot, id: Int, shown: json.Node) {
   expect shown.at("name").text() == item.name and shown.at("weight").decode<Weight>() == item.weight
   expect shown.at("lead").at("name").as_text() == item.lead
   expect shown.at("score").decode<Points>().units == score(items, items, items, id)
-  if item.depth == milestone { return }
+  if item.depth == milestone_depth { return }
   below = children(items, id)
   expect shown.at("children").items().count() == below.size
   for i, child in below { check_node(items, child, shown.at("children").item(i)) }
@@ -649,7 +682,7 @@ fn check_node(items: Snapshot, id: Int, shown: json.Node) {
 fn check_tree(edit model: Model, staff: Office) {
   body = staff.eve.get("/nodes/0").body
   check_node(model.now, 0, json.parse(body).at("node"))
-  model.shown[model.past.size - 1] = body
+  model.shown[model.latest()] = body
 }
 
 fn logged_item(depth: Int, parent: Int?, logged: json.Node) -> Item {
@@ -663,11 +696,11 @@ fn logged_item(depth: Int, parent: Int?, logged: json.Node) -> Item {
 }
 
 // Sets the fields that a logged change has to their values on one side, "from" or "to".
-fn shifted(take item: Item, change: json.Node, side: Str) -> Item {
-  if change.at("parent").at(side).as_int() is some(parent) { item.parent = parent }
-  if change.at("name").at(side).as_text() is some(name) { item.name = name }
-  if change.at("lead").at(side).at("name").as_text() is some(lead) { item.lead = lead }
-  weight = change.at("weight").at(side)
+fn shifted(take item: Item, logged: json.Node, side: Str) -> Item {
+  if logged.at("parent").at(side).as_int() is some(parent) { item.parent = parent }
+  if logged.at("name").at(side).as_text() is some(name) { item.name = name }
+  if logged.at("lead").at(side).at("name").as_text() is some(lead) { item.lead = lead }
+  weight = logged.at("weight").at(side)
   if weight.as_float() is not none { item.weight = weight.decode<Weight>() }
   item
 }
@@ -690,7 +723,7 @@ fn replay(edit items: Snapshot, logged: json.Node) {
       for part in logged.at("parts").items() {
         expect part.at("node").int() == items.size
         for held in part.at("milestones").items() { items[held.int()].parent = items.size }
-        items.push(logged_item(project, program, part))
+        items.push(logged_item(project_depth, program, part))
       }
     }
     else => if logged.at("status").text() == "applied" {
@@ -712,11 +745,11 @@ fn check_log(model: Model, staff: Office) {
       == if is_report { logged.at("lead").at("name").text() } else { planner }
 
     replay(edit items, logged)
-    expect items == model.past[revision].map(item => Item { ..item, dated: (0, 0) })
+    expect items == model.past[revision].map(item => Item { ..item, report: none })
   }
 }
 
-type Action = add | replan | undo | divide | report | accept | reject | contest
+type Action = add | change | undo | divide | report | accept | reject | contest
 type Round = List<Action> where it.size <= 10
 
 test "the server agrees with a plain model" (rounds: [Round; 4]) with scenarios {
@@ -733,14 +766,11 @@ test "the server agrees with a plain model" (rounds: [Round; 4]) with scenarios 
 
     for action in rounds.flat_map(round => round + [:report]) {
       match action {
-        :add => add(edit model, staff, model.pick(Sim.below(milestone)))
-        :replan => for _ in 0..2 {
-          replan(edit model, staff, model.pick(sim.one_of([1, 2, project, project, milestone])))
-        }
-        :undo =>
-          undo(edit model, staff, model.pick(sim.one_of([1, 2, project, project, milestone])))
+        :add => add(edit model, staff, draw_node(model, Sim.below(milestone_depth)))
+        :change => for _ in 0..2 { change(edit model, staff, draw_changeable(model)) }
+        :undo => undo(edit model, staff, draw_changeable(model))
         :divide => divide(edit model, staff)
-        :report => report(edit model, staff, model.pick(milestone))
+        :report => report(edit model, staff, draw_node(model, milestone_depth))
         :accept | :reject => settle(edit model, staff, accepts: action is :accept)
         :contest => contest(edit model, staff)
       }
@@ -755,19 +785,25 @@ test "the server agrees with a plain model" (rounds: [Round; 4]) with scenarios 
 
     for revision, body in model.contributed { expect contributions_up_to(staff, revision) == body }
     check_log(model, staff)
-    latest = model.past.size - 1
+    latest = model.latest()
     expect staff.eve.get("/reports?status=waiting").int_at("reports.size") == model.waiting.size
     for id in 0..model.now.size {
       check_explanation(model, staff, id, first_plan, latest)
       check_explanation(model, staff, id, Sim.below(latest + 1), Sim.below(latest + 1))
-      for by in model.now[id].depth + 1..=project {
+      for by in model.now[id].depth + 1..=project_depth {
         from = Sim.below(latest + 1)
         check_contributions(model, staff, id, first_plan, latest, by)
         check_contributions(model, staff, id, from, from + Sim.below(latest + 1 - from), by)
       }
     }
 
-    check_pages(model, staff, model.pick(Sim.below(project)), latest, Sim.below(latest + 1))
+    check_pages(
+      model,
+      staff,
+      draw_node(model, Sim.below(project_depth)),
+      latest,
+      Sim.below(latest + 1),
+    )
     check_pages(model, staff, 0, Sim.below(latest + 1), latest)
   })
 }

@@ -4,8 +4,10 @@ import json { Json }
 import server/scenarios { Reply, TestClient, anonymous, as_user }
 import ./access { Role }
 import ./main
-import ./nodes { Weight }
 import ./scores { Points }
+
+// Unlike the server's, this has no limits, so a test can send one that should be refused.
+pub type Weight = Decimal(4)
 
 pub fn with_server(scene: fn()) {
   scenarios.run(main.main, settings: ["ADMIN_NAME=ada", "ADMIN_PASSWORD=ada password"], scene)

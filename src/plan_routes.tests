@@ -1,8 +1,7 @@
 import tasks
 import server/scenarios { anonymous, kill, start }
-import ./nodes { Weight }
-import ./office { NewPart, is_bad_field, is_refused, latest, lead_of, log_in, report, score }
-import ./office { with_server }
+import ./office { NewPart, Weight, is_bad_field, is_refused, latest, lead_of, log_in, report }
+import ./office { score, with_server }
 import ./sample { Office, divide_highway, set_up_plan, set_up_reported }
 import ./sample { bridge, connect, deck, first_plan, highway, lighting, metro, north, paving, rail }
 import ./sample { roads, south }

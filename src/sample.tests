@@ -1,8 +1,7 @@
 // The sample tree that the server's tests start from, as do the tickets' cases. Lena leads all
 // three projects. Highway weighs 2, and every other node 1.
 import server/scenarios { Reply, TestClient }
-import ./nodes { Weight }
-import ./office { NewPart, add, divide, hire, log_in, report }
+import ./office { NewPart, Weight, add, divide, hire, log_in, report }
 
 pub const connect = 1   // objective
 pub const roads = 2     //   program
