@@ -2,72 +2,23 @@
 // tree for each revision. The model is written from SPEC.md and NOTES.md, and shares no code.
 import json
 import sim
-import server/scenarios { Reply, TestClient }
-import ./office { NewPart, Weight, edits_of, is_bad_field, parts_of, points_at, with_server }
+import server/scenarios
+import ./model/actions { add, change, contest, divide, report, settle, undo }
+import ./model/draws { draw_changeable, draw_node }
+import ./model/plain { Item, Model, Snapshot, all_ids, children, is_under, sample_plan, score }
+import ./model/plain { milestone_depth, project_depth }
+import ./office { Weight, edits_of, parts_of, points_at, with_server }
 import ./sample { Office, set_up_plan, bridge, first_plan, metro }
 import ./scores { Points }
 
-// A node's id is its position in a Snapshot.
-data Item {
-  depth: Int,
-  parent: Int?,
-  weight: Weight,
-  name: Text,
-  lead: Text? = none,
-  progress: Points = 0,
-  report: Report? = none,  // The one that the progress came from.
-}
-
-type Snapshot = List<Item>
-data Report { id: Int, author: Text, project: Int, milestone: Int, progress: Points, day: Int }
-data Change { node: Int, author: Text }
-
-// `shown` has the server's whole tree at some revisions, as it was when each was the latest.
-// `contributed` has the root's contributions up to each, in the same way.
-type Model {
-  now: Snapshot = [],
-  past: List<Snapshot> = [],
-  waiting: List<Report> = [],
-  wholes: Map<Int, Int> = Map(),      // The project that each part was divided from.
-  changes: Map<Int, Change> = Map(),  // By revision.
-  shown: Map<Int, Text> = Map(),
-  contributed: Map<Int, Text> = Map(),
-}
-
-const project_depth = 3
-const milestone_depth = 4
-
-fn all_ids(items: Snapshot) -> List<Int> { List.filled_by(items.size, id => id) }
-
-fn children(items: Snapshot, id: Int) -> List<Int> {
-  all_ids(items).filter(each => items[each].parent == id)
-}
-
-fn is_under(items: Snapshot, id: Int, top: Int) -> Bool {
-  parent = items.get(id)?.parent else return false
-  parent == top or is_under(items, parent, top)
-}
-
-// In millionths of a point, taking the shape, the weights and the progress from three snapshots.
-fn score(shape: Snapshot, weights: Snapshot, progress: Snapshot, id: Int) -> Int {
-  item = shape.get(id) else return 0
-  if item.depth == milestone_depth { return progress.get(id)?.progress.units else 0 }
-  var earned: i128 = 0, total: i128 = 0
-  for child in children(shape, id) {
-    weight = i128((weights.get(child)?.weight else shape[child].weight).units)
-    earned += weight * score(shape, weights, progress, child)
-    total += weight
-  }
-
-  if total == 0 { 0 } else { Int(earned / total) }
-}
-
+// The work, weights and reorganization of an explanation.
 fn Model.parts(self, id: Int, from: Int, to: Int) -> List<Points> {
   (a, b) = (@past[from], @past[to])
   steps = [score(a, a, a, id), score(a, a, b, id), score(a, b, b, id), score(b, b, b, id)]
   [1, 2, 3].map(i => Points.units(steps[i] - steps[i - 1]))
 }
 
+// The revisions that an explanation lists under each of those.
 fn Model.causes(self, top: Int, from: Int, to: Int) -> List<List<Int>> {
   var lists: List<List<Int>> = [[], [], []]
   for revision in min(from, to) + 1..=max(from, to) {
@@ -89,391 +40,6 @@ fn Model.causes(self, top: Int, from: Int, to: Int) -> List<List<Int>> {
   }
 
   lists
-}
-
-fn Model.latest(self) -> Int { @past.size - 1 }
-
-fn Model.save(edit self) { @past.push(@now) }
-
-fn Model.save_change(edit self, id: Int, wanted: Item, author: Str) {
-  if wanted == @now[id] { return }
-  @now[id] = wanted
-  @changes[@past.size] = Change { node: id, author }
-  @save()
-}
-
-fn Model.save_addition(edit self, take item: Item) {
-  @now.push(item)
-  @save()
-}
-
-fn Model.save_division(edit self, id: Int, parts: [NewPart]) {
-  whole = copy @now[id]
-  for NewPart { name, weight, lead, milestones } in parts {
-    for each in milestones { @now[each].parent = @now.size }
-    @wholes[@now.size] = id
-    @now.push(Item { ..whole, name, weight, lead: lead else whole.lead })
-  }
-
-  @now[id].parent = none
-  @save()
-}
-
-// Whether its milestone has a report about a later day, or about the same day that came in later.
-fn Model.is_superseded(self, report: Report) -> Bool {
-  @now[report.milestone].report is some(held) and (held.day, held.id) > (report.day, report.id)
-}
-
-// This and the next two return the report's status.
-fn Model.apply(edit self, report: Report) -> Text {
-  if @is_superseded(report) { return "superseded" }
-  @now[report.milestone].progress = report.progress
-  @now[report.milestone].report = report
-  "applied"
-}
-
-fn Model.save_report(edit self, report: Report) -> Text {
-  waits = @now[report.project].parent is none
-  if waits { @waiting.push(report) }
-  outcome = if waits { "waiting" } else { @apply(report) }
-  @save()
-  outcome
-}
-
-fn Model.save_decision(edit self, report: Report, accepts: Bool) -> Text {
-  @waiting.retain(other => other.id != report.id)
-  outcome = if accepts { @apply(report) } else { "rejected" }
-  @save()
-  outcome
-}
-
-// Chooses a node at this depth that's still in the tree.
-fn draw_node(model: Model, depth: Int) -> Int {
-  ids = all_ids(model.now).filter(id => {
-    model.now[id].depth == depth and (id == 0 or model.now[id].parent is not none)
-  })
-
-  ids[Sim.below(ids.size)]
-}
-
-// Chooses any node but the root, and most often a project.
-fn draw_changeable(model: Model) -> Int {
-  draw_node(model, sim.one_of([1, 2, project_depth, project_depth, milestone_depth]))
-}
-
-fn sample_plan() -> Model {
-  var model = Model { now: [Item { depth: 0, parent: none, weight: 1, name: "Ministry" }] }
-  model.save()
-  rows: List<(Int, Text, Weight, Text?)> = [
-    (0, "Connect", 1, none),
-    (1, "Roads", 1, none),
-    (1, "Rail", 1, none),
-    (2, "Highway", 2, "lena"),
-    (2, "Bridge", 1, "lena"),
-    (3, "Metro", 1, "lena"),
-    (4, "Paving", 1, none),
-    (4, "Lighting", 1, none),
-    (5, "Deck", 1, none),
-    (6, "Track", 1, none),
-  ]
-
-  for (parent, name, weight, lead) in rows {
-    model.save_addition(Item { depth: model.now[parent].depth + 1, parent, weight, name, lead })
-  }
-
-  model
-}
-
-// A few round values let edits agree by chance. The rest reach every digit, and both ends.
-fn draw_weight() -> Weight {
-  most = 1_000_000_000 * 10_000
-  Weight.units(match Sim.below(4) {
-    0 => Sim.below(4) * 10_000
-    1 => Sim.below(80_000)
-    2 => Sim.below(most + 1)
-    else => sim.one_of([1, most - 1, most])
-  })
-}
-
-fn draw_progress() -> Points {
-  Points.units(match Sim.below(3) {
-    0 => sim.one_of([0, 1, 50_000_000, 99_999_999, 100_000_000])
-    else => Sim.below(100_000_001)
-  })
-}
-
-fn draw_name() -> Text { sim.one_of<Text>(["Ports", "Écoles", "\"Air\""]) }
-
-fn draw_lead() -> Text { sim.one_of<Text>(["lena", "leo"]) }
-
-fn is_heads() -> Bool { Sim.below(2) == 0 }
-
-fn draw_planner(staff: Office) -> (Text, TestClient) {
-  if is_heads() { ("pia", staff.pia) } else { ("ada", staff.ada) }
-}
-
-// Now and then, a lead is without that role while a request is sent. Returns which, if any.
-fn with_demotion(staff: Office, send: fn() -> Reply) -> (Reply, Text?) {
-  if Sim.below(3) != 0 { return (send(), none) }
-  name = draw_lead()
-  office.give_role(staff.ada, name, if is_heads() { :executive } else { :applicant })
-  reply = send()
-  office.give_role(staff.ada, name, :lead)
-  (reply, name)
-}
-
-// Whether this would give a project to someone who can't lead, and doesn't have it already.
-fn is_unfit(named: Text?, present: Text?, demoted: Text?) -> Bool {
-  named is not none and named == demoted and named != present
-}
-
-fn add(edit model: Model, staff: Office, parent: Int) {
-  depth = model.now[parent].depth + 1
-  lead = if depth == project_depth { draw_lead() } else { none }
-  item = Item { depth, parent, weight: draw_weight(), name: draw_name(), lead }
-  var body = json.object().put("parent", parent).put("name", item.name).put("weight", item.weight)
-  if lead is some(name) { body = body.put("lead", name) }
-  expect staff.pia.post("/nodes", body.finish()).int_at("id") == model.now.size
-  model.save_addition(item)
-}
-
-// The planner may be looking at an old revision.
-fn draw_based_on(model: Model) -> Int { max(model.latest() - Sim.below(6), 0) }
-
-// Sets any of a node's fields at once.
-fn change(edit model: Model, staff: Office, id: Int) {
-  (depth, based_on) = (model.now[id].depth, draw_based_on(model))
-  parent = if depth != milestone_depth and is_heads() { draw_node(model, depth - 1) } else { none }
-  weight = if is_heads() { draw_weight() } else { none }
-  name = if is_heads() { draw_name() } else { none }
-  lead = if depth == project_depth and is_heads() { draw_lead() } else { none }
-  (author, planner) = draw_planner(staff)
-  (reply, demoted) =
-    with_demotion(staff, () => office.change(planner, id, parent, weight, name, lead, based_on))
-
-  current = model.now[id]
-  wanted = Item {
-    ..current,
-    parent: parent else current.parent,
-    weight: weight else current.weight,
-    name: name else current.name,
-    lead: lead else current.lead,
-  }
-
-  if model.change_refusal(id, based_on, wanted, demoted) is some(code) {
-    return check_refusal(reply, code)
-  }
-
-  expect reply.status() == 200
-  model.save_change(id, wanted, author)
-}
-
-fn check_refusal(reply: Reply, code: Str) {
-  expect reply.text_at("error") == code
-  expect reply.status() == match code {
-    "bad_request" => 400
-    "not_found" => 404
-    else => 409
-  }
-}
-
-// The code of the error that a change should get, if any.
-fn Model.change_refusal(self, id: Int, based_on: Int, wanted: Item, demoted: Text?) -> Text? {
-  seen = @past[based_on].get(id) else return "bad_request"
-  if is_unfit(wanted.lead, @now[id].lead, demoted) { return "bad_request" }
-  for i, value in fields_of(@now[id]) {
-    if value != fields_of(wanted)[i] and value != fields_of(seen)[i] { return "conflict" }
-  }
-
-  none
-}
-
-fn fields_of(item: Item) -> List<Text> {
-  ["{item.parent else -1}", "{item.weight}", item.name, item.lead else ""]
-}
-
-// The node with the change's fields put back.
-fn Model.undone(self, id: Int, revision: Int) -> Item {
-  (was, made) = (@past[revision - 1][id], @past[revision][id])
-  var item = copy @now[id]
-  if was.parent != made.parent { item.parent = was.parent }
-  if was.weight != made.weight { item.weight = was.weight }
-  if was.name != made.name { item.name = was.name }
-  if was.lead != made.lead { item.lead = was.lead }
-  item
-}
-
-// The code of the error that an undo should get, if any.
-fn Model.undo_refusal(self, revision: Int, author: Str, demoted: Text?) -> Text? {
-  if revision == 0 or revision >= @past.size { return "not_found" }
-  id = @changes.get(revision)?.node else return "not_a_change"
-  if @now[id].parent is none { return "divided" }
-  wanted = @undone(id, revision)
-  if is_unfit(wanted.lead, @now[id].lead, demoted) { return "cannot_lead" }
-
-  for i, value in fields_of(@now[id]) {
-    if value == fields_of(wanted)[i] or value == fields_of(@past[revision][id])[i] { continue }
-    var last = @latest()
-    while fields_of(@past[last - 1][id])[i] == value { last -= 1 }
-    if @changes[last].author != author { return "conflict" }
-  }
-
-  none
-}
-
-// Changes a node a few times, and then mostly tries to undo one of its changes. Now and then, a
-// lead is without that role meanwhile.
-fn undo(edit model: Model, staff: Office, id: Int) {
-  for _ in 0..1 + Sim.below(4) { change(edit model, staff, id) }
-  own = model.changes.keys().filter(revision => model.changes[revision].node == id)
-  all = List.filled_by(model.past.size + 1, revision => revision)
-  for choices in [own, own, model.changes.keys(), all] {
-    if choices.is_empty() { continue }
-    (revision, (author, planner)) = (choices[Sim.below(choices.size)], draw_planner(staff))
-    (reply, demoted) = with_demotion(staff, () => office.undo(planner, revision))
-    if model.undo_refusal(revision, author, demoted) is some(code) {
-      check_refusal(reply, code)
-      continue
-    }
-
-    (node, from) = (model.changes[revision].node, model.latest())
-    model.save_change(node, model.undone(node, revision), author)
-    expect reply.status() == 200 and reply.int_at("revision") == model.latest()
-
-    // This would hold however the model had defined an undo.
-    explained = staff.eve.get("/nodes/0/explanation?from={from}")
-    expect parts_of(explained)[0] == 0 and edits_of(explained)[0].is_empty()
-  }
-}
-
-type Slip = nothing | extra_weight | lost_milestone | repeated_milestone
-
-// The code of the error that a division should get, if any.
-fn Model.division_refusal(
-  self,
-  id: Int,
-  based_on: Int,
-  parts: [NewPart],
-  slip: Slip,
-  demoted: Text?,
-) -> Text? {
-  seen = @past[based_on].get(id) else return "bad_request"
-  if parts[0].milestones.is_empty() or parts[0].weight > 1_000_000_000 { return "bad_request" }
-  current = @now[id]
-  names_another = parts.any(part => part.lead is not none and part.lead != current.lead)
-  if seen.name != current.name or (seen.lead != current.lead and names_another) {
-    return "conflict"
-  }
-
-  has_unfit_lead = parts.any(part => is_unfit(part.lead, current.lead, demoted))
-  match slip {
-    :nothing => if has_unfit_lead { "bad_request" } else { none }
-    :extra_weight => "weights_differ"
-    :lost_milestone | :repeated_milestone => "milestones_differ"
-  }
-}
-
-// Deals a project's milestones and weight out among its parts, now and then with a slip.
-fn draw_parts(model: Model, id: Int, count: Int) -> (List<NewPart>, Slip) {
-  var parts = List<NewPart>(), held = children(model.now, id), left = model.now[id].weight
-  for i in 0..count {
-    weight = if i == count - 1 { left } else { Weight.units(Sim.below(left.units + 1)) }
-    left -= weight
-    lead = if is_heads() { draw_lead() } else { none }
-    first = held.remove(Sim.below(held.size))
-    parts.push(NewPart { name: draw_name(), weight, lead, milestones: [first] })
-  }
-
-  for each in held { parts[Sim.below(count)].milestones.push(each) }
-  slip = if Sim.below(4) == 0 { sim.one_of(Slip.all) } else { :nothing }
-  match slip {
-    :nothing => {}
-    :extra_weight => parts[0].weight += 0.0001
-    :lost_milestone => _ = parts[0].milestones.pop()
-    :repeated_milestone => parts[0].milestones.push(parts[1].milestones[0])
-  }
-
-  (parts, slip)
-}
-
-// The project has often just been changed, and a planner who is refused looks again.
-fn divide(edit model: Model, staff: Office) {
-  (id, count) = (draw_node(model, project_depth), 2 + Sim.below(2))
-  size = count + Sim.below(2)
-  while children(model.now, id).size < size { add(edit model, staff, id) }
-  for _ in 0..Sim.below(4) { change(edit model, staff, id) }
-
-  (parts, slip) = draw_parts(model, id, count)
-  for based_on in [draw_based_on(model), model.latest()] {
-    (reply, demoted) = with_demotion(staff, () => office.divide(staff.pia, id, parts, based_on))
-    if model.division_refusal(id, based_on, parts, slip, demoted) is some(code) {
-      check_refusal(reply, code)
-      continue
-    }
-
-    expect reply.status() == 201
-    return model.save_division(id, parts)
-  }
-}
-
-// The lead sends it to the project that had the milestone at some revision, perhaps long ago.
-fn report(edit model: Model, staff: Office, milestone: Int) {
-  projects = model.past.filter_map(items => items.get(milestone)?.parent)
-  project = projects[Sim.below(projects.size)]
-  (progress, day) = (draw_progress(), 1 + Sim.below(3))
-  (lead, other) = if model.now[project].lead == "lena" {
-    (staff.lena, staff.leo)
-  } else {
-    (staff.leo, staff.lena)
-  }
-
-  expect office.report(other, project, milestone, progress, day).status() == 403
-  reply = office.report(lead, project, milestone, progress, day)
-  sent = Report { id: model.latest() + 1, author: lead.name, project, milestone, progress, day }
-  expect reply.text_at("status") == model.save_report(sent)
-}
-
-// If accepting this report is a conflict, returns what the message has to give.
-fn Model.acceptance_conflict(self, report: Report, based_on: Int?) -> List<Text>? {
-  held = try @now[report.milestone].report
-  if @is_superseded(report) or held.author == report.author { return none }
-  divided = @past.find_where(items => items.get(report.project) is some(it) and it.parent is none)
-  seen = based_on else divided else panic("only a report on a divided project waits")
-  since = @past.find_where(items => items.get(report.milestone)?.report == held)
-    else panic("the latest revision has it")
-  if since <= seen { return none }
-  ["progress {held.progress}", held.author, "revision {since}."]
-}
-
-// A planner who is refused looks again.
-fn settle(edit model: Model, staff: Office, accepts: Bool) {
-  if model.waiting.is_empty() { return }
-  held = model.waiting[Sim.below(model.waiting.size)]
-  unmade = model.latest() + 1
-  (recent, any_one) = (draw_based_on(model), Sim.below(unmade))
-  drawn = sim.one_of<Int?>([none, none, recent, any_one, unmade])
-  for based_on in [drawn, some(model.latest())] {
-    reply = office.decide(staff.pia, held.id, if accepts { "accept" } else { "reject" }, based_on)
-    if based_on == unmade {
-      expect is_bad_field(reply, "based_on")
-    } else if accepts and model.acceptance_conflict(held, based_on) is some(facts) {
-      check_refusal(reply, "conflict")
-      expect facts.all(fact => reply.text_at("message").contains(fact))
-    } else {
-      expect reply.text_at("status") == model.save_decision(held, accepts)
-      return
-    }
-  }
-}
-
-// A milestone's old and new leads all report on it, while a planner accepts some of what waits.
-fn contest(edit model: Model, staff: Office) {
-  divide(edit model, staff)
-  id = children(model.now, model.now.size - 1).first() else return
-  for _ in 0..3 {
-    for _ in 0..2 { report(edit model, staff, id) }
-    settle(edit model, staff, accepts: true)
-  }
 }
 
 fn check_explanation(model: Model, staff: Office, id: Int, from: Int, to: Int) {
@@ -651,15 +217,20 @@ fn work_in(body: Str) -> Map<Int, Points> {
 }
 
 // Whatever planners have done since the last look, the same progress gives each row the same work.
-fn check_work(edit model: Model, staff: Office) {
+// `contributed` collects the root's contributions up to each revision, from when it was the latest.
+fn check_work(model: Model, staff: Office, edit contributed: Map<Int, Text>) {
   body = contributions_up_to(staff, model.latest())
-  if model.contributed.keys().last() is some(last) {
+  if contributed.keys().last() is some(last) {
     is_same = all_ids(model.past[first_plan])
       .all(id => model.past[last][id].progress == model.now[id].progress)
-    if is_same { expect work_in(body) == work_in(model.contributed[last]) }
+    if is_same { expect work_in(body) == work_in(contributed[last]) }
   }
 
-  model.contributed[model.latest()] = body
+  contributed[model.latest()] = body
+}
+
+fn check_past_contributions(staff: Office, contributed: Map<Int, Text>) {
+  for revision, body in contributed { expect contributions_up_to(staff, revision) == body }
 }
 
 fn shown_score(staff: Office, id: Int, revision: Int) -> Points {
@@ -679,10 +250,17 @@ fn check_node(items: Snapshot, id: Int, shown: json.Node) {
   for i, child in below { check_node(items, child, shown.at("children").item(i)) }
 }
 
-fn check_tree(edit model: Model, staff: Office) {
+// `trees` collects the whole tree at each revision, from when it was the latest.
+fn check_tree(model: Model, staff: Office, edit trees: Map<Int, Text>) {
   body = staff.eve.get("/nodes/0").body
   check_node(model.now, 0, json.parse(body).at("node"))
-  model.shown[model.latest()] = body
+  trees[model.latest()] = body
+}
+
+fn check_past_trees(staff: Office, trees: Map<Int, Text>) {
+  for revision, body in trees {
+    expect staff.eve.get("/nodes/0?revision={revision}").body == body
+  }
 }
 
 fn logged_item(depth: Int, parent: Int?, logged: json.Node) -> Item {
@@ -764,6 +342,7 @@ test "the server agrees with a plain model" (rounds: [Round; 4]) with scenarios 
       model.save_change(id, Item { ..model.now[id], lead: "leo" }, "pia")
     }
 
+    var trees = Map<Int, Text>(), contributed = Map<Int, Text>()
     for action in rounds.flat_map(round => round + [:report]) {
       match action {
         :add => add(edit model, staff, draw_node(model, Sim.below(milestone_depth)))
@@ -775,15 +354,12 @@ test "the server agrees with a plain model" (rounds: [Round; 4]) with scenarios 
         :contest => contest(edit model, staff)
       }
 
-      check_tree(edit model, staff)
-      check_work(edit model, staff)
+      check_tree(model, staff, edit trees)
+      check_work(model, staff, edit contributed)
     }
 
-    for revision, body in model.shown {
-      expect staff.eve.get("/nodes/0?revision={revision}").body == body
-    }
-
-    for revision, body in model.contributed { expect contributions_up_to(staff, revision) == body }
+    check_past_trees(staff, trees)
+    check_past_contributions(staff, contributed)
     check_log(model, staff)
     latest = model.latest()
     expect staff.eve.get("/reports?status=waiting").int_at("reports.size") == model.waiting.size
