@@ -1,12 +1,10 @@
 // Fills the built server to its quota with projects that all have one parent. Then it reports on,
 // reweights and moves every one of them, and asks which made the root's score change. Last, it
 // undoes all of those changes.
-import exec
 import json { Json }
-import settings
 import tasks
 import web
-import ./largest { Filed, NewReport, Session, add, clients, count_rows, max_nodes }
+import ./built_server { Points, add, clients, count_rows, explain, max_nodes, report }
 
 data Changes is Json { based_on: Int, parent: Int, weight: Int }
 data Saved is Json { revision: Int }
@@ -18,11 +16,8 @@ fn change(api: web.Client, id: Int, changes: Changes) -> Int {
 }
 
 fn main() {
-  url = settings.url("URL") else panic("URL isn't set")
-  var api = web.Client { site: web.site(url), timeout: 60s }
-  server = largest.start()
-  token = api.post_json<Session>("/login", `{"name":"ada","password":"ada password"}`).token
-  api.auth = web.bearer_from_secret(copy token, url)
+  server = built_server.start()
+  api = built_server.log_in()
 
   programs = add(api, add(api, [0], 2), 2)
   projects = add(api, [programs[0]], (max_nodes - 4) / 2, lead: "ada")
@@ -30,12 +25,11 @@ fn main() {
   planned = max_nodes
 
   changes = tasks.map_index(projects.size, max_tasks: clients, i => {
-    report = NewReport { milestone: milestones[i], progress: 1 + i % 100 }
-    _ = api.post_json<Filed>("/nodes/{projects[i]}/reports", json.encode(report))
+    _ = report(api, projects[i], milestones[i], Points(1 + i % 100))
     change(api, projects[i], Changes { based_on: planned, parent: programs[1], weight: 1 + i })
   })
 
-  explained = largest.explain(api, planned)
+  explained = explain(api, planned)
   for (by, count) in [("project", projects.size), ("program", 2), ("objective", 2)] {
     if count_rows(api, planned, by, explained) != count { panic("some rows aren't listed") }
   }
@@ -46,12 +40,12 @@ fn main() {
   })
 
   Console.print("undid {changes.size} changes in {Clock.monotonic() - began}")
-  undone = largest.explain(api, planned)
+  undone = explain(api, planned)
   if undone.work != explained.work
       or undone.weights.change != 0
       or undone.reorganization.change != 0 {
     panic("more than the work is left")
   }
 
-  if exec.stop(server, :term, 10s) is not :exited(0) { panic("the server didn't stop cleanly") }
+  built_server.stop(server)
 }
