@@ -1,16 +1,17 @@
 // The route that says which projects, programs or objectives made a score change.
 import error
+import format { Flat }
 import json { Json }
 import server/http { Request }
 import server/verbs { Verbs }
 import ./access { Reader }
 import ./comparing { Comparison }
-import ./contributions { Below, Parts, Status }
+import ./contributions { Amounts, Below, Status }
 import ./edits { Revision }
 import ./explanation_routes { End, explanation }
 import ./nodes { Level, NodeId }
 import ./paging { PageSize }
-import ./scores { Points }
+import ./ranking { Row, Sort, exact_sums, ranked, total_of }
 import ./state { all_at, database, Mix, State }
 
 pub fn add_routes(edit router: http.Router<Text>) {
@@ -27,8 +28,6 @@ table By    | level: Level {
   project   | :project
 }
 
-type Sort = change | work | weights | reorganization
-
 // `after` is the last row of the page before. The root is never a row, so it asks for the first.
 data Wanted is http.Query {
   from: Revision,
@@ -39,19 +38,7 @@ data Wanted is http.Query {
   limit: PageSize = paging.usual_size,
 }
 
-data Amounts { work: Points, weights: Points, reorganization: Points, change: Points }
-data Row { id: NodeId, amounts: Amounts }
-
-data RowView {
-  id: NodeId,
-  name: Text,
-  level: Level,
-  status: Status,
-  work: Points,
-  weights: Points,
-  reorganization: Points,
-  change: Points,
-}
+data RowView { id: NodeId, name: Text, level: Level, status: Status, amounts: Flat<Amounts> }
 
 data Page is Json {
   node: NodeId,
@@ -94,9 +81,10 @@ fn page_of(state: State, id: NodeId, wanted: Wanted) -> Page {
 
   claim if succeeds {
     Page { rows: shown, total, others, .. } = result
-    shown.sum(row => row.work.units) + others.work.units == total.work.units
-      and shown.sum(row => row.weights.units) + others.weights.units == total.weights.units
-      and shown.sum(row => row.reorganization.units) + others.reorganization.units
+    shown.sum(row => row.amounts.value.work.units) + others.work.units == total.work.units
+      and shown.sum(row => row.amounts.value.weights.units) + others.weights.units
+        == total.weights.units
+      and shown.sum(row => row.amounts.value.reorganization.units) + others.reorganization.units
         == total.reorganization.units
       and total.change == total.work + total.weights + total.reorganization
   }
@@ -121,9 +109,9 @@ fn page_of(state: State, id: NodeId, wanted: Wanted) -> Page {
   next = paging.cut(edit page, wanted.limit, row => row.id)
   views = page.map(row => view(state, compared, below, row))
   prove rows == rows[..start] + page + rows[start + page.size..]
-  prove views.sum(row => row.work.units) == exact_sums(page).0
-  prove views.sum(row => row.weights.units) == exact_sums(page).1
-  prove views.sum(row => row.reorganization.units) == exact_sums(page).2
+  prove views.sum(row => row.amounts.value.work.units) == exact_sums(page).0
+  prove views.sum(row => row.amounts.value.weights.units) == exact_sums(page).1
+  prove views.sum(row => row.amounts.value.reorganization.units) == exact_sums(page).2
   Page {
     node: id,
     from: End { revision: wanted.from, score: compared.before.score() },
@@ -150,65 +138,15 @@ pub proof fn totals_are_the_explanation(state: State, id: NodeId, wanted: Wanted
   }
 }
 
-fn ranked(found: Map<NodeId, Parts>, sort: Sort) -> List<Row> {
-  claim exact_sums(result) == contributions.exact_totals(found)
-
-  rows = found.entry_list().map(entry => Row { id: entry.key, amounts: with_change(entry.value) })
-  rows.sorted_by(row => (-row.amounts.get(sort).units.abs(), row.id))
-}
-
 fn position_after(rows: [Row], after: NodeId) -> Int {
   if after == nodes.root_id { return 0 }
   error.check_field("after", rows.find_where(row => row.id == after), "isn't one of the rows") + 1
 }
 
-fn Amounts.get(self, sort: Sort) -> Points {
-  match sort {
-    :change => @change
-    :work => @work
-    :weights => @weights
-    :reorganization => @reorganization
-  }
-}
-
-fn with_change(parts: Parts) -> Amounts {
-  Parts { work, weights, reorganization } = parts
-  Amounts { work, weights, reorganization, change: work + weights + reorganization }
-}
-
-fn total_of(rows: [Row]) -> Amounts {
-  claim (result.work.units, result.weights.units, result.reorganization.units) == exact_sums(rows)
-
-  with_change(Parts {
-    work: rows.sum(row => row.amounts.work),
-    weights: rows.sum(row => row.amounts.weights),
-    reorganization: rows.sum(row => row.amounts.reorganization),
-  })
-}
-
-spec fn exact_sums(rows: [Row]) -> (Int, Int, Int) {
-  (
-    rows.sum(row => row.amounts.work.units),
-    rows.sum(row => row.amounts.weights.units),
-    rows.sum(row => row.amounts.reorganization.units),
-  )
-}
-
 fn view(state: State, compared: Comparison, below: Below, row: Row) -> RowView {
-  claim (result.work, result.weights, result.reorganization)
-    == (row.amounts.work, row.amounts.weights, row.amounts.reorganization)
+  claim result.amounts.value == row.amounts
 
   node = state.node_at(row.id, compared.to) else panic("nothing is deleted")
   status = contributions.status(row.id, state.node_at(row.id, compared.from), node, below)
-  Amounts { work, weights, reorganization, change } = row.amounts
-  RowView {
-    id: row.id,
-    name: node.name,
-    level: node.level,
-    status,
-    work,
-    weights,
-    reorganization,
-    change,
-  }
+  RowView { id: row.id, name: node.name, level: node.level, status, amounts: Flat(row.amounts) }
 }

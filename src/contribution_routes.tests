@@ -2,6 +2,7 @@ import server/scenarios { Reply, TestClient, kill, start }
 import ./office { NewPart, add, change, decide, divide, hire, is_bad_field, report, with_server }
 import ./sample { Office, divide_highway, set_up_reported }
 import ./sample { bridge, connect, deck, highway, lighting, north, paving, rail, roads }
+import ./scores { Points }
 
 with scenarios
 

@@ -1,4 +1,5 @@
-// Says how much of each part of a breakdown is due to each project, program or objective.
+// Says how much of the work, weights and reorganization is due to each project, program or
+// objective.
 import ./breakdown { progressed, weighed, with_progress, with_weights }
 import ./comparing { Comparison }
 import ./edits { Revision }
@@ -7,7 +8,16 @@ import ./scores { Points, Tree }
 import ./state { State }
 import ./steps { Step }
 
-pub data Parts { work: Points = 0, weights: Points = 0, reorganization: Points = 0 }
+// A row's amounts, or a total of them. `change` is the sum of the other three.
+pub data Amounts { work: Points, weights: Points, reorganization: Points, change: Points }
+
+pub fn Amounts.new(work: Points = 0, weights: Points = 0, reorganization: Points = 0) -> Amounts {
+  Amounts { work, weights, reorganization, change: work + weights + reorganization }
+}
+
+fn Amounts.add(edit self, work: Points = 0, weights: Points = 0, reorganization: Points = 0) {
+  self = Amounts(@work + work, @weights + weights, @reorganization + reorganization)
+}
 
 // What's below the compared node at each of the two revisions.
 pub data Below { at_from: Set<NodeId>, at_to: Set<NodeId> }
@@ -19,9 +29,14 @@ pub fn Below.new(compared: Comparison) -> Below {
   }
 }
 
-// Each row's parts by its id, unless they're all 0. The rows go down to `height` levels below the
+// Each row's amounts by its id, unless they're all 0. The rows go down to `height` levels below the
 // node's children.
-pub fn find(state: State, compared: Comparison, below: Below, height: Size) -> Map<NodeId, Parts> {
+pub fn find(
+  state: State,
+  compared: Comparison,
+  below: Below,
+  height: Size,
+) -> Map<NodeId, Amounts> {
   claim if compared.has_no_own_progress() {
     with_work = progressed(compared.before, compared.progress)
     (start, end) = (compared.before.exact_score(), compared.after.exact_score())
@@ -43,38 +58,38 @@ pub fn find(state: State, compared: Comparison, below: Below, height: Size) -> M
   )
 }
 
-fn by_row(work: [Step], weights: [Step], reorganization: [Step]) -> Map<NodeId, Parts> {
+fn by_row(work: [Step], weights: [Step], reorganization: [Step]) -> Map<NodeId, Amounts> {
   claim exact_totals(result)
     == (exact_total(work), exact_total(weights), exact_total(reorganization))
 
-  var rows = Map<NodeId, Parts>()
+  var rows = Map<NodeId, Amounts>()
   for at, step in work {
     invariant exact_totals(rows) == (exact_total(work[..at]), 0, 0)
 
-    rows.get_or_insert(step.row.id, Parts {}).work += step.amount
+    rows.get_or_insert(step.turn.id, Amounts()).add(work: step.amount)
   }
 
   for at, step in weights {
     invariant exact_totals(rows) == (exact_total(work), exact_total(weights[..at]), 0)
 
-    rows.get_or_insert(step.row.id, Parts {}).weights += step.amount
+    rows.get_or_insert(step.turn.id, Amounts()).add(weights: step.amount)
   }
 
   for at, step in reorganization {
     invariant exact_totals(rows)
       == (exact_total(work), exact_total(weights), exact_total(reorganization[..at]))
 
-    rows.get_or_insert(step.row.id, Parts {}).reorganization += step.amount
+    rows.get_or_insert(step.turn.id, Amounts()).add(reorganization: step.amount)
   }
 
-  rows.retain((_, parts) => parts != Parts {})
+  rows.retain((_, amounts) => amounts != Amounts())
   rows
 }
 
 // These two are in millionths of a point.
 spec fn exact_total(taken: [Step]) -> Int { taken.sum(step => step.amount.units) }
 
-pub spec fn exact_totals(rows: Map<NodeId, Parts>) -> (Int, Int, Int) {
+pub spec fn exact_totals(rows: Map<NodeId, Amounts>) -> (Int, Int, Int) {
   (
     rows.values().sum(row => row.work.units),
     rows.values().sum(row => row.weights.units),
@@ -82,7 +97,7 @@ pub spec fn exact_totals(rows: Map<NodeId, Parts>) -> (Int, Int, Int) {
   )
 }
 
-// Anything that's below the node at neither revision plays no part.
+// Anything that's below the node at neither revision is ignored.
 fn without_outsiders(tree: Tree, below: Below) -> Tree {
   children = tree.children.filter_map(child => {
     if not below.at_from.has(child.id) and not below.at_to.has(child.id) { return none }
@@ -92,7 +107,7 @@ fn without_outsiders(tree: Tree, below: Below) -> Tree {
   Tree { id: tree.id, weight: tree.weight, progress: tree.progress, children }
 }
 
-// Maps each part, and each part of a part, to the project that it was in at `from`.
+// Maps each part of a divided project, and each part of a part, to the project as it was at `from`.
 fn wholes_of_parts(state: State, below: Below, to: Revision) -> Map<NodeId, NodeId> {
   var wholes = Map<NodeId, NodeId>()
   for whole in below.at_from.difference(below.at_to) {

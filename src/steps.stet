@@ -2,13 +2,13 @@
 import ./nodes { NodeId }
 import ./scores { Points, Tree }
 
-// `height` is 0 for a row that stands for everything under it, and one more for each level above.
-// Rows take their steps in this type's order.
-pub data Row { height: Int, id: NodeId }
-pub Row is Ordered
+// When the row `id` takes its step, which is in this type's order. `height` is 0 for a row that
+// stands for everything under it, and one more for each level above.
+pub data Turn { height: Int, id: NodeId }
+pub Turn is Ordered
 
 // How far a row's step moves a score.
-pub data Step { row: Row, amount: Points }
+pub data Step { turn: Turn, amount: Points }
 
 // The steps that turn `before` into `after`, in order. Their children are the rows at `height`.
 //
@@ -27,7 +27,7 @@ pub fn between(
 
   // In its own step, each child is taken out as it was and put in as it will be. That covers one
   // that arrives, leaves or changes, and cancels out for one that doesn't.
-  var start = Sums {}, shifts = Map<Row, Sums>()
+  var start = Sums {}, shifts = Map<Turn, Sums>()
   for at, child in before.children {
     invariant start.weight == before.children[..at].sum(done => done.weight.units)
     invariant start.earned
@@ -44,13 +44,13 @@ pub fn between(
         invariant shifts.values().sum(shift => shift.earned) == earned - start.earned
 
         gain = weight * step.amount.units
-        shifts.get_or_insert(step.row, Sums {}).add(Sums { earned: gain })
+        shifts.get_or_insert(step.turn, Sums {}).add(Sums { earned: gain })
         earned += gain
       }
     }
 
-    row = Row { height, id: child.id }
-    shifts.get_or_insert(row, Sums {}).add(Sums { weight: -weight, earned: -earned })
+    turn = Turn { height, id: child.id }
+    shifts.get_or_insert(turn, Sums {}).add(Sums { weight: -weight, earned: -earned })
   }
 
   for at, child in after.children {
@@ -60,8 +60,8 @@ pub fn between(
       == after.children[..at].sum(done => done.weight.units * done.exact_score())
 
     weight = i128(child.weight.units)
-    row = Row { height, id: wholes.get(child.id) else child.id }
-    shifts.get_or_insert(row, Sums {}).add(Sums { weight, earned: weight * child.score().units })
+    turn = Turn { height, id: wholes.get(child.id) else child.id }
+    shifts.get_or_insert(turn, Sums {}).add(Sums { weight, earned: weight * child.score().units })
   }
 
   apply_in_order(start, shifts)
@@ -86,7 +86,7 @@ spec fn exact_mean(weight: Int, earned: Int) -> Int {
 
 // Each amount is the difference between two scores that have already been rounded, which is why
 // nothing is left over.
-fn apply_in_order(start: Sums, shifts: Map<Row, Sums>) -> List<Step> {
+fn apply_in_order(start: Sums, shifts: Map<Turn, Sums>) -> List<Step> {
   spec weight = start.weight + shifts.values().sum(shift => shift.weight)
   spec earned = start.earned + shifts.values().sum(shift => shift.earned)
   claim result.sum(step => step.amount.units)
@@ -102,7 +102,7 @@ fn apply_in_order(start: Sums, shifts: Map<Row, Sums>) -> List<Step> {
 
     was = sums.mean()
     sums.add(shift.value)
-    steps.push(Step { row: shift.key, amount: sums.mean() - was })
+    steps.push(Step { turn: shift.key, amount: sums.mean() - was })
   }
 
   steps

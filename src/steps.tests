@@ -16,7 +16,7 @@ fn amounts(
     after.children.first_where(child => child.id == was.id) else panic("no group leaves")
   })
 
-  steps.map(step => (step.row.id, step.amount))
+  steps.map(step => (step.turn.id, step.amount))
 }
 
 test "the lowest id goes first, and rounding leaves nothing over" {
