@@ -2,6 +2,7 @@ import tasks
 import server/saved_state
 import server/scenarios { Reply, TestClient }
 import ./access { Person }
+import ./dating { Arrival }
 import ./edits { Stamp }
 import ./nodes { Level, Node, Weight }
 import ./reporting { NewReport }
@@ -180,7 +181,7 @@ fn make_edit(edit state: State, kind: Endless) {
   match kind {
     :report => {
       new = NewReport { milestone: 5, progress: Percent.units(state.latest), as_of: none }
-      _ = reporting.submit(edit state, stamp, stamp.at, 4, new)
+      _ = reporting.submit(edit state, Arrival(stamp, stamp.at), 4, new)
     }
     :reweight => save(edit state, 4, Node { ..project, weight: Weight.units(state.latest) })
     :move =>

@@ -4,6 +4,7 @@ import json { Json }
 import server/http { Request, Response }
 import server/verbs { Verbs }
 import ./access { Lead, Planner, Reader }
+import ./dating { Arrival }
 import ./edits { Revision }
 import ./nodes { NodeId }
 import ./paging { PageSize }
@@ -20,8 +21,7 @@ pub fn add_routes(edit router: http.Router<Text>) {
 
 fn submit(lead: Lead, request: Request, id: NodeId, new: NewReport) -> Response {
   database.write(request, lead.caller, (state, tx) => {
-    now = max(Clock.now(), tx.now)  // The store's time is the later if the clock was just set back.
-    report = reporting.submit(edit state, edits.stamp(tx), now, id, new)
+    report = reporting.submit(edit state, Arrival(edits.stamp(tx), Clock.now()), id, new)
     http.json_of(if report.status is :waiting { 202 } else { 201 }, report)
   })
 }

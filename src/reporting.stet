@@ -2,29 +2,34 @@
 // follows them wherever planners have moved them.
 import error
 import json { Json }
+import ./dating { Arrival }
 import ./edits { Revision, Stamp }
 import ./nodes { NodeId }
-import ./reports { Reading, Report }
+import ./reports { Report }
 import ./scores { Percent }
 import ./state { State }
 
-// How far ahead a report may be dated, since a lead's clock may be a little fast.
-const max_clock_skew = 2s
-
 pub data NewReport is Json { milestone: NodeId, progress: Percent, as_of: Moment? }
 
-// `now` is the server's exact time, which `stamp` only has to the millisecond.
-pub fn submit(
-  edit state: State,
-  stamp: Stamp,
-  now: Moment,
-  project_id: NodeId,
-  new: NewReport,
-) -> Report {
-  proved require now >= stamp.at
+// Whether the milestone's progress is about a later time than this.
+spec fn has_later_progress(state: State, milestone: NodeId, time: Moment) -> Bool {
+  state.reading_as_of(milestone, state.latest) is some(held) and held.as_of > time
+}
 
+pub fn submit(edit state: State, arrival: Arrival, project_id: NodeId, new: NewReport) -> Report {
   spec before = old state
-  spec held = before.reading_as_of(new.milestone, before.latest)
+  spec about = new.as_of else arrival.now
+  spec is_outdated = has_later_progress(before, new.milestone, about)
+
+  // It's taken from the project's lead, on any milestone that the project has had, however late.
+  claim if before.is_valid() {
+    succeeds
+      == (before.current(project_id) is some(named)
+        and named.level is :project
+        and named.lead?.id == arrival.stamp.author.id
+        and before.has_had_child(project_id, new.milestone)
+        and about <= arrival.now + 2s)
+  }
 
   // Only a division holds a report up. Where the project is now makes no difference.
   claim if succeeds {
@@ -32,48 +37,36 @@ pub fn submit(
       and (result.status is :waiting) == not named.parts.is_empty()
   }
 
+  // Otherwise it's applied, unless it's outdated. Winning a tie needs valid data, in which no other
+  // report has a higher id.
   claim if succeeds and result.status is not :waiting {
-    if held is none or held is some(reading) and reading.as_of < result.as_of {
-      result.status is :applied
+    is_tie = before.reading_as_of(new.milestone, before.latest)?.as_of == result.as_of
+    if before.is_valid() or not is_tie {
+      result.status == if is_outdated { :superseded } else { :applied }
     }
   }
 
-  // It's taken from the project's lead, on any milestone that the project has had, however late.
-  claim if before.is_valid() {
-    succeeds
-      == (before.current(project_id) is some(named)
-        and named.level is :project
-        and named.lead?.id == stamp.author.id
-        and before.has_had_child(project_id, new.milestone)
-        and (new.as_of else now) <= now + 2s)
+  // Only an undated report's time is rounded, and never so as to make it outdated.
+  claim if succeeds {
+    (new.as_of else arrival.stamp.at) <= result.as_of <= about
+      and has_later_progress(before, new.milestone, result.as_of) == is_outdated
   }
 
-  // Unless it waits, the milestone is still that project's, and only a later time beats it.
+  // Unless it waits, the milestone is still that project's.
   claim if succeeds and before.is_valid() and result.status is not :waiting {
     before.parent_as_of(new.milestone, before.latest) == project_id
-      and result.status
-        == if held is some(reading) and reading.as_of > result.as_of {
-          :superseded
-        } else {
-          :applied
-        }
-  }
-
-  // An undated report only loses to one about a time that's still to come.
-  claim if succeeds and before.is_valid() and new.as_of is none and result.status is not :waiting {
-    (result.status is :superseded) == (held is some(reading) and reading.as_of > now)
   }
 
   // What's saved is what the lead said, and nothing else changes.
   claim if succeeds and before.is_valid() {
-    (result.id, result.project, result.lead) == (state.latest, project_id, stamp.author)
+    (result.id, result.project, result.lead) == (state.latest, project_id, arrival.stamp.author)
       and (result.milestone, result.progress) == (new.milestone, new.progress)
-      and (result.as_of == new.as_of or (new.as_of is none and stamp.at <= result.as_of <= now))
       and state.has_taken(before, result)
   }
 
   claim if succeeds and before.is_valid() { state.is_valid() and state.keeps_shape(before) }
 
+  stamp = arrival.stamp
   project = error.found(state.node_at(project_id, state.latest))
   error.check(project.level is :project, "Only a project takes reports.", code: "not_a_project")
   if project.lead?.id != stamp.author.id {
@@ -86,14 +79,9 @@ pub fn submit(
     fail error.with_field(error.bad_request("isn't one of this project's"), "milestone")
   }
 
-  // A report dated ahead supersedes every true one until that date.
-  if new.as_of is some(sent) and sent > now + max_clock_skew {
-    fail error.with_field(error.bad_request("is in the future"), "as_of")
-  }
-
   id = state.latest + 1
   current = state.reading_at(new.milestone, state.latest)
-  as_of = new.as_of else default_date(current, stamp, now)
+  as_of = arrival.date(new.as_of, current)
   report = Report {
     id,
     project: project_id,
@@ -106,11 +94,6 @@ pub fn submit(
 
   state.save_report(stamp, report)
   report
-}
-
-// An undated report has its edit's time, unless that was rounded down past the report before it.
-fn default_date(current: Reading?, stamp: Stamp, now: Moment) -> Moment {
-  if current is some(held) and stamp.at < held.as_of <= now { now } else { stamp.at }
 }
 
 pub type Decision = accept | reject
