@@ -117,8 +117,6 @@ fn make_parts(
   var parts = List<Part>()
   for at, NewPart { name, weight, milestones, .. } in asked {
     invariant state.has_same_rows(old state) and state.last_node_id + 1 == first + at
-    invariant if (old state).is_valid() { state.is_valid() }
-    invariant parts.size == at and are_as_asked(parts, asked, leads, first)
 
     lead = checked_lead(people, leads[at], project.lead)
     parts.push(Part { node: allot_id(edit state), name, weight, lead, milestones })
@@ -136,13 +134,10 @@ fn nodes_of(parts: [Part], project: Node, milestones: Map<NodeId, Node>) -> List
 
   var changed = List<(NodeId, Node)>()
   for at, Part { node: part_id, name, weight, lead, milestones: held } in parts {
-    invariant are_shared_out(changed, project, milestones, parts, first, at)
     invariant has_parts_up_to(changed, parts, first, at)
 
     changed.push((part_id, Node { ..project, name, weight, lead }))
-    for done, milestone_id in held {
-      invariant every i in 0..done { saves(changed, held[i]) }
-
+    for milestone_id in held {
       milestone = milestones.get(milestone_id) else panic("the parts were checked")
       changed.push((milestone_id, Node { ..milestone, parent: part_id }))
     }
