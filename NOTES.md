@@ -57,7 +57,7 @@ None.
   `weights_differ`, `milestones_differ`, and 400 for `lead`.
 - A division has two or more parts, each with a milestone. They're new projects, in the program
   where the project now is. A milestone goes whole to its part, with its progress.
-- A request's body has up to 64 KiB, so a project with more than about 10,000 milestones can't be
+- A body of over 64 KiB gets 413, so a project with more than about 10,000 milestones can't be
   divided.
 - A divided project can't be changed. It shows `divided_into`, has no children and scores 0.
 
@@ -69,6 +69,8 @@ None.
 - Its refusals come in this order: 404, `not_a_change`, `divided`, `cannot_lead` and `conflict`. A
   divided project gets `divided` even if there's nothing left to put back.
 - A change to a milestone can still be undone after its project is divided. It stays in its part.
+- An undo's body is ignored, even a `based_on`. So a retry without an `Idempotency-Key` undoes the
+  change again, if another planner has restored it meanwhile.
 
 **Reports**
 - A report gives a milestone's whole progress, which may go down, as of a time. If that's left out,
@@ -93,7 +95,8 @@ None.
 
 **Explanations**
 - Work and weights are measured on the tree at `from`. So a project that has since moved away still
-  counts its work for its old program, and work on a divided project's milestones is still work.
+  counts for its old program, with its work and even a weight that it was given after it left. Work
+  on a divided project's milestones is still work.
 - The work and the new weights of whatever was added or moved in are reorganization, and so is a
   new weight for a part of a divided project. An explanation from revision 0 never shows any work.
 - `from` may be later than `to`. The parts are still applied in order, starting from `from`.
@@ -122,5 +125,5 @@ None.
 - An admin may give any role to any other member, including an admin. It applies from that member's
   next request, on the sessions that they have. Setting one's own role gets 403 `outranked`.
 - An account can't be deleted. The projects of a lead who has been shut out take no reports until a
-  planner names another lead.
+  planner names another lead. Their waiting reports look like any others, and can still be accepted.
 - A forgotten password can't be reset. Join under a new name, and be given the role again.

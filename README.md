@@ -104,7 +104,8 @@ name as `field`. A missing token or too low a role is refused first.
 
 The tree may have 100,000 nodes. At that size, explaining the root takes 2 to 4 seconds, and with
 200,000 reports the server uses about 400 MB. All of its history is kept, in memory and on disk.
-Each further million reports takes about 250 MB, and adds about 7 seconds to a start.
+Each further million reports takes about 250 MB, and adds about 7 seconds to a start. When memory is
+short, some of many large reads at once may get 429.
 
 Edits have no quota, and their history is never freed. A lead who sends reports in a loop can add
 250 MB in two minutes, and dividing a project of 10,000 milestones adds up to 5 MB. Once the disk is
@@ -180,9 +181,19 @@ restarting with the same `ADMIN_NAME` doesn't restore one. To recover:
 
 **Someone is flooding the log.** `GET /revisions?limit=1` gives the `latest` revision. Ask again
 with `after` a few hundred below that and no `limit`, and see whose `author` fills the page. An
-admin then sends `{"role":"applicant"}` to `PUT /members/:id/role`, with that author's `id`. A small
-reserve lets that through when edits already get 507. What they saved stays, so a server that's full
-has to be restarted with more memory or disk.
+admin then sends `{"role":"applicant"}` to `PUT /members/:id/role`, with that author's `id`. What
+they saved stays.
+
+**The server is full.** Edits get 507, while reads still work and `/healthz` still says `ok`.
+
+- If its memory is full, restart it with more. Until then, a small reserve usually lets an admin log
+  in and change a role.
+- If its disk is full, or it has reached a limit on a file's size, logins and changes of role can
+  get 507 too. So make room before you try to shut anyone out. Freeing the disk needs no restart.
+
+**The data is damaged or in use.** The server won't start if another is using its `DATA`, or if its
+journal is damaged, emptied or missing. If the journal was only cut short, it starts without the
+edits that were cut off, as after a crash. Replacing the folder while it runs makes edits get 503.
 
 **The clock has been fast.** A report without `as_of` is dated by the server's clock, and one with
 it may be 2 seconds later still. Once the clock is put right, new reports on those milestones are
