@@ -1,10 +1,12 @@
 # Ministry Progress Tree
 
-An HTTP service that rolls milestones up into projects, programs and national objectives. Leads
-report progress, and planners move, divide and reweight projects. For any two revisions, it splits
-a score's change into work completed, altered weights and reorganization, and lists the edits
-behind each. It also says how much of each part came from each project. NOTES.md has the finer
-rules.
+This HTTP service shows a ministry how much of its progress is real work, and how much comes from
+changing the plan. It rolls milestones up into scores for projects, programs and national
+objectives. Leads report progress, and planners move, divide and reweight projects.
+
+Each edit makes a numbered revision. For any two revisions, the service splits a score's change into
+work completed, altered weights and reorganization, and lists the edits behind each. It also says
+how much of each came from each project. NOTES.md has the finer rules.
 
 ## Running it
 
@@ -15,12 +17,13 @@ Those two settings create the first admin. It listens on `HOST` and `PORT` (127.
 keeps its data in the folder `DATA` (data/). Set `HOSTS` to its public names, if it has any.
 **The server's clock has to be right,** because it dates reports, and a wrong date can't be undone.
 
-An admin can also plan, and lead a project, so Ada can try it all alone:
+An admin can also plan, and lead a project, so Ada can try it all alone. Run this in a second
+terminal, while the server has no data yet:
 
 ```sh
 TOKEN=$(curl -s 127.0.0.1:8080/login --json '{"name":"ada","password":"a long password"}' |
   sed 's/.*"token":"\([^"]*\)".*/\1/')
-api() { path=$1; shift; curl -s -w '\n' -H "Authorization: Bearer $TOKEN" "127.0.0.1:8080$path" "$@"; }
+api() { route=$1; shift; curl -s -w '\n' -H "Authorization: Bearer $TOKEN" "127.0.0.1:8080$route" "$@"; }
 
 # These make nodes 1 to 6, and revisions 1 to 6. The root is node 0.
 api /nodes --json '{"parent":0,"name":"Connect the regions","weight":1}'
@@ -30,6 +33,7 @@ api /nodes --json '{"parent":2,"name":"Highway","weight":1,"lead":"ada"}'
 api /nodes --json '{"parent":2,"name":"Bridge","weight":1,"lead":"ada"}'
 api /nodes --json '{"parent":4,"name":"Paving","weight":1}'
 
+# Move Bridge to Rail, give Highway more weight, report on Paving, and ask why Roads changed.
 api /nodes/5 -X PATCH --json '{"based_on":6,"parent":3}'
 api /nodes/4 -X PATCH --json '{"based_on":6,"weight":3}'
 api /nodes/4/reports --json '{"milestone":6,"progress":80,"as_of":"2026-12-31T00:00:00Z"}'
@@ -62,8 +66,7 @@ Roads went from 0 to 80, and only half of that was work. With the edits cut shor
 ## The API
 
 The tree has five levels: ministry, objective, program, project and milestone. A milestone's score
-is its progress, from 0 to 100, and any other node's is the weighted mean of its children's. Each
-edit makes the next revision.
+is its progress, from 0 to 100, and any other node's is the weighted mean of its children's.
 
 The roles are `applicant`, `executive`, `lead`, `planner` and `admin`, and each includes those
 before it. Anyone can join, as an applicant, who sees nothing until an admin gives them a role.
@@ -200,80 +203,52 @@ it may be 2 seconds later still. Once the clock is put right, new reports on tho
 `superseded` until that date comes, and nobody can override it. They aren't applied later, so the
 leads have to report again then. Other milestones aren't affected.
 
-## What's proved, and what's tested
+## What's proved, and what's only tested
 
-**Proved.** Scores and explanations are proved to match the plain definitions in src/meaning.stet.
-Below, "the plan" is the tree with its weights, names and leads, but not its progress.
+`stet prove --thorough` checks the proofs, and `stet test --thorough --scripts` runs the tests. Most
+tests start from the tree in src/sample.tests. "The model" is src/model.tests, which compares the
+server with a plain version of it on generated edits. The rules are numbered as in NOTES.md.
 
-*Explanations*
-- The three parts add up exactly to the difference between the two scores.
-- Work is exactly the change in the score when only progress is taken from the second revision.
-  Weights is the further change when its weights are taken too, and reorganization is the rest.
-  So progress on anything that was added or moved in after the first revision is reorganization.
-- Moving, reweighting, dividing or adding anything between the two revisions never counts as work.
-  Work depends only on the plan at the first revision, and on the progress at each.
-- Only an applied report changes progress. Planners still have a say in that: they accept or reject
-  the reports on a divided project, and can name themselves a project's lead.
-- If no progress differs, work is 0. If the plan doesn't differ, all of the change is work.
-- Any node can be explained between any two revisions, if it exists at one of them.
+| Rule | Proved | Only tested |
+|-|-|-|
+| 1. The parts add up | All of it, and that a page's rows and `others` add up to `total` | How much each row gets (the model) |
+| 2. Planning isn't work | Work depends only on the plan at `from`, and the progress at both revisions. Only an applied report changes progress | The same for each row of contributions (the model) |
+| 3. A late report follows its project | It's applied wherever the project is, unless it waits or there's one about a later time. No route overwrites that one | |
+| 4. A report on a divided project waits | All of it, and that no other report waits | |
+| 5. Nothing is lost, and the past is fixed | No route alters a past revision, its scores or an explanation's amounts | Surviving crashes and disk faults (simulations), and past contributions (the model) |
+| 6. Who reports, plans and settles | Only the project's lead reports, and on its milestones. A report is settled once | That only planners plan and settle † |
+| 7. Nothing is overwritten unseen | A change or a division only replaces a value that's as it was at `based_on`. An undo only replaces what its change left, or what the log says its planner set last | That the log has the right author, and that there's no false `conflict` (the model) |
+| 8. The tree keeps its shape | All of it, for every route | |
+| 9. A division keeps everything | All of it, for every route | Which part gets which name, lead and milestones (the model) |
+| 10. There's always an admin | | All of it (races and generated changes of role) † |
+| 11. Only an admin changes a role | | All of it (generated changes of role) † |
+| 12. An undo alters nothing else | It puts back the old values that the log lists, and no other field or node | That the log has the right fields and old values (the model) |
+| 13. Any lead can be named | | All of it (generated names, including email addresses) |
+| 14. Accepting replaces nothing unseen | All of it, and that a decision on a waiting report is otherwise only refused for a `based_on` that's too high | Which error it gets, and what that says (the model) |
+| 15. A past time isn't refused | A lead's report on their project's milestone is taken exactly when it's at most 2 seconds after the time that the server gives it | That this time is the clock's, even within a millisecond (test/exact_clock.stet) |
 
-*Contributions*
-- For any `by`, the work, weights and reorganization in `total` are exactly the explanation's. On
-  every page, each of the three is also the sum of the page's rows and `others`. How much of it each
-  row gets is only tested.
-- A first page is given exactly when both revisions exist and are in order, the node exists at `to`,
-  and `by` is below its level.
+† This is also checked on every save, and a request that would break it is refused. So are the
+proved rules on the tree's shape, on who may report and on saved history.
 
-*Scores and the past*
-- A node is shown as it was at the revision that was asked for, with exactly the children that it
-  had. How far down the reply goes is only tested.
-- Each score above a milestone is the weighted mean of the level below, rounded down, or 0 if
-  nothing there has weight. It's 100 only if all of the children that have weight are.
-- No route edits or removes a saved node, progress or log entry, or adds one to a past revision.
-  Whatever is saved later, a past revision has the same nodes, children, progress and scores, and
-  an explanation between two of them has the same amounts.
-
-*The tree's shape, for every route*
-- At every revision, a parent is one level above its child, and nothing hangs under a divided
-  project. A node is never removed and keeps its level, and a divided project never changes.
-- A division's parts are new projects in the same program, and their weights add up to the
-  project's. Each milestone goes to one of them and is otherwise unchanged. A milestone moves in no
-  other way.
+**These are proved too**
+- Scores and explanations match the plain definitions in src/meaning.stet. A node is shown as it was
+  at the revision that was asked for, and scores 100 only if all its children that have weight do.
+- Any node can be explained between any two revisions, if it exists at one of them. If the plan is
+  the same at both, all of the change is work.
+- A first page of contributions is given exactly when both revisions exist and are in order, the
+  node exists at `to`, and `by` is below its level.
+- An accepted addition or change saves the parent, name and weight that were asked for, and leaves
+  other nodes alone. A report changes only its own milestone's progress.
 - Reading what's below a node, or climbing to what's above it, can't loop, whatever the data.
 
-*Reports*
-- A report is taken exactly when it's from the project's lead, is on a milestone that the project
-  has had, and isn't dated more than 2 seconds after the time that the server gives the request.
-  No proof says that this time is right.
-- No route files a report from anyone else, or on another milestone.
-- A report waits exactly when its project has been divided, and then changes no progress. Otherwise
-  it's applied, wherever the project now is, unless the milestone has one about a later time. For
-  one that's undated, that has to be a time that's still to come.
-- Only a waiting report can be settled, and only its status changes. If it's accepted, it's applied
-  unless the milestone has one about a later time, or about the same time that came in after it.
-- Accepting it only replaces someone else's report if that has been in effect since `based_on`, or
-  without one, since the division. A decision on a waiting report is refused exactly when it would
-  break that, or `based_on` is after the latest revision. Which error it gets is only tested.
-- A report changes only its own milestone's progress. No route replaces that progress with one about
-  an earlier time.
-
-*Planners' edits, when they're accepted*
-- An addition saves one new node, with the parent, name and weight that were asked for. A division
-  makes as many parts as were asked for, with those weights.
-- A change sets the parent, weight and name that were asked for, and leaves alone the fields that it
-  doesn't name and all other nodes.
-- A change only replaces a value that's the same as it was at `based_on`. So does a division, when
-  it gives a part a new name or lead.
-- An undo puts back the old values that the log lists for its change, and leaves alone the node's
-  other fields and all other nodes. It makes at most one revision, and changes no milestone's
-  progress, so it shows no work.
-- An undo only replaces a value that's the same as the change left it, or that the log says the
-  undoing planner was the last to set.
-
-So a field that was changed, and then changed back, counts as untouched. Three things about these
-edits are only tested: that a valid one is accepted, with no false `conflict`; that the lead who was
-asked for is the one saved; and that the log has the right author, fields and old values, which an
-undo relies on.
+**The rest is only tested**
+- The model checks that a valid edit of the plan is accepted, which error a refused one gets, which
+  lead is saved, which edits an explanation lists, and the order and statuses of contributions.
+- Other tests cover each role's access, queries, pages, dates, edits made at the same time, an
+  explanation's memory, a fast clock, and recovering an admin. Generated requests get no 500, though
+  only `--thorough` runs enough of them to be likely to save a division.
+- The scripts in test/ run the largest tree and division through the built server, and allow
+  contributions 10 seconds. Run slow/long_history.stet by hand to explain five million reports.
 
 **Where the proofs stop**
 - They take the server library on trust, including its store, its sign-in and its JSON. They start
@@ -284,40 +259,5 @@ undo relies on.
   that's only tested, and failing that, by a panic.
 - Most suppose that the saved data is valid (src/validity.stet). That's proved of a new store, and
   that every route keeps it so. Nothing checks data that an earlier build saved.
-
-**Checked on every save, but not proved.** Only planners change the plan or settle reports. Only an
-admin changes a role, and is still an admin afterwards, so there's always one left. A request that
-would break one of these is refused. The proved rules on the shape, on reports and on saved history
-are checked then too.
-
-**Only tested**
-- Against a plain model, on generated edits with any weights and progress: which edits an
-  explanation lists, page by page; that a valid addition, change, division or undo is accepted;
-  which error a division, an undo or a decision gets, and what a decision's conflict says; which
-  part gets which name, lead and milestones; the lead that an addition or a change saves; that no
-  change, division or undo gives a project to a new lead who lacks that role; and that each entry in
-  the log says what its edit did.
-- Against that model, which scores the whole tree again after each step: the rows of contributions,
-  with their amounts, statuses, order and pages. On the same edits: that a row shows work only if
-  one of its milestones' progress changed, that changing the plan never changes a row's work, and
-  that the rows between two past revisions stay the same.
-- By examples: `depth`, the other lists' pages, the lists of reports, a clock that has been fast,
-  and recovering with a new `ADMIN_NAME`.
-- On generated changes of role: that an admin can give any role to anyone else, and that it applies
-  at once and outlasts a restart.
-- On generated names, including email addresses: that a member can be given a project by name
-  exactly when they're a lead or above, and can then report on it.
-- On generated dates near the server's time: that an `as_of` is read and shown to the microsecond.
-  Through the built server: that reports are judged by its exact time, even within a millisecond.
-- On every route that needs a token: that a query's unknown names are refused, and its own aren't.
-- Each role's access, edits made at the same time, and that an acknowledged edit survives crashes
-  and disk faults.
-- That generated requests get no 500. Only `stet test --thorough` runs enough of them to be likely
-  to save a division.
-- That an explanation needs at most two bytes of memory for each edit in the history, besides the
-  tree and the page.
-- That contributions come within 10 seconds on the largest tree, through the built server, even when
-  50,000 projects with one parent have all been reported on, reweighted and moved. Each of those
-  changes is then undone.
-- The largest tree and the largest division, through the built server. So is an explanation of five
-  million reports, by slow/long_history.stet, which has to be run by hand.
+- No proof says that the server's clock is right, or that a report is true. Planners have a say in
+  progress too: they settle waiting reports, and can name themselves a project's lead.
