@@ -9,8 +9,8 @@ None.
 1. The parts of an explanation add up exactly to the score's change. For any `by`, a node's
    contributions add up exactly to each of those parts.
 2. Only a change in a milestone's progress appears as work completed, and in contributions only in
-   that milestone's own row. Moving, dividing, adding or reweighting anything, or undoing a change,
-   alters no progress and no amount of work.
+   that milestone's own row. Moving, dividing, adding, reweighting or undoing anything between two
+   revisions alters neither the progress nor the work between them.
 3. A late report follows its project, and never overwrites a report about a later time.
 4. A report on a divided project changes no score until a planner accepts it.
 5. An edit that was acknowledged is never lost, and the past never changes. A past revision always

@@ -23,7 +23,7 @@ terminal, while the server has no data yet:
 ```sh
 TOKEN=$(curl -s 127.0.0.1:8080/login --json '{"name":"ada","password":"a long password"}' |
   sed 's/.*"token":"\([^"]*\)".*/\1/')
-api() { route=$1; shift; curl -s -w '\n' -H "Authorization: Bearer $TOKEN" "127.0.0.1:8080$route" "$@"; }
+api() { url="127.0.0.1:8080$1"; shift; curl -sw '\n' -H "Authorization: Bearer $TOKEN" "$url" "$@"; }
 
 # These make nodes 1 to 6, and revisions 1 to 6. The root is node 0.
 api /nodes --json '{"parent":0,"name":"Connect the regions","weight":1}'
@@ -211,7 +211,7 @@ server with a plain version of it on generated edits. The rules are numbered as 
 
 | Rule | Proved | Only tested |
 |-|-|-|
-| 1. The parts add up | All of it, and that a page's rows and `others` add up to `total` | How much each row gets (the model) |
+| 1. The parts add up | All of it, and that in each of the three parts, a page's rows and `others` add up to `total` | How much each row gets (the model) |
 | 2. Planning isn't work | Work depends only on the plan at `from`, and the progress at both revisions. Only an applied report changes progress | The same for each row of contributions (the model) |
 | 3. A late report follows its project | It's applied wherever the project is, unless it waits or there's one about a later time. No route overwrites that one | |
 | 4. A report on a divided project waits | All of it, and that no other report waits | |
@@ -222,7 +222,7 @@ server with a plain version of it on generated edits. The rules are numbered as 
 | 9. A division keeps everything | All of it, for every route | Which part gets which name, lead and milestones (the model) |
 | 10. There's always an admin | | All of it (races and generated changes of role) † |
 | 11. Only an admin changes a role | | All of it (generated changes of role) † |
-| 12. An undo alters nothing else | It puts back the old values that the log lists, and no other field or node | That the log has the right fields and old values (the model) |
+| 12. An undo alters nothing else | It puts back the old values that the log lists, and alters no other field or node | That the log has the right fields and old values (the model) |
 | 13. Any lead can be named | | All of it (generated names, including email addresses) |
 | 14. Accepting replaces nothing unseen | All of it, and that a decision on a waiting report is otherwise only refused for a `based_on` that's too high | Which error it gets, and what that says (the model) |
 | 15. A past time isn't refused | A lead's report on their project's milestone is taken exactly when it's at most 2 seconds after the time that the server gives it | That this time is the clock's, even within a millisecond (test/exact_clock.stet) |
@@ -238,7 +238,7 @@ proved rules on the tree's shape, on who may report and on saved history.
 - A first page of contributions is given exactly when both revisions exist and are in order, the
   node exists at `to`, and `by` is below its level.
 - An accepted addition or change saves the parent, name and weight that were asked for, and leaves
-  other nodes alone. A report changes only its own milestone's progress.
+  all else alone. A report changes only its own milestone's progress.
 - Reading what's below a node, or climbing to what's above it, can't loop, whatever the data.
 
 **The rest is only tested**
