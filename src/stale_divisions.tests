@@ -89,11 +89,12 @@ test "a conflict comes after `divided`, and before the weights and the milestone
 test "of a division and a new lead that are sent at once, only one is saved" {
   with_server(() => {
     Office { ada, pia, .. } = set_up_plan()
+    (changer, divider) = each((ada, pia), (pia, ada))
     statuses = simulate(only: [], () => {
       tasks.map_index(2, i => if i == 0 {
-        change(ada, highway, lead: "leo", based_on: first_plan).status()
+        change(changer, highway, lead: "leo", based_on: first_plan).status()
       } else {
-        divide_highway(pia, leads: ["lena", none], based_on: first_plan).status()
+        divide_highway(divider, leads: ["lena", none], based_on: first_plan).status()
       })
     })
 
